@@ -1,0 +1,98 @@
+// Arithmetic on the magnitudes of big integers. A magnitude is a list of 64-bit limbs, with the
+// least significant first. It's "trimmed" if its last limb isn't zero.
+
+// Drops the leading zeros.
+pub fn trim(edit limbs: List<u64>) {
+  while limbs.last() == 0 { _ = limbs.pop() }
+}
+
+// Returns -1, 0 or 1 as a is less than, equal to or greater than b. Both have to be trimmed.
+pub fn compare(a: [u64], b: [u64]) -> Int {
+  if a.size != b.size {
+    return if a.size < b.size { -1 } else { 1 }
+  }
+
+  for i in reverse 0..a.size {
+    if a[i] != b[i] {
+      return if a[i] < b[i] { -1 } else { 1 }
+    }
+  }
+
+  0
+}
+
+// Adds a * b to total, and trims it.
+pub fn add_product(edit total: List<u64>, a: [u64], b: [u64]) {
+  total.grow_to(max(total.size, a.size + b.size) + 1, 0)
+  for i, factor in a { _ = add_multiple(edit total[i..], b, factor) }
+  trim(edit total)
+}
+
+// Replaces total with the trimmed magnitude of total - a * b, and returns whether that's negative.
+pub fn subtract_product(edit total: List<u64>, a: [u64], b: [u64]) -> Bool {
+  total.grow_to(max(total.size, a.size + b.size), 0)
+  var is_negative = false
+  for i, factor in a {
+    if subtract_multiple(edit total[i..], b, factor) != 0 { is_negative = true }
+  }
+
+  if is_negative { complement(edit total) }
+  trim(edit total)
+  is_negative
+}
+
+// Adds a * factor to total, and returns what's carried out of its last limb.
+fn add_multiple(edit total: [u64], a: [u64], factor: u64) -> u64 {
+  require a.size <= total.size
+
+  var carry: u64 = 0
+  for i, limb in a { (total[i], carry) = add_step(total[i], limb, factor, carry) }
+  for i in a.size..total.size {
+    if carry == 0 { break }
+    (total[i], carry) = add_step(total[i], 0, 0, carry)
+  }
+
+  carry
+}
+
+// Subtracts a * factor from total, and returns what's borrowed from beyond its last limb.
+fn subtract_multiple(edit total: [u64], a: [u64], factor: u64) -> u64 {
+  require a.size <= total.size
+
+  var borrow: u64 = 0
+  for i, limb in a {
+    (total[i], borrow) = subtract_step(total[i], limb, factor, borrow)
+  }
+
+  for i in a.size..total.size {
+    if borrow == 0 { break }
+    (total[i], borrow) = subtract_step(total[i], 0, 0, borrow)
+  }
+
+  borrow
+}
+
+// Turns what's left by a subtraction that went below zero into its magnitude.
+fn complement(edit limbs: [u64]) {
+  var borrow: u64 = 0
+  for i in 0..limbs.size { (limbs[i], borrow) = subtract_step(0, limbs[i], 1, borrow) }
+}
+
+// Returns the low and the high limb of a * b + carry.
+inline fn multiply_step(a: u64, b: u64, carry: u64) -> (u64, u64) {
+  low = a *% b +% carry
+  (low, a.mul_high(b) + u64(low < carry))
+}
+
+// Returns the low and the high limb of limb + a * b + carry.
+inline fn add_step(limb: u64, a: u64, b: u64, carry: u64) -> (u64, u64) {
+  (low, high) = multiply_step(a, b, carry)
+  sum = limb +% low
+  (sum, high + u64(sum < low))
+}
+
+// Returns the low limb of limb - a * b - borrow, and what that borrows from the next.
+inline fn subtract_step(limb: u64, a: u64, b: u64, borrow: u64) -> (u64, u64) {
+  (low, high) = multiply_step(a, b, borrow)
+  (limb -% low, high + u64(limb < low))
+}

@@ -1,0 +1,37 @@
+// The standard library's big numbers are the reference. Only tests use them.
+import big { Nat }
+import ./samples { Limb, limbs_of }
+
+test "comparing agrees with the reference" (a: List<Limb>, b: List<Limb>) {
+  (x, y) = (limbs_of(a), limbs_of(b))
+  expect compare(x, y) == Nat.from_limbs(x).compare(Nat.from_limbs(y))
+  expect compare(x, x) == 0
+}
+
+test "adding a product agrees with the reference" (
+  start: List<Limb>,
+  a: List<Limb>,
+  b: List<Limb>,
+) {
+  var total = limbs_of(start)
+  product = Nat.from_limbs(limbs_of(a)).mul(Nat.from_limbs(limbs_of(b)))
+  expected = Nat.from_limbs(total).add(product)
+  add_product(edit total, limbs_of(a), limbs_of(b))
+  expect total == expected.limbs
+}
+
+test "subtracting one does too" (start: List<Limb>, a: List<Limb>, b: List<Limb>) {
+  var total = limbs_of(start)
+  product = Nat.from_limbs(limbs_of(a)).mul(Nat.from_limbs(limbs_of(b)))
+  expected = Nat.from_limbs(total).to_integer().sub(product.to_integer())
+  expect subtract_product(edit total, limbs_of(a), limbs_of(b)) == expected.negative
+  expect total == expected.magnitude.limbs
+}
+
+test "a carry and a borrow run through every limb" {
+  var total = List.filled(40, u64.max_value())
+  add_product(edit total, [1], [1])
+  expect total == List.filled(40, u64(0)) + [1]
+  expect not subtract_product(edit total, [1], [1])
+  expect total == List.filled(40, u64.max_value())
+}
