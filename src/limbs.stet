@@ -23,22 +23,29 @@ pub fn compare(a: [u64], b: [u64]) -> Int {
 
 // Adds a * b to total, and trims it.
 pub fn add_product(edit total: List<u64>, a: [u64], b: [u64]) {
+  (short, long) = shorter_first(a, b)
   total.grow_to(max(total.size, a.size + b.size) + 1, 0)
-  for i, factor in a { _ = add_multiple(edit total[i..], b, factor) }
+  for i, factor in short { _ = add_multiple(edit total[i..], long, factor) }
   trim(edit total)
 }
 
 // Replaces total with the trimmed magnitude of total - a * b, and returns whether that's negative.
 pub fn subtract_product(edit total: List<u64>, a: [u64], b: [u64]) -> Bool {
+  (short, long) = shorter_first(a, b)
   total.grow_to(max(total.size, a.size + b.size), 0)
   var is_negative = false
-  for i, factor in a {
-    if subtract_multiple(edit total[i..], b, factor) != 0 { is_negative = true }
+  for i, factor in short {
+    if subtract_multiple(edit total[i..], long, factor) != 0 { is_negative = true }
   }
 
   if is_negative { complement(edit total) }
   trim(edit total)
   is_negative
+}
+
+// A product is faster with the longer factor in the inner loop.
+inline fn shorter_first(a: [u64], b: [u64]) -> ([u64], [u64]) {
+  if a.size <= b.size { (a, b) } else { (b, a) }
 }
 
 // Adds a * factor to total, and returns what's carried out of its last limb.
