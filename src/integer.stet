@@ -110,6 +110,78 @@ fn Integer.add_large_product(edit self, a: Integer, b: Integer) {
   self = from_magnitude(is_negative, total)
 }
 
+pub data Division { quotient: Integer, remainder: Integer }
+
+// Rounds the quotient down, so the remainder is zero or has the divisor's sign.
+pub fn Integer.divide(self, divisor: Integer) -> Division {
+  require not divisor.is_zero()
+
+  var division = @divide_toward_zero(divisor)
+  if division.remainder.sign() == -divisor.sign() {
+    division.quotient.add_product(Integer(-1), Integer(1))
+    division.remainder.add_product(Integer(1), divisor)
+  }
+
+  division
+}
+
+// Returns the whole number that's nearest to the quotient. A tie goes toward zero.
+pub fn Integer.nearest_quotient(self, divisor: Integer) -> Integer {
+  require not divisor.is_zero()
+
+  var division = @divide_toward_zero(divisor)
+  if division.remainder.times(Integer(2)).compare_magnitude(divisor) > 0 {
+    division.quotient.add_product(Integer(@sign()), Integer(divisor.sign()))
+  }
+
+  take division.quotient
+}
+
+// Divides by a number that's known to be a factor, and panics if it isn't one.
+pub fn Integer.exact_quotient(self, factor: Integer) -> Integer {
+  require not factor.is_zero()
+
+  division = @divide_toward_zero(factor)
+  if not division.remainder.is_zero() { panic("an exact division left a remainder") }
+  take division.quotient
+}
+
+// Zero is a multiple of every number, and the only multiple of zero.
+pub fn Integer.is_multiple_of(self, factor: Integer) -> Bool {
+  if factor.is_zero() { @is_zero() } else { @divide_toward_zero(factor).remainder.is_zero() }
+}
+
+// Returns the greatest common divisor, which is never negative. It's zero if both numbers are.
+pub fn Integer.gcd(self, other: Integer) -> Integer {
+  var a = copy self, b = copy other
+  while not b.is_zero() {
+    a = a.divide_toward_zero(b).remainder
+    swap(edit a, edit b)
+  }
+
+  a.abs()
+}
+
+fn Integer.divide_toward_zero(self, divisor: Integer) -> Division {
+  require not divisor.is_zero()
+
+  if @is_small() and divisor.is_small() {
+    return Division {
+      quotient: Integer(@small / divisor.small),
+      remainder: Integer(@small % divisor.small),
+    }
+  }
+
+  word = [u64(divisor.small.abs())]
+  var remainder = @into_magnitude()
+  quotient =
+    limbs.divide(edit remainder, if divisor.is_small() { word[..] } else { divisor.limbs[..] })
+  Division {
+    quotient: from_magnitude((@small < 0) != (divisor.small < 0), quotient),
+    remainder: from_magnitude(@small < 0, remainder),
+  }
+}
+
 fn Integer.into_magnitude(take self) -> List<u64> {
   is_one_word = @is_small() and not @is_zero()
   word = u64(@small.abs())

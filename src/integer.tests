@@ -56,3 +56,28 @@ test "numbers cross the edge of a word in both directions" {
   expect least.plus(greatest) == Integer(-1)
   expect least.minus(least) == Integer(0)
 }
+
+test "division agrees with the reference" (first: Sample, second: Sample) {
+  (a, b) = (number(first), number(second))
+  (x, y) = (reference(a), reference(b))
+  expect reference(a.gcd(b)) == x.magnitude.gcd(y.magnitude).to_integer()
+  expect a.times(b).is_multiple_of(b)
+
+  expected = x.div_rem_floor(y) else {
+    expect a.is_multiple_of(b) == a.is_zero()
+    return
+  }
+
+  expect reference(a.divide(b).quotient) == expected.quotient
+  expect reference(a.divide(b).remainder) == expected.remainder
+  expect a.is_multiple_of(b) == expected.remainder.is_zero()
+  expect a.times(b).exact_quotient(b) == a
+
+  error = x.sub(reference(a.nearest_quotient(b)).mul(y))
+  expect error.mul_int(2).abs().compare(y.abs()) <= 0
+}
+
+expect Integer(-7).divide(Integer(2)) == Division { quotient: Integer(-4), remainder: Integer(1) }
+expect Integer(7).nearest_quotient(Integer(2)) == Integer(3)
+expect Integer(7).nearest_quotient(Integer(-2)) == Integer(-3)
+expect Integer(-8).nearest_quotient(Integer(3)) == Integer(-3)

@@ -43,6 +43,61 @@ pub fn subtract_product(edit total: List<u64>, a: [u64], b: [u64]) -> Bool {
   is_negative
 }
 
+// Replaces the dividend with the remainder, and returns the quotient. All four are trimmed.
+//
+// This is Knuth's Algorithm D, except that only the limbs that a guess reads are normalized, so
+// that neither number has to be copied.
+pub fn divide(edit dividend: List<u64>, divisor: [u64]) -> List<u64> {
+  require divisor.size > 0 and divisor[divisor.size - 1] != 0
+
+  if dividend.size < divisor.size { return [] }
+  var quotient = List.filled(dividend.size - divisor.size + 1, u64(0))
+  dividend.push(0)
+  for i in reverse 0..quotient.size {
+    quotient[i] = divide_window(edit dividend[i..i + divisor.size + 1], divisor)
+  }
+
+  trim(edit dividend)
+  trim(edit quotient)
+  quotient
+}
+
+// Replaces the window with its remainder, and returns the quotient, which has to fit in one limb.
+fn divide_window(edit window: [u64], divisor: [u64]) -> u64 {
+  guess = guess_quotient(window, divisor)
+  if subtract_multiple(edit window, divisor, guess) == 0 { return guess }
+  _ = add_multiple(edit window, divisor, 1)
+  guess - 1
+}
+
+// Divides the top three limbs by the top two, which gives the quotient or one more than it.
+fn guess_quotient(window: [u64], divisor: [u64]) -> u64 {
+  top = divisor.size - 1
+  shift = divisor[top].leading_zeros()
+  (by_high, by_low) = (shifted_limb(divisor, top, shift), shifted_limb(divisor, top - 1, shift))
+  high = shifted_limb(window, top + 1, shift)
+  middle = shifted_limb(window, top, shift)
+  low = shifted_limb(window, top - 1, shift)
+
+  var guess = u64.max_value(), rest = middle.checked_add(by_high)
+  if high < by_high { (guess, rest) = high.div_wide(middle, by_high) }
+
+  // Once the rest has outgrown a limb, the guess times by_low can't exceed it.
+  while rest is some(left) and (guess.mul_high(by_low), guess *% by_low) > (left, low) {
+    guess -= 1
+    rest = left.checked_add(by_high)
+  }
+
+  guess
+}
+
+// Returns the limb that would be at this position if the magnitude were shifted left.
+inline fn shifted_limb(limbs: [u64], at: Int, shift: Int) -> u64 {
+  if at < 0 { return 0 }
+  if at == 0 or shift == 0 { return limbs[at] <<% shift }
+  (limbs[at] <<% shift) | (limbs[at - 1] >> (64 - shift))
+}
+
 // A product is faster with the longer factor in the inner loop.
 inline fn shorter_first(a: [u64], b: [u64]) -> ([u64], [u64]) {
   if a.size <= b.size { (a, b) } else { (b, a) }
