@@ -189,3 +189,48 @@ fn Integer.into_magnitude(take self) -> List<u64> {
   if is_one_word { magnitude.push(word) }
   magnitude
 }
+
+// Decimal text is converted a group of digits at a time, so that each group is a small number.
+const group_digits = 18
+const group_base = 1_000_000_000_000_000_000
+
+// Reads decimal digits, with an optional sign before them, and returns none for anything else.
+pub fn Integer.parse(text: Str) -> Integer? {
+  is_negative = text.starts_with("-")
+  digits = if is_negative or text.starts_with("+") { text.bytes[1..] } else { text.bytes }
+  if digits.is_empty() { return none }
+
+  var number = Integer(0)
+  for group in digits.chunks(group_digits) {
+    var longer = Integer(Int(try group.to_u64()))
+    longer.add_product(number, Integer(Int(10).pow(group.size)))
+    number = longer
+  }
+
+  if is_negative { number.negate() }
+  number
+}
+
+pub Integer is Shown {
+  fn text(self) -> Text {
+    if @is_small() { return "{@small}" }
+
+    var rest = copy @limbs, groups = List<u64>()
+    while not rest.is_empty() {
+      quotient = limbs.divide(edit rest, [group_base])
+      groups.push(rest.first() else 0)
+      rest = quotient
+    }
+
+    var text: Text = if @small < 0 { "-" } else { "" }
+    for i, group in reverse groups {
+      text.add(group.zero_pad(if i == groups.size - 1 { 1 } else { group_digits }))
+    }
+
+    text
+  }
+}
+
+pub Integer is FromText {
+  fn read(text: Str) -> Integer? { Integer.parse(text) }
+}

@@ -81,3 +81,21 @@ expect Integer(-7).divide(Integer(2)) == Division { quotient: Integer(-4), remai
 expect Integer(7).nearest_quotient(Integer(2)) == Integer(3)
 expect Integer(7).nearest_quotient(Integer(-2)) == Integer(-3)
 expect Integer(-8).nearest_quotient(Integer(3)) == Integer(-3)
+
+test "a number prints as the reference does, and reads back" (sample: Sample) {
+  n = number(sample)
+  expect "{n}" == reference(n).decimal()
+  expect Integer.parse("{n}") == n
+}
+
+test "groups of zeros are kept" {
+  text = "-1" + "0".repeat(each(17, 18, 19, 36, 54))
+  expect Integer.parse(text).map(n => "{n}") == text
+}
+
+test "only a sign and digits are read" {
+  expect Integer.parse("+007") == Integer(7) and Integer.parse("-0") == Integer(0)
+  expect Integer.parse(each("", "-", "+", "--1", "+-1", " 1", "1 ", "1.0", "1_000", "1e3", "٣"))
+    is none
+  expect Integer.parse("123456789012345678+1") is none
+}
