@@ -1,5 +1,6 @@
-// Generated matrices that several modules' tests share.
+// Generated matrices and checks that several modules' tests share.
 import random
+import ./elimination { Transform }
 import ./integer { Integer }
 import ./matrix { Matrix }
 
@@ -32,4 +33,10 @@ fn draw(edit rng: random.Rng, entries: Entries) -> Integer {
       n
     }
   }
+}
+
+pub fn expect_reversible(transform: Transform) {
+  identity = Matrix.identity(transform.matrix.rows.size)
+  expect transform.matrix.times(transform.inverse) == identity
+  expect transform.inverse.times(transform.matrix) == identity
 }

@@ -91,6 +91,25 @@ pub fn Matrix.combine_rows(self, weights: [Integer]) -> List<Integer> {
   total
 }
 
+// Adds factor * the source row to the target row.
+pub fn Matrix.add_row_multiple(edit self, target: Size, factor: Integer, source: Size) {
+  require target < @rows.size, source < @rows.size, target != source
+
+  @rows.edit_two(target, source, (edit to, edit from) => add_multiple(edit to, factor, from))
+}
+
+pub fn Matrix.swap_rows(edit self, first: Size, second: Size) {
+  require first < @rows.size, second < @rows.size
+
+  @rows.swap(first, second)
+}
+
+pub fn Matrix.negate_row(edit self, row: Size) {
+  require row < @rows.size
+
+  for edit entry in @rows[row] { entry.negate() }
+}
+
 pub fn dot(a: [Integer], b: [Integer]) -> Integer {
   require a.size == b.size
 
