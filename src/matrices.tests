@@ -12,13 +12,30 @@ pub type Entries = sparse | tiny | even | medium | huge
 pub data Sample { row_count: Dimension, column_count: Dimension, entries: Entries, seed: u32 }
 
 pub fn matrix_of(sample: Sample) -> Matrix {
-  var rng = random.new(sample.seed)
-  var matrix = Matrix.zero(sample.row_count, sample.column_count)
-  for i in 0..sample.row_count {
-    for j in 0..sample.column_count { matrix.set(i, j, draw(edit rng, sample.entries)) }
+  random_matrix(sample.row_count, sample.column_count, sample.entries, sample.seed)
+}
+
+pub fn random_matrix(row_count: Size, column_count: Size, entries: Entries, seed: u32) -> Matrix {
+  var rng = random.new(seed)
+  var matrix = Matrix.zero(row_count, column_count)
+  for i in 0..row_count {
+    for j in 0..column_count { matrix.set(i, j, draw(edit rng, entries)) }
   }
 
   matrix
+}
+
+// Returns other rows that generate the same lattice.
+pub fn shuffled(matrix: Matrix, seed: u32) -> Matrix {
+  var rng = random.new(seed), mixed = copy matrix
+  size = matrix.rows.size
+  for _ in 0..4 * size {
+    (i, j) = (rng.below(size), rng.below(size))
+    if i == j { mixed.negate_row(i) } else { mixed.add_row_multiple(i, draw(edit rng, :even), j) }
+    mixed.swap_rows(i, rng.below(size))
+  }
+
+  mixed
 }
 
 fn draw(edit rng: random.Rng, entries: Entries) -> Integer {
