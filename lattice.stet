@@ -10,6 +10,7 @@ import ./src/elimination
 import ./src/hermite
 import ./src/integer
 import ./src/matrix
+import ./src/smith
 
 pub type Integer = integer.Integer
 pub type Division = integer.Division
@@ -17,6 +18,7 @@ pub type Matrix = matrix.Matrix
 pub type SizeMismatch = matrix.SizeMismatch
 pub type Transform = elimination.Transform
 pub type Hermite = hermite.Hermite
+pub type Smith = smith.Smith
 
 // Makes a vector from ordinary numbers.
 pub fn vector(entries: [Int]) -> List<Integer> { matrix.vector(entries) }
@@ -27,3 +29,6 @@ pub fn hermite_form(a: Matrix) -> Hermite { Hermite.of(a) }
 // Whether the rows of two matrices generate the same lattice. They may have different numbers of
 // rows, but it fails unless they have the same number of columns.
 pub fn same_lattice(a: Matrix, b: Matrix) -> Bool fails SizeMismatch { hermite.same_lattice(a, b) }
+
+// Returns the Smith normal form of any matrix: left.matrix * a * right.matrix = form.
+pub fn smith_form(a: Matrix) -> Smith { Smith.of(a) }

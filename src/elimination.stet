@@ -11,10 +11,15 @@ Transform is Equal
 
 // The product of the operations so far. Its inverse is kept transposed, as `backward`, so that an
 // operation changes rows of both, which lie together in memory.
-type History { forward: Matrix, backward: Matrix }
+pub type History { forward: Matrix, backward: Matrix }
 
-fn History.new(size: Size) -> History {
+pub fn History.new(size: Size) -> History {
   History { forward: Matrix.identity(size), backward: Matrix.identity(size) }
+}
+
+// Reads the operations as having been made on columns, so that they multiply on the right.
+pub fn History.column_transform(self) -> Transform {
+  Transform { matrix: @forward.transposed(), inverse: @backward }
 }
 
 // A matrix that's partway through being reduced.
@@ -49,6 +54,14 @@ pub fn Elimination.negate(edit self, row: Size) {
   @matrix.negate_row(row)
   @history.forward.negate_row(row)
   @history.backward.negate_row(row)
+}
+
+// Exchanges the rows with the columns, and the rows' history with the columns'.
+pub fn Elimination.transpose(edit self, edit columns: History) {
+  require columns.forward.rows.size == @matrix.column_count
+
+  @matrix = @matrix.transposed()
+  swap(edit @history, edit columns)
 }
 
 // Returns the transformation that, multiplied on the left, turns the first matrix into this one.

@@ -9,3 +9,11 @@ test "a Hermite form can be checked by multiplying" {
   expect hermite.transform.inverse.times(hermite.form) == a
   expect lattice.same_lattice(a, Matrix.of([[2, -2], [0, 10]]))
 }
+
+test "a Smith form can be checked by multiplying" {
+  a = Matrix.of([[2, 0, 4], [0, 3, 3]])
+  smith = lattice.smith_form(a)
+  expect smith.invariant_factors == lattice.vector([1, 6]) and smith.rank() == 2
+  expect smith.left.matrix.times(a).times(smith.right.matrix) == smith.form
+  expect smith.left.inverse.times(smith.form).times(smith.right.inverse) == a
+}
