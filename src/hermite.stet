@@ -41,25 +41,22 @@ pub fn same_lattice(a: Matrix, b: Matrix) -> Bool fails SizeMismatch {
 pub fn reduce(edit work: Elimination) -> List<Size> {
   var pivots = List<Size>()
   for row in 0..work.matrix.rows.size {
-    // This moves the row up past the zero rows.
-    work.swap(pivots.size, row)
-    first_changed = absorb_row(edit work, edit pivots)
+    first_changed = absorb_row(edit work, edit pivots, row)
     reduce_above_pivots(edit work, pivots, first_changed)
   }
 
   pivots
 }
 
-// Merges the row that follows the pivots' rows into them, so that it either vanishes or adds a
-// pivot. Returns the number of rows at the top that it left alone.
-fn absorb_row(edit work: Elimination, edit pivots: List<Size>) -> Size {
-  row = pivots.size
-  var first_changed = row, above: Size = 0
+// Merges a row into the pivots' rows, so that it either vanishes or moves up with a new pivot.
+// Returns the number of rows at the top that it left alone.
+fn absorb_row(edit work: Elimination, edit pivots: List<Size>, row: Size) -> Size {
+  var first_changed = pivots.size, above: Size = 0
   for column in 0..work.matrix.column_count {
     if work.matrix.rows[row][column].is_zero() { continue }
-    while above < row and pivots[above] < column { above += 1 }
+    while above < pivots.size and pivots[above] < column { above += 1 }
 
-    if above == row or pivots[above] != column {
+    if above == pivots.size or pivots[above] != column {
       if work.matrix.rows[row][column].sign() < 0 { work.negate(row) }
       for i in reverse above..row { work.swap(i, i + 1) }
       pivots.insert(above, column)

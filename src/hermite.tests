@@ -68,3 +68,8 @@ test "a transformation stays within a few times the length of a minor" {
     expect matrix.rows.all(row => row.all(entry => "{entry}".size <= 3 * 89))
   }
 }
+
+test "a matrix that's already in Hermite form is left alone" (sample: Sample) {
+  form = Hermite.of(matrix_of(sample)).form
+  expect Hermite.of(form).transform.matrix == Matrix.identity(form.rows.size)
+}
