@@ -11,6 +11,7 @@ import ./src/hermite
 import ./src/integer
 import ./src/matrix
 import ./src/smith
+import ./src/systems
 
 pub type Integer = integer.Integer
 pub type Division = integer.Division
@@ -19,6 +20,9 @@ pub type SizeMismatch = matrix.SizeMismatch
 pub type Transform = elimination.Transform
 pub type Hermite = hermite.Hermite
 pub type Smith = smith.Smith
+pub type Answer = systems.Answer
+pub type Solutions = systems.Solutions
+pub type Obstruction = systems.Obstruction
 
 // Makes a vector from ordinary numbers.
 pub fn vector(entries: [Int]) -> List<Integer> { matrix.vector(entries) }
@@ -32,3 +36,7 @@ pub fn same_lattice(a: Matrix, b: Matrix) -> Bool fails SizeMismatch { hermite.s
 
 // Returns the Smith normal form of any matrix: left.matrix * a * right.matrix = form.
 pub fn smith_form(a: Matrix) -> Smith { Smith.of(a) }
+
+// Finds all whole-number solutions of a * x = b, or evidence that there are none. Each row of a is
+// an equation, and it fails unless b has an entry for each.
+pub fn solve(a: Matrix, b: [Integer]) -> Answer fails SizeMismatch { systems.solve(a, b) }

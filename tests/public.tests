@@ -17,3 +17,12 @@ test "a Smith form can be checked by multiplying" {
   expect smith.left.matrix.times(a).times(smith.right.matrix) == smith.form
   expect smith.left.inverse.times(smith.form).times(smith.right.inverse) == a
 }
+
+test "a system gives its solutions, or evidence that it has none" {
+  a = Matrix.of([[6, 10]])
+  :solvable(solutions) = lattice.solve(a, lattice.vector([2])) else panic("2 is even")
+  expect a.times_vector(solutions.at(lattice.vector([7]))) == lattice.vector([2])
+
+  :unsolvable(evidence) = lattice.solve(a, lattice.vector([3])) else panic("3 is odd")
+  expect evidence.modulus == lattice.Integer(2) and evidence.rules_out(a, lattice.vector([3]))
+}

@@ -1,0 +1,85 @@
+import ./matrices { Sample, expect_reversible, matrix_of, random_matrix }
+import ./matrix { vector }
+
+fn solutions_of(a: Matrix, b: [Integer]) -> Solutions {
+  :solvable(solutions) = solve(a, b) else panic("it should have a solution")
+  solutions
+}
+
+fn obstruction_of(a: Matrix, b: [Integer]) -> Obstruction {
+  :unsolvable(obstruction) = solve(a, b) else panic("it should have no solution")
+  obstruction
+}
+
+fn random_vector(size: Size, seed: u32) -> List<Integer> {
+  random_matrix(1, size, :medium, seed).rows[0]
+}
+
+expect solve(Matrix.zero(2, 3), vector([1])) fails SizeMismatch { expected: 2, found: 1 }
+expect solutions_of(Matrix.of([[2, 1], [1, -1]]), vector([7, -1])).particular == vector([2, 3])
+expect solutions_of(Matrix.zero(0, 2), []).differences == Matrix.identity(2)
+expect obstruction_of(Matrix.zero(2, 0), vector([0, 5])).weights == vector([0, 1])
+
+test "a system with only a fractional solution has a modulus" {
+  a = Matrix.of([[1, 1], [1, -1]])
+  obstruction = obstruction_of(a, vector([1, 0]))
+  expect obstruction.weights == vector([-1, 1]) and obstruction.modulus == Integer(2)
+
+  // The evidence says nothing of other systems.
+  expect not obstruction.rules_out(a, vector([1, 1]))
+  expect not obstruction.rules_out(Matrix.identity(2), vector([1, 0]))
+  expect not obstruction.rules_out(a, vector([1]))
+}
+
+test "equations that contradict each other have a modulus of zero" {
+  obstruction = obstruction_of(Matrix.of([[2, 4], [3, 6]]), vector([2, 4]))
+  expect obstruction.weights == vector([-3, 2]) and obstruction.modulus.is_zero()
+}
+
+test "a planted solution is among those found" (sample: Sample, seed: u32) {
+  a = matrix_of(sample)
+  x = random_vector(a.column_count, seed)
+  solutions = solutions_of(a, a.times_vector(x))
+  expect solutions.coefficients_of(x).map(coefficients => solutions.at(coefficients)) == x
+}
+
+test "each choice of coefficients gives its own solution" (sample: Sample, seed: u32, other: u32) {
+  a = matrix_of(sample)
+  b = a.times_vector(random_vector(a.column_count, seed))
+  solutions = solutions_of(a, b)
+  coefficients = random_vector(solutions.differences.rows.size, other)
+  expect a.times_vector(solutions.at(coefficients)) == b
+  expect solutions.coefficients_of(solutions.at(coefficients)) == coefficients
+}
+
+test "any right side gets solutions or evidence" (sample: Sample, seed: u32) {
+  a = matrix_of(sample)
+  b = random_matrix(1, a.rows.size, :sparse, seed).rows[0]
+  hermite = match solve(a, b) {
+    :solvable(solutions) => {
+      expect a.times_vector(solutions.particular) == b
+      solutions.hermite
+    }
+    :unsolvable(Obstruction { weights, modulus, hermite: carried }) => {
+      expect a.transposed().times_vector(weights).all(entry => entry.is_multiple_of(modulus))
+      expect not dot(weights, b).is_multiple_of(modulus) and modulus.sign() >= 0
+      carried
+    }
+  }
+
+  expect hermite.transform.matrix.times(a.transposed()) == hermite.form
+  expect_reversible(hermite.transform)
+}
+
+type Digit = Int where -3 <= it <= 3
+
+test "it agrees with a search of a box" (first: [Digit; 4], second: [Digit; 4]) {
+  a = Matrix.of([first, second].map(equation => equation[..3].map(n => Int(n))))
+  answer = solve(a, vector([first[3], second[3]]))
+  for n in 0..343 {
+    (x, y, z) = (n % 7 - 3, n / 7 % 7 - 3, n / 49 - 3)
+    is_solution = [first, second].all(e => e[0] * x + e[1] * y + e[2] * z == e[3])
+    is_found = answer is :solvable(found) and found.coefficients_of(vector([x, y, z])) is not none
+    expect is_found == is_solution
+  }
+}
