@@ -9,6 +9,7 @@ pub module
 import ./src/elimination
 import ./src/hermite
 import ./src/integer
+import ./src/lll
 import ./src/matrix
 import ./src/smith
 import ./src/systems
@@ -23,6 +24,9 @@ pub type Smith = smith.Smith
 pub type Answer = systems.Answer
 pub type Solutions = systems.Solutions
 pub type Obstruction = systems.Obstruction
+pub type ReducedBasis = lll.ReducedBasis
+pub type Delta = lll.Delta
+pub type DependentRow = lll.DependentRow
 
 // Makes a vector from ordinary numbers.
 pub fn vector(entries: [Int]) -> List<Integer> { matrix.vector(entries) }
@@ -40,3 +44,12 @@ pub fn smith_form(a: Matrix) -> Smith { Smith.of(a) }
 // Finds all whole-number solutions of a * x = b, or evidence that there are none. Each row of a is
 // an equation, and it fails unless b has an entry for each.
 pub fn solve(a: Matrix, b: [Integer]) -> Answer fails SizeMismatch { systems.solve(a, b) }
+
+// Returns an LLL-reduced basis of the same lattice: transform.matrix * a = basis. Its vectors are
+// fairly short, but may not include the shortest. It fails unless the rows of a are independent.
+pub fn lll_reduce(
+  a: Matrix,
+  delta: Delta = Delta { numerator: 99, denominator: 100 },
+) -> ReducedBasis fails DependentRow {
+  ReducedBasis.of(a, delta)
+}

@@ -26,3 +26,12 @@ test "a system gives its solutions, or evidence that it has none" {
   :unsolvable(evidence) = lattice.solve(a, lattice.vector([3])) else panic("3 is odd")
   expect evidence.modulus == lattice.Integer(2) and evidence.rules_out(a, lattice.vector([3]))
 }
+
+test "LLL finds short vectors, and refuses dependent ones" {
+  a = Matrix.of([[201, 37], [1648, 297]])
+  reduced = lattice.lll_reduce(a)
+  expect reduced.basis == Matrix.of([[1, 32], [40, 1]])
+  expect reduced.transform.matrix.times(a) == reduced.basis
+  expect lattice.lll_reduce(a, lattice.Delta { numerator: 1, denominator: 2 }).basis != a
+  expect lattice.lll_reduce(Matrix.of([[1], [2]])) fails lattice.DependentRow { row: 1 }
+}
