@@ -173,7 +173,7 @@ fn Integer.divide_toward_zero(self, divisor: Integer) -> Division {
   }
 
   word = [u64(divisor.small.abs())]
-  var remainder = @into_magnitude()
+  var remainder = (copy self).into_magnitude()
   quotient =
     limbs.divide(edit remainder, if divisor.is_small() { word[..] } else { divisor.limbs[..] })
   Division {
