@@ -1,18 +1,47 @@
 // Arithmetic on the magnitudes of big integers. A magnitude is a list of 64-bit limbs, with the
 // least significant first. It's "trimmed" if its last limb isn't zero.
 
+part lemmas/limbs
+
+// The number that a magnitude stands for.
+pub spec fn value_of(limbs: [u64]) -> Int {
+  claim 0 <= result < place(limbs.size)
+
+  last = limbs.last() else return 0
+  value_of(limbs[..limbs.size - 1]) + last * place(limbs.size - 1)
+}
+
+// What a one is worth in the limb at this position.
+pub spec fn place(position: Int) -> Int {
+  claim result >= 1
+
+  if position <= 0 { 1 } else { place(position - 1) * (1 << 64) }
+}
+
+pub spec fn is_trimmed(limbs: [u64]) -> Bool { limbs.size == 0 or limbs[limbs.size - 1] != 0 }
+
 // Drops the leading zeros.
 pub fn trim(edit limbs: List<u64>) {
+  claim is_trimmed(limbs) and value_of(limbs) == value_of(old limbs)
+
   while limbs.last() == 0 { _ = limbs.pop() }
 }
 
 // Returns -1, 0 or 1 as a is less than, equal to or greater than b. Both have to be trimmed.
 pub fn compare(a: [u64], b: [u64]) -> Int {
+  claim if is_trimmed(a) and is_trimmed(b) { result == (value_of(a) - value_of(b)).sign() }
+
+  proof shorter_is_less(a, b)
+  proof shorter_is_less(b, a)
   if a.size != b.size {
     return if a.size < b.size { -1 } else { 1 }
   }
 
   for i in reverse 0..a.size {
+    invariant value_of(a) - value_of(b) == value_of(a[..i]) - value_of(b[..i])
+
+    proof top_limb_decides(a[..i + 1], b[..i + 1])
+    proof top_limb_decides(b[..i + 1], a[..i + 1])
     if a[i] != b[i] {
       return if a[i] < b[i] { -1 } else { 1 }
     }
@@ -23,24 +52,51 @@ pub fn compare(a: [u64], b: [u64]) -> Int {
 
 // Adds a * b to total, and trims it.
 pub fn add_product(edit total: List<u64>, a: [u64], b: [u64]) {
+  claim is_trimmed(total) and value_of(total) == value_of(old total) + value_of(a) * value_of(b)
+
   (short, long) = shorter_first(a, b)
-  total.grow_to(max(total.size, a.size + b.size) + 1, 0)
-  for i, factor in short { _ = add_multiple(edit total[i..], long, factor) }
+  pad(edit total, max(total.size, a.size + b.size) + 1)
+  for i, factor in short {
+    invariant value_of(total) == value_of(old total) + value_of(short[..i]) * value_of(long)
+
+    proof product_fits(short[..i + 1], long, total.size - 1)
+    proof places_grow(old total.size, total.size - 1)
+    _ = add_multiple(edit total, i, long, factor)
+  }
+
   trim(edit total)
 }
 
 // Replaces total with the trimmed magnitude of total - a * b, and returns whether that's negative.
 pub fn subtract_product(edit total: List<u64>, a: [u64], b: [u64]) -> Bool {
+  spec difference = value_of(old total) - value_of(a) * value_of(b)
+
+  claim result == (difference < 0)
+  claim is_trimmed(total) and value_of(total) == if result { -difference } else { difference }
+
   (short, long) = shorter_first(a, b)
-  total.grow_to(max(total.size, a.size + b.size), 0)
+  pad(edit total, max(total.size, a.size + b.size))
   var is_negative = false
   for i, factor in short {
-    if subtract_multiple(edit total[i..], long, factor) != 0 { is_negative = true }
+    invariant value_of(total) - (if is_negative { place(total.size) } else { 0 })
+      == value_of(old total) - value_of(short[..i]) * value_of(long)
+
+    proof product_fits(short[..i + 1], long, total.size)
+    if subtract_multiple(edit total, i, long, factor) != 0 { is_negative = true }
   }
 
+  proof product_fits(a, b, total.size)
   if is_negative { complement(edit total) }
   trim(edit total)
   is_negative
+}
+
+// Adds leading zeros.
+inline fn pad(edit limbs: List<u64>, size: Int) {
+  claim limbs.size == max(size, old limbs.size) and value_of(limbs) == value_of(old limbs)
+
+  limbs.grow_to(size, 0)
+  proof zeros_add_nothing(limbs, old limbs.size)
 }
 
 // Replaces the dividend with the remainder, and returns the quotient. All four are trimmed.
@@ -65,8 +121,8 @@ pub fn divide(edit dividend: List<u64>, divisor: [u64]) -> List<u64> {
 // Replaces the window with its remainder, and returns the quotient, which has to fit in one limb.
 fn divide_window(edit window: [u64], divisor: [u64]) -> u64 {
   guess = guess_quotient(window, divisor)
-  if subtract_multiple(edit window, divisor, guess) == 0 { return guess }
-  _ = add_multiple(edit window, divisor, 1)
+  if subtract_multiple(edit window, 0, divisor, guess) == 0 { return guess }
+  _ = add_multiple(edit window, 0, divisor, 1)
   guess - 1
 }
 
@@ -103,32 +159,61 @@ inline fn shorter_first(a: [u64], b: [u64]) -> ([u64], [u64]) {
   if a.size <= b.size { (a, b) } else { (b, a) }
 }
 
-// Adds a * factor to total, and returns what's carried out of its last limb.
-fn add_multiple(edit total: [u64], a: [u64], factor: u64) -> u64 {
-  require a.size <= total.size
+// Adds a * factor to total's limbs from `start` on, and returns what's carried out of the last.
+fn add_multiple(edit total: [u64], start: Size, a: [u64], factor: u64) -> u64 {
+  require start + a.size <= total.size
+  claim value_of(total) + result * place(total.size)
+    == value_of(old total) + value_of(a) * factor * place(start)
 
   var carry: u64 = 0
-  for i, limb in a { (total[i], carry) = add_step(total[i], limb, factor, carry) }
-  for i in a.size..total.size {
+  for i, limb in a {
+    invariant value_of(total) + carry * place(start + i)
+      == value_of(old total) + value_of(a[..i]) * factor * place(start)
+
+    spec before = total
+    (total[start + i], carry) = add_step(total[start + i], limb, factor, carry)
+    proof one_limb_changed(before, total, start + i)
+    proof places_multiply(start, i)
+  }
+
+  for i in start + a.size..total.size {
+    invariant value_of(total) + carry * place(i)
+      == value_of(old total) + value_of(a) * factor * place(start)
+
     if carry == 0 { break }
+    spec before = total
     (total[i], carry) = add_step(total[i], 0, 0, carry)
+    proof one_limb_changed(before, total, i)
   }
 
   carry
 }
 
-// Subtracts a * factor from total, and returns what's borrowed from beyond its last limb.
-fn subtract_multiple(edit total: [u64], a: [u64], factor: u64) -> u64 {
-  require a.size <= total.size
+// Subtracts in the same way, and returns what's borrowed from beyond the last limb.
+fn subtract_multiple(edit total: [u64], start: Size, a: [u64], factor: u64) -> u64 {
+  require start + a.size <= total.size
+  claim value_of(total) - result * place(total.size)
+    == value_of(old total) - value_of(a) * factor * place(start)
 
   var borrow: u64 = 0
   for i, limb in a {
-    (total[i], borrow) = subtract_step(total[i], limb, factor, borrow)
+    invariant value_of(total) - borrow * place(start + i)
+      == value_of(old total) - value_of(a[..i]) * factor * place(start)
+
+    spec before = total
+    (total[start + i], borrow) = subtract_step(total[start + i], limb, factor, borrow)
+    proof one_limb_changed(before, total, start + i)
+    proof places_multiply(start, i)
   }
 
-  for i in a.size..total.size {
+  for i in start + a.size..total.size {
+    invariant value_of(total) - borrow * place(i)
+      == value_of(old total) - value_of(a) * factor * place(start)
+
     if borrow == 0 { break }
+    spec before = total
     (total[i], borrow) = subtract_step(total[i], 0, 0, borrow)
+    proof one_limb_changed(before, total, i)
   }
 
   borrow
@@ -136,18 +221,31 @@ fn subtract_multiple(edit total: [u64], a: [u64], factor: u64) -> u64 {
 
 // Turns what's left by a subtraction that went below zero into its magnitude.
 fn complement(edit limbs: [u64]) {
+  claim if value_of(old limbs) > 0 { value_of(limbs) == place(limbs.size) - value_of(old limbs) }
+
   var borrow: u64 = 0
-  for i in 0..limbs.size { (limbs[i], borrow) = subtract_step(0, limbs[i], 1, borrow) }
+  for i in 0..limbs.size {
+    invariant borrow <= 1 and limbs[i..] == (old limbs)[i..]
+    invariant value_of(limbs[..i]) + value_of((old limbs)[..i]) == borrow * place(i)
+
+    spec before = limbs
+    (limbs[i], borrow) = subtract_step(0, limbs[i], 1, borrow)
+    prove limbs[..i + 1][..i] == before[..i]
+  }
 }
 
 // Returns the low and the high limb of a * b + carry.
 inline fn multiply_step(a: u64, b: u64, carry: u64) -> (u64, u64) {
+  claim result.0 + result.1 * (1 << 64) == a * b + carry
+
   low = a *% b +% carry
   (low, a.mul_high(b) + u64(low < carry))
 }
 
 // Returns the low and the high limb of limb + a * b + carry.
 inline fn add_step(limb: u64, a: u64, b: u64, carry: u64) -> (u64, u64) {
+  claim result.0 + result.1 * (1 << 64) == limb + a * b + carry
+
   (low, high) = multiply_step(a, b, carry)
   sum = limb +% low
   (sum, high + u64(sum < low))
@@ -155,6 +253,8 @@ inline fn add_step(limb: u64, a: u64, b: u64, carry: u64) -> (u64, u64) {
 
 // Returns the low limb of limb - a * b - borrow, and what that borrows from the next.
 inline fn subtract_step(limb: u64, a: u64, b: u64, borrow: u64) -> (u64, u64) {
+  claim result.0 - result.1 * (1 << 64) == limb - a * b - borrow
+
   (low, high) = multiply_step(a, b, borrow)
   (limb -% low, high + u64(limb < low))
 }
