@@ -3,6 +3,8 @@
 
 part lemmas/limbs
 
+const radix: i128 = 1 << 64
+
 // The number that a magnitude stands for.
 pub spec fn value_of(limbs: [u64]) -> Int {
   claim 0 <= result < place(limbs.size)
@@ -15,7 +17,7 @@ pub spec fn value_of(limbs: [u64]) -> Int {
 pub spec fn place(position: Int) -> Int {
   claim result >= 1
 
-  if position <= 0 { 1 } else { place(position - 1) * (1 << 64) }
+  if position <= 0 { 1 } else { place(position - 1) * radix }
 }
 
 pub spec fn is_trimmed(limbs: [u64]) -> Bool { limbs.size == 0 or limbs[limbs.size - 1] != 0 }
@@ -105,12 +107,33 @@ inline fn pad(edit limbs: List<u64>, size: Int) {
 // that neither number has to be copied.
 pub fn divide(edit dividend: List<u64>, divisor: [u64]) -> List<u64> {
   require divisor.size > 0 and divisor[divisor.size - 1] != 0
+  claim value_of(old dividend) == value_of(result) * value_of(divisor) + value_of(dividend)
+  claim value_of(dividend) < value_of(divisor)
+  claim is_trimmed(result) and is_trimmed(dividend)
 
-  if dividend.size < divisor.size { return [] }
+  proof trimmed_is_large(divisor)
+  if dividend.size < divisor.size {
+    proof shorter_is_less(dividend, divisor)
+    trim(edit dividend)
+    return []
+  }
+
   var quotient = List.filled(dividend.size - divisor.size + 1, u64(0))
-  dividend.push(0)
+  pad(edit dividend, dividend.size + 1)
+  proof zeros_add_nothing(quotient, 0)
+  proof places_multiply(quotient.size, divisor.size - 1)
+  proof mul_monotonic(place(divisor.size - 1), value_of(divisor), place(quotient.size))
   for i in reverse 0..quotient.size {
-    quotient[i] = divide_window(edit dividend[i..i + divisor.size + 1], divisor)
+    invariant value_of(old dividend) == value_of(quotient) * value_of(divisor) + value_of(dividend)
+    invariant value_of(dividend) < value_of(divisor) * place(i)
+    invariant every j in 0..i { quotient[j] == 0 }
+
+    spec (dividend_before, quotient_before) = (dividend, quotient)
+    end = i + divisor.size + 1
+    proof window_is_small(dividend, i, end, value_of(divisor))
+    quotient[i] = divide_window(edit dividend[i..end], divisor)
+    proof window_changed(dividend_before, dividend, i, end, value_of(divisor))
+    proof one_limb_changed(quotient_before, quotient, i)
   }
 
   trim(edit dividend)
@@ -120,14 +143,27 @@ pub fn divide(edit dividend: List<u64>, divisor: [u64]) -> List<u64> {
 
 // Replaces the window with its remainder, and returns the quotient, which has to fit in one limb.
 fn divide_window(edit window: [u64], divisor: [u64]) -> u64 {
+  proved require is_window(window, divisor)
+  claim value_of(old window) == result * value_of(divisor) + value_of(window)
+  claim value_of(window) < value_of(divisor)
+
   guess = guess_quotient(window, divisor)
-  if subtract_multiple(edit window, 0, divisor, guess) == 0 { return guess }
-  _ = add_multiple(edit window, 0, divisor, 1)
+  borrow = subtract_multiple(edit window, 0, divisor, guess)
+  if borrow == 0 { return guess }
+
+  // The guess was one too large. The carry from adding the divisor back repays the borrow.
+  proof mul_monotonic(1, borrow, place(window.size))
+  _carry = add_multiple(edit window, 0, divisor, 1)
+  proof factor_is_less(_carry, borrow + 1, place(window.size))
+  proof factor_is_less(borrow, _carry + 1, place(window.size))
   guess - 1
 }
 
 // Divides the top three limbs by the top two, which gives the quotient or one more than it.
 fn guess_quotient(window: [u64], divisor: [u64]) -> u64 {
+  proved require is_window(window, divisor)
+  claim (result - 1) * value_of(divisor) <= value_of(window) < (result + 1) * value_of(divisor)
+
   top = divisor.size - 1
   shift = divisor[top].leading_zeros()
   (by_high, by_low) = (shifted_limb(divisor, top, shift), shifted_limb(divisor, top - 1, shift))
@@ -135,11 +171,45 @@ fn guess_quotient(window: [u64], divisor: [u64]) -> u64 {
   middle = shifted_limb(window, top, shift)
   low = shifted_limb(window, top - 1, shift)
 
+  spec scale = 1 << shift
+  spec (w, d) = (value_of(window) * scale * radix, value_of(divisor) * scale * radix)
+  spec (w_top, d_top) = ((high * radix + middle) * radix + low, by_high * radix + by_low)
+  prove 1 <= divisor[top] * scale < radix
+  proof nothing_spills(window, divisor, scale)
+  prove w == w_top * place(top) + shifted_tail(window, top - 1, scale)
+  prove d == d_top * place(top) + shifted_tail(divisor, top - 1, scale)
+  proof tail_is_small(window, top - 1, scale)
+  proof tail_is_small(divisor, top - 1, scale)
+  proof mul_monotonic(value_of(window) + 1, value_of(divisor) * radix, scale * radix)
+  proof factor_is_less(w_top, (d_top + 1) * radix, place(top))
+  prove by_high >= 1
+
+  guess = divide_three_by_two(high, middle, low, by_high, by_low)
+  proof guess_is_close(w, d, w_top, d_top, place(top), guess)
+  proof factor_is_less((guess - 1) * value_of(divisor), value_of(window) + 1, scale * radix)
+  proof factor_is_less(value_of(window), (guess + 1) * value_of(divisor), scale * radix)
+  guess
+}
+
+// A quotient that's too large for a limb gives the largest limb.
+inline fn divide_three_by_two(high: u64, middle: u64, low: u64, by_high: u64, by_low: u64) -> u64 {
+  spec dividend = (high * radix + middle) * radix + low
+  spec divisor = by_high * radix + by_low
+
+  proved require high <= by_high
+  claim result * divisor <= dividend
+  claim result == radix - 1 or dividend < (result + 1) * divisor
+
   var guess = u64.max_value(), rest = middle.checked_add(by_high)
   if high < by_high { (guess, rest) = high.div_wide(middle, by_high) }
 
   // Once the rest has outgrown a limb, the guess times by_low can't exceed it.
   while rest is some(left) and (guess.mul_high(by_low), guess *% by_low) > (left, low) {
+    spec exact_rest = high * radix + middle - guess * by_high
+
+    invariant if rest is some(limb) { limb == exact_rest } else { exact_rest >= radix }
+    invariant guess == radix - 1 or dividend < (guess + 1) * divisor
+
     guess -= 1
     rest = left.checked_add(by_high)
   }
@@ -149,9 +219,22 @@ fn guess_quotient(window: [u64], divisor: [u64]) -> u64 {
 
 // Returns the limb that would be at this position if the magnitude were shifted left.
 inline fn shifted_limb(limbs: [u64], at: Int, shift: Int) -> u64 {
+  require at < limbs.size, 0 <= shift < 64
+  claim shifted_tail(limbs, at + 1, 1 << shift)
+    == shifted_tail(limbs, at, 1 << shift) + result * place(at + 1)
+  claim at < 0 or result >= limbs[at] * (1 << shift) % radix
+
   if at < 0 { return 0 }
-  if at == 0 or shift == 0 { return limbs[at] <<% shift }
-  (limbs[at] <<% shift) | (limbs[at - 1] >> (64 - shift))
+  joined = join_shifted(limbs[at], if at == 0 { 0 } else { limbs[at - 1] }, shift)
+  prove value_of(limbs[..at + 1]) == value_of(limbs[..at]) + limbs[at] * place(at)
+  joined
+}
+
+inline fn join_shifted(limb: u64, lower: u64, shift: Int) -> u64 {
+  require 0 <= shift < 64
+  claim result == limb * (1 << shift) % radix + lower * (1 << shift) / radix by { cases shift }
+
+  if shift == 0 { limb } else { (limb <<% shift) + (lower >> (64 - shift)) }
 }
 
 // A product is faster with the longer factor in the inner loop.
@@ -236,7 +319,7 @@ fn complement(edit limbs: [u64]) {
 
 // Returns the low and the high limb of a * b + carry.
 inline fn multiply_step(a: u64, b: u64, carry: u64) -> (u64, u64) {
-  claim result.0 + result.1 * (1 << 64) == a * b + carry
+  claim result.0 + result.1 * radix == a * b + carry
 
   low = a *% b +% carry
   (low, a.mul_high(b) + u64(low < carry))
@@ -244,7 +327,7 @@ inline fn multiply_step(a: u64, b: u64, carry: u64) -> (u64, u64) {
 
 // Returns the low and the high limb of limb + a * b + carry.
 inline fn add_step(limb: u64, a: u64, b: u64, carry: u64) -> (u64, u64) {
-  claim result.0 + result.1 * (1 << 64) == limb + a * b + carry
+  claim result.0 + result.1 * radix == limb + a * b + carry
 
   (low, high) = multiply_step(a, b, carry)
   sum = limb +% low
@@ -253,7 +336,7 @@ inline fn add_step(limb: u64, a: u64, b: u64, carry: u64) -> (u64, u64) {
 
 // Returns the low limb of limb - a * b - borrow, and what that borrows from the next.
 inline fn subtract_step(limb: u64, a: u64, b: u64, borrow: u64) -> (u64, u64) {
-  claim result.0 - result.1 * (1 << 64) == limb - a * b - borrow
+  claim result.0 - result.1 * radix == limb - a * b - borrow
 
   (low, high) = multiply_step(a, b, borrow)
   (limb -% low, high + u64(limb < low))

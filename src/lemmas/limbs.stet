@@ -27,6 +27,18 @@ proof fn places_grow(low: Int, high: Int) {
   claim place(low) <= place(high)
 }
 
+proof fn splits_at(limbs: [u64], at: Int) {
+  require 0 <= at <= limbs.size
+  claim value_of(limbs) == value_of(limbs[..at]) + value_of(limbs[at..]) * place(at)
+
+  last = limbs.size - 1
+  if at <= last {
+    splits_at(limbs[..last], at)
+    places_multiply(at, last - at)
+    prove limbs[..last][at..] == limbs[at..][..last - at] and limbs[..last][..at] == limbs[..at]
+  }
+}
+
 proof fn zeros_add_nothing(limbs: [u64], size: Int) {
   require 0 <= size <= limbs.size and every i in size..limbs.size { limbs[i] == 0 }
   claim value_of(limbs) == value_of(limbs[..size])
@@ -37,7 +49,7 @@ proof fn zeros_add_nothing(limbs: [u64], size: Int) {
 pub proof fn trimmed_is_large(limbs: [u64]) {
   require is_trimmed(limbs)
   claim limbs.size == 0 or value_of(limbs) >= place(limbs.size - 1)
-  claim limbs.size <= 1 or value_of(limbs) >= 1 << 64
+  claim limbs.size <= 1 or value_of(limbs) >= radix
 
   if limbs.size > 1 { places_grow(1, limbs.size - 1) }
 }
@@ -65,4 +77,111 @@ proof fn product_fits(a: [u64], b: [u64], size: Int) {
 
   places_multiply(a.size, b.size)
   places_grow(a.size + b.size, size)
+}
+
+// The window's quotient by the divisor fits in one limb.
+spec fn is_window(window: [u64], divisor: [u64]) -> Bool {
+  divisor.size > 0
+    and is_trimmed(divisor)
+    and window.size == divisor.size + 1
+    and value_of(window) < value_of(divisor) * radix
+}
+
+proof fn factor_is_less(a: Int, b: Int, factor: Int) {
+  require factor > 0 and a * factor < b * factor
+  claim a < b
+}
+
+proof fn splits_in_three(limbs: [u64], start: Int, end: Int) {
+  require 0 <= start <= end <= limbs.size
+  claim value_of(limbs)
+    == value_of(limbs[..start])
+      + value_of(limbs[start..end]) * place(start)
+      + value_of(limbs[end..]) * place(end)
+
+  splits_at(limbs, end)
+  splits_at(limbs[..end], start)
+}
+
+proof fn window_is_small(limbs: [u64], start: Int, end: Int, divisor: Int) {
+  require 0 <= start < end <= limbs.size and 0 <= divisor < place(end - start - 1)
+  require value_of(limbs) < divisor * place(start + 1)
+  claim value_of(limbs[start..end]) < divisor * radix and value_of(limbs[end..]) == 0
+
+  splits_in_three(limbs, start, end)
+  places_multiply(end - start - 1, start + 1)
+  mul_monotonic(divisor, place(end - start - 1), place(start + 1))
+  factor_is_less(value_of(limbs[end..]), 1, place(end))
+  factor_is_less(value_of(limbs[start..end]), divisor * radix, place(start))
+}
+
+proof fn window_changed(before: [u64], after: [u64], start: Int, end: Int, divisor: Int) {
+  require 0 <= start <= end <= before.size and after.size == before.size
+  require after[..start] == before[..start] and after[end..] == before[end..]
+  require value_of(before[end..]) == 0 and value_of(after[start..end]) < divisor
+  claim value_of(before) - value_of(after)
+    == (value_of(before[start..end]) - value_of(after[start..end])) * place(start)
+  claim value_of(after) < divisor * place(start)
+
+  splits_in_three(before, start, end)
+  splits_in_three(after, start, end)
+  mul_monotonic(value_of(after[start..end]) + 1, divisor, place(start))
+}
+
+// What the first `size` limbs are worth once the magnitude is multiplied by a power of two. It's
+// also moved up by a limb, so that a divisor of one limb has a zero below it.
+spec fn shifted_tail(limbs: [u64], size: Int, scale: Int) -> Int {
+  if size <= 0 or size > limbs.size { return 0 }
+  (value_of(limbs[..size]) * scale - limbs[size - 1] * scale / radix * place(size)) * radix
+}
+
+proof fn tail_is_small(limbs: [u64], size: Int, scale: Int) {
+  require size <= limbs.size and scale > 0 and radix % scale == 0
+  claim 0 <= shifted_tail(limbs, size, scale) < place(size + 1)
+
+  if size > 0 {
+    kept = limbs[size - 1] * scale % radix
+    below = value_of(limbs[..size - 1])
+    prove value_of(limbs[..size]) == below + limbs[size - 1] * place(size - 1)
+    prove shifted_tail(limbs, size, scale) == (below * scale + kept * place(size - 1)) * radix
+    room = radix / scale * (limbs[size - 1] * scale / radix + 1) - limbs[size - 1]
+    prove room * scale == radix - kept
+    factor_is_less(0, room, scale)
+    mul_monotonic(1, room, scale)
+    mul_monotonic(below + 1, place(size - 1), scale)
+    mul_monotonic(kept + scale, radix, place(size - 1))
+  }
+}
+
+proof fn nothing_spills(window: [u64], divisor: [u64], scale: Int) {
+  require is_window(window, divisor) and scale > 0 and radix % scale == 0
+  require divisor[divisor.size - 1] * scale < radix
+  claim shifted_tail(divisor, divisor.size, scale) == value_of(divisor) * scale * radix
+  claim shifted_tail(window, window.size, scale) == value_of(window) * scale * radix
+
+  tail_is_small(divisor, divisor.size, scale)
+  tail_is_small(window, window.size, scale)
+  mul_monotonic(value_of(window), value_of(divisor) * radix, scale)
+  prove value_of(divisor) * scale < place(divisor.size)
+  factor_is_less(window[divisor.size] * scale / radix, 1, place(window.size))
+}
+
+// Knuth's bound, for a dividend w and a divisor d whose top parts count this many units.
+proof fn guess_is_close(w: Int, d: Int, w_top: Int, d_top: Int, unit: Int, guess: Int) {
+  require unit > 0
+    and w_top * unit <= w < (w_top + 1) * unit
+    and d_top * unit <= d < (d_top + 1) * unit
+  require 0 <= w < d * radix and d_top >= radix and 0 <= guess < radix
+  require guess * d_top <= w_top and (guess == radix - 1 or w_top < (guess + 1) * d_top)
+  claim (guess - 1) * d <= w < (guess + 1) * d
+
+  if guess > 0 {
+    mul_monotonic(d, (d_top + 1) * unit, guess - 1)
+    mul_monotonic((guess - 1) * (d_top + 1), w_top, unit)
+  }
+
+  if guess < radix - 1 {
+    mul_monotonic(w_top + 1, (guess + 1) * d_top, unit)
+    mul_monotonic(d_top * unit, d, guess + 1)
+  }
 }
