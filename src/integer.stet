@@ -1,6 +1,6 @@
 // Whole numbers of any size.
 
-import ./limbs
+import ./limbs { is_trimmed, value_of }
 
 // The least Int is left out, so that negating can't overflow.
 const largest_small = 0x7fff_ffff_ffff_ffff
@@ -11,16 +11,43 @@ type Small = Int where -largest_small <= it <= largest_small
 // other has its trimmed magnitude in `limbs`, and its sign, 1 or -1, in `small`. So each number is
 // stored in only one way, and `==` compares values.
 pub type Integer { small: Small, limbs: List<u64> }
+  claim is_trimmed(@limbs)
+  claim @limbs.is_empty() or ((@small == 1 or @small == -1) and value_of(@limbs) > largest_small)
 
 Integer is Equal
 
+// The number itself, for claims, whose arithmetic is exact.
+pub spec fn Integer.value(self) -> Int {
+  if @limbs.is_empty() { @small } else if @small < 0 { -value_of(@limbs) } else { value_of(@limbs) }
+}
+
+pub spec fn absolute(n: Int) -> Int {
+  if n < 0 { -n } else { n }
+}
+
+pub spec fn is_multiple(n: Int, factor: Int) -> Bool {
+  if factor == 0 { n == 0 } else { n % factor == 0 }
+}
+
+pub proof fn equal_by_value(a: Integer, b: Integer) {
+  claim (a == b) == (a.value() == b.value())
+
+  if a.value() == b.value() { limbs.equal_by_value(a.limbs, b.limbs) }
+}
+
 pub fn Integer.new(n: Int) -> Integer {
+  claim result.value() == n
+
   if n < -largest_small { return Integer { small: -1, limbs: [1 << 63] } }
   Integer { small: n, limbs: [] }
 }
 
-// The magnitude has to be trimmed.
 fn from_magnitude(is_negative: Bool, take magnitude: List<u64>) -> Integer {
+  proved require is_trimmed(magnitude)
+  claim result.value()
+    == if is_negative { -value_of(old magnitude) } else { value_of(old magnitude) }
+
+  proof limbs.trimmed_is_large(magnitude)
   var size = 1
   if magnitude.size <= 1 and (magnitude.last() else 0) <= largest_small {
     size = Int(magnitude.pop() else 0)
@@ -31,48 +58,86 @@ fn from_magnitude(is_negative: Bool, take magnitude: List<u64>) -> Integer {
 
 // Returns none if the number doesn't fit in an Int.
 pub fn Integer.to_int(self) -> Int? {
+  claim if result is some(n) {
+    n == @value()
+  } else {
+    not (Int.min_value() <= @value() <= Int.max_value())
+  }
+
+  proof limbs.trimmed_is_large(@limbs)
+
   if @is_small() { return @small }
   if @small < 0 and @limbs.size == 1 and @limbs[0] == 1 << 63 { Int.min_value() } else { none }
 }
 
 inline fn Integer.is_small(self) -> Bool { @limbs.is_empty() }
 
-pub inline fn Integer.is_zero(self) -> Bool { @small == 0 }
+pub inline fn Integer.is_zero(self) -> Bool {
+  claim result == (@value() == 0)
+
+  @small == 0
+}
 
 // Returns -1, 0 or 1.
-pub fn Integer.sign(self) -> Int { @small.sign() }
+pub fn Integer.sign(self) -> Int {
+  claim result == @value().sign()
+
+  @small.sign()
+}
 
 // Returns -1, 0 or 1 as this number is less than, equal to or greater than the other.
 pub fn Integer.compare(self, other: Integer) -> Int {
+  claim result == (@value() - other.value()).sign()
+
   if @sign() != other.sign() { return (@sign() - other.sign()).sign() }
   if @small < 0 { other.compare_magnitude(self) } else { @compare_magnitude(other) }
 }
 
 // Compares as `compare` does, but ignores the signs.
 pub fn Integer.compare_magnitude(self, other: Integer) -> Int {
+  claim result == (absolute(@value()) - absolute(other.value())).sign()
+
   if @is_small() and other.is_small() { return (@small.abs() - other.small.abs()).sign() }
   limbs.compare(@limbs, other.limbs)
 }
 
-pub fn Integer.negate(edit self) { @small = -@small }
+pub fn Integer.negate(edit self) {
+  claim @value() == -(old self).value()
 
-pub fn Integer.negated(self) -> Integer { Integer { small: -@small, limbs: @limbs } }
+  @small = -@small
+}
 
-pub fn Integer.abs(self) -> Integer { Integer { small: @small.abs(), limbs: @limbs } }
+pub fn Integer.negated(self) -> Integer {
+  claim result.value() == -@value()
+
+  Integer { small: -@small, limbs: @limbs }
+}
+
+pub fn Integer.abs(self) -> Integer {
+  claim result.value() == absolute(@value())
+
+  Integer { small: @small.abs(), limbs: @limbs }
+}
 
 pub fn Integer.plus(self, other: Integer) -> Integer {
+  claim result.value() == @value() + other.value()
+
   var sum = copy self
   sum.add_product(Integer(1), other)
   sum
 }
 
 pub fn Integer.minus(self, other: Integer) -> Integer {
+  claim result.value() == @value() - other.value()
+
   var difference = copy self
   difference.add_product(Integer(-1), other)
   difference
 }
 
 pub fn Integer.times(self, other: Integer) -> Integer {
+  claim result.value() == @value() * other.value()
+
   var product = Integer(0)
   product.add_product(self, other)
   product
@@ -80,6 +145,8 @@ pub fn Integer.times(self, other: Integer) -> Integer {
 
 // Adds a * b in place. This is the inner step of every matrix algorithm here.
 pub inline fn Integer.add_product(edit self, a: Integer, b: Integer) {
+  claim @value() == (old self).value() + a.value() * b.value()
+
   if a.is_zero() or b.is_zero() { return }
   if @is_small() and a.is_small() and b.is_small() {
     sum = i128(a.small) * b.small + @small
@@ -93,10 +160,13 @@ pub inline fn Integer.add_product(edit self, a: Integer, b: Integer) {
 }
 
 fn Integer.add_large_product(edit self, a: Integer, b: Integer) {
+  claim @value() == (old self).value() + a.value() * b.value()
+
   // A small factor's one limb is kept on the stack.
   (a_word, b_word) = ([u64(a.small.abs())], [u64(b.small.abs())])
   a_limbs = if a.is_small() { a_word[..] } else { a.limbs[..] }
   b_limbs = if b.is_small() { b_word[..] } else { b.limbs[..] }
+  prove value_of(a_limbs) == absolute(a.value()) and value_of(b_limbs) == absolute(b.value())
   is_product_negative = (a.small < 0) != (b.small < 0)
 
   var is_negative = if @is_zero() { is_product_negative } else { @small < 0 }
@@ -115,6 +185,9 @@ pub data Division { quotient: Integer, remainder: Integer }
 // Rounds the quotient down, so the remainder is zero or has the divisor's sign.
 pub fn Integer.divide(self, divisor: Integer) -> Division {
   require not divisor.is_zero()
+  claim @value() == result.quotient.value() * divisor.value() + result.remainder.value()
+  claim 0 <= result.remainder.value() < divisor.value()
+    or divisor.value() < result.remainder.value() <= 0
 
   var division = @divide_toward_zero(divisor)
   if division.remainder.sign() == -divisor.sign() {
@@ -128,6 +201,7 @@ pub fn Integer.divide(self, divisor: Integer) -> Division {
 // Returns the whole number that's nearest to the quotient. A tie goes toward zero.
 pub fn Integer.nearest_quotient(self, divisor: Integer) -> Integer {
   require not divisor.is_zero()
+  claim 2 * absolute(@value() - result.value() * divisor.value()) <= absolute(divisor.value())
 
   var division = @divide_toward_zero(divisor)
   if division.remainder.times(Integer(2)).compare_magnitude(divisor) > 0 {
@@ -140,6 +214,7 @@ pub fn Integer.nearest_quotient(self, divisor: Integer) -> Integer {
 // Divides by a number that's known to be a factor, and panics if it isn't one.
 pub fn Integer.exact_quotient(self, factor: Integer) -> Integer {
   require not factor.is_zero()
+  claim result.value() * factor.value() == @value()
 
   division = @divide_toward_zero(factor)
   if not division.remainder.is_zero() { panic("an exact division left a remainder") }
@@ -148,6 +223,8 @@ pub fn Integer.exact_quotient(self, factor: Integer) -> Integer {
 
 // Zero is a multiple of every number, and the only multiple of zero.
 pub fn Integer.is_multiple_of(self, factor: Integer) -> Bool {
+  claim result == is_multiple(@value(), factor.value())
+
   if factor.is_zero() { @is_zero() } else { @divide_toward_zero(factor).remainder.is_zero() }
 }
 
@@ -164,6 +241,9 @@ pub fn Integer.gcd(self, other: Integer) -> Integer {
 
 fn Integer.divide_toward_zero(self, divisor: Integer) -> Division {
   require not divisor.is_zero()
+  claim @value() == result.quotient.value() * divisor.value() + result.remainder.value()
+  claim absolute(result.remainder.value()) < absolute(divisor.value())
+  claim result.remainder.value() == 0 or (result.remainder.value() < 0) == (@value() < 0)
 
   if @is_small() and divisor.is_small() {
     return Division {
@@ -183,6 +263,8 @@ fn Integer.divide_toward_zero(self, divisor: Integer) -> Division {
 }
 
 fn Integer.into_magnitude(take self) -> List<u64> {
+  claim is_trimmed(result) and value_of(result) == absolute((old self).value())
+
   is_one_word = @is_small() and not @is_zero()
   word = u64(@small.abs())
   var magnitude = take @limbs

@@ -71,6 +71,26 @@ proof fn top_limb_decides(a: [u64], b: [u64]) {
   if a[top] < b[top] { mul_monotonic(a[top] + 1, b[top], place(top)) }
 }
 
+pub proof fn equal_by_value(a: [u64], b: [u64]) {
+  require is_trimmed(a) and is_trimmed(b) and value_of(a) == value_of(b)
+  claim a == b
+
+  shorter_is_less(a, b)
+  shorter_is_less(b, a)
+  same_size_equal_by_value(a, b)
+}
+
+proof fn same_size_equal_by_value(a: [u64], b: [u64]) {
+  require a.size == b.size and value_of(a) == value_of(b)
+  claim a == b
+
+  if a.size > 0 {
+    top_limb_decides(a, b)
+    top_limb_decides(b, a)
+    same_size_equal_by_value(a[..a.size - 1], b[..a.size - 1])
+  }
+}
+
 proof fn product_fits(a: [u64], b: [u64], size: Int) {
   require a.size + b.size <= size
   claim 0 <= value_of(a) * value_of(b) < place(size)
