@@ -13,6 +13,9 @@ import ./src/lll
 import ./src/matrix
 import ./src/smith
 import ./src/systems
+import ./src/grid
+
+pub type Grid = grid.Grid
 
 pub type Integer = integer.Integer
 pub type Division = integer.Division

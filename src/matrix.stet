@@ -1,5 +1,6 @@
 // Matrices of whole numbers. Each row is a vector.
 
+import ./grid { Grid, equal_by_entries, terms }
 import ./integer { Integer }
 
 // A vector or a row didn't have the number of entries that its place called for.
@@ -13,22 +14,59 @@ pub SizeMismatch is Shown {
 
 // A matrix may have no rows or no columns, and still has a shape.
 pub type Matrix { pub readonly rows: List<List<Integer>>, pub readonly column_count: Size }
+  claim every row in @rows { row.size == @column_count }
 
 Matrix is Equal
+
+// The matrix's numbers, for claims.
+pub spec fn Matrix.grid(self) -> Grid {
+  opaque
+
+  claim result.is_sized(@rows.size, @column_count)
+  claim every i in 0..@rows.size {
+    every j in 0..@column_count { result.at(i, j) == @rows[i][j].value() }
+  }
+
+  Grid { height: @rows.size, width: @column_count, rows: @rows.map(row => row.map(n => n.value())) }
+}
+
+// A vector's numbers, as a grid of one row.
+pub spec fn as_row(entries: [Integer]) -> Grid {
+  opaque
+
+  claim result.is_sized(1, entries.size)
+  claim every j in 0..entries.size { result.at(0, j) == entries[j].value() }
+
+  Grid { height: 1, width: entries.size, rows: [entries.map(n => n.value())] }
+}
 
 pub Matrix is Shown {
   fn text(self) -> Text { "{@rows}" }
 }
 
-pub fn vector(entries: [Int]) -> List<Integer> { entries.map(n => Integer(n)) }
+pub fn vector(entries: [Int]) -> List<Integer> {
+  claim result.size == entries.size and every i, n in entries { result[i].value() == n }
+
+  entries.map(n => Integer(n))
+}
 
 // Fails unless the rows all have the same size. With no rows, there are no columns either.
 pub fn Matrix.of(rows: [List<Int>]) -> Matrix fails SizeMismatch {
+  claim succeeds == every row in rows { row.size == rows[0].size }
+  claim if succeeds {
+    result.rows.size == rows.size and every i, row in rows {
+      result.column_count == row.size and every j, n in row { result.rows[i][j].value() == n }
+    }
+  }
+
   Matrix.of_integers(rows.map(row => vector(row)))
 }
 
 // The same as `of`, for entries of any size.
 pub fn Matrix.of_integers(take rows: List<List<Integer>>) -> Matrix fails SizeMismatch {
+  claim succeeds == every row in old rows { row.size == (old rows)[0].size }
+  claim if succeeds { result.rows == old rows }
+
   column_count = rows.first()?.size else 0
   for row in rows {
     if row.size != column_count {
@@ -40,12 +78,30 @@ pub fn Matrix.of_integers(take rows: List<List<Integer>>) -> Matrix fails SizeMi
 }
 
 pub fn Matrix.zero(row_count: Size, column_count: Size) -> Matrix {
+  claim result.rows.size == row_count and result.column_count == column_count
+  claim every row in result.rows {
+    every entry in row { entry.value() == 0 }
+  }
+
   Matrix { rows: List.filled(row_count, List.filled(column_count, Integer(0))), column_count }
 }
 
 pub fn Matrix.identity(size: Size) -> Matrix {
+  claim result.grid() == Grid.identity(size)
+
   var matrix = Matrix.zero(size, size)
-  for i in 0..size { matrix.set(i, i, Integer(1)) }
+  for i in 0..size {
+    invariant matrix.rows.size == size and matrix.column_count == size
+    invariant every r in 0..size {
+      every c in 0..size {
+        matrix.rows[r][c].value() == if r == c and r < i { 1 } else { 0 }
+      }
+    }
+
+    matrix.set(i, i, Integer(1))
+  }
+
+  proof equal_by_entries(matrix.grid(), Grid.identity(size))
   matrix
 }
 
@@ -65,29 +121,89 @@ pub fn Matrix.row_range(self, start: Size, end: Size) -> Matrix {
 }
 
 pub fn Matrix.transposed(self) -> Matrix {
+  claim result.grid() == @grid().transposed()
+
   rows = List.filled_by(@column_count, column => @rows.map(row => row[column]))
-  Matrix { rows, column_count: @rows.size }
+  transposed = Matrix { rows, column_count: @rows.size }
+  proof equal_by_entries(transposed.grid(), @grid().transposed())
+  transposed
 }
 
 pub fn Matrix.times(self, other: Matrix) -> Matrix {
   require @column_count == other.rows.size
+  claim result.grid() == @grid().times(other.grid())
 
-  Matrix { rows: @rows.map(row => other.combine_rows(row)), column_count: other.column_count }
+  product = Matrix {
+    rows: @rows.map(row => other.combine_rows(row)),
+    column_count: other.column_count,
+  }
+
+  prove every i in 0..@rows.size {
+    every j in 0..other.column_count {
+      product.grid().at(i, j) == terms(@grid(), other.grid(), i, j, @column_count)
+    }
+  } by {
+    prove as_row(product.rows[i]).at(0, j)
+      == terms(as_row(@rows[i]), other.grid(), 0, j, @column_count)
+    grid.same_terms(
+      as_row(@rows[i]),
+      other.grid(),
+      0,
+      j,
+      @grid(),
+      other.grid(),
+      i,
+      j,
+      @column_count,
+    )
+  }
+
+  proof equal_by_entries(product.grid(), @grid().times(other.grid()))
+  product
 }
 
 // Multiplies the matrix by a column vector on its right.
 pub fn Matrix.times_vector(self, entries: [Integer]) -> List<Integer> {
   require entries.size == @column_count
+  claim as_row(result) == as_row(entries).times(@grid().transposed())
 
-  @rows.map(row => dot(row, entries))
+  product = @rows.map(row => dot(row, entries))
+  prove every i in 0..@rows.size {
+    as_row(product).at(0, i) == terms(as_row(entries), @grid().transposed(), 0, i, entries.size)
+  } by {
+    grid.same_terms(
+      as_row(@rows[i]),
+      as_row(entries).transposed(),
+      0,
+      0,
+      as_row(entries),
+      @grid().transposed(),
+      0,
+      i,
+      entries.size,
+    )
+  }
+
+  proof equal_by_entries(as_row(product), as_row(entries).times(@grid().transposed()))
+  product
 }
 
 // Multiplies each row by its weight and adds them up, as a row vector on the left would.
 pub fn Matrix.combine_rows(self, weights: [Integer]) -> List<Integer> {
   require weights.size == @rows.size
+  claim as_row(result) == as_row(weights).times(@grid())
 
   var total = List.filled(@column_count, Integer(0))
-  for i, weight in weights { add_multiple(edit total, weight, @rows[i]) }
+  for i, weight in weights {
+    invariant total.size == @column_count
+    invariant every j in 0..total.size {
+      total[j].value() == terms(as_row(weights), @grid(), 0, j, i)
+    }
+
+    add_multiple(edit total, weight, @rows[i])
+  }
+
+  proof equal_by_entries(as_row(total), as_row(weights).times(@grid()))
   total
 }
 
@@ -112,15 +228,24 @@ pub fn Matrix.negate_row(edit self, row: Size) {
 
 pub fn dot(a: [Integer], b: [Integer]) -> Integer {
   require a.size == b.size
+  claim result.value() == terms(as_row(a), as_row(b).transposed(), 0, 0, a.size)
 
   var total = Integer(0)
-  for i, entry in a { total.add_product(entry, b[i]) }
+  for i, entry in a {
+    invariant total.value() == terms(as_row(a), as_row(b).transposed(), 0, 0, i)
+
+    total.add_product(entry, b[i])
+  }
+
   total
 }
 
 // Adds factor * source to the target.
 pub fn add_multiple(edit target: [Integer], factor: Integer, source: [Integer]) {
   require target.size == source.size
+  claim every i in 0..target.size {
+    target[i].value() == (old target)[i].value() + factor.value() * source[i].value()
+  }
 
   if factor.is_zero() { return }
   for i, entry in source { target[i].add_product(factor, entry) }
