@@ -15,6 +15,8 @@ import ./src/smith
 import ./src/systems
 import ./src/grid
 
+pub type Step = grid.Step
+
 pub type Grid = grid.Grid
 
 pub type Integer = integer.Integer

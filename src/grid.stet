@@ -1,17 +1,12 @@
 // Matrices as mathematics has them, in which the claims are written. None of this is compiled.
 
+part lemmas/grid
+
 pub spec data Grid { height: Int, width: Int, rows: List<List<Int>> }
+  where width >= 0 and rows.size == height and every row in rows { row.size == width }
 
 pub spec fn Grid.is_sized(self, height: Int, width: Int) -> Bool {
-  @height == height and @width == width and @is_rectangle()
-}
-
-pub spec fn Grid.is_rectangle(self) -> Bool {
-  opaque
-
-  claim if result { @height >= 0 and @width >= 0 }
-
-  @width >= 0 and @rows.size == @height and every row in @rows { row.size == @width }
+  @height == height and @width == width
 }
 
 // It's zero outside the grid.
@@ -21,24 +16,27 @@ pub spec fn Grid.at(self, i: Int, j: Int) -> Int {
   if 0 <= i < @rows.size and 0 <= j < @rows[i].size { @rows[i][j] } else { 0 }
 }
 
-pub spec fn Grid.identity(size: Int) -> Grid {
+pub spec fn identity_grid(size: Int) -> Grid {
   opaque
 
   claim if size >= 0 { result.is_sized(size, size) }
   claim every i in 0..size {
-    every j in 0..size {
-      result.at(i, j) == if i == j { 1 } else { 0 }
-    }
+    every j in 0..size { result.at(i, j) == identity_entry(i, j) }
   }
 
-  rows = range_list(0, size).map(i => range_list(0, size).map(j => if i == j { 1 } else { 0 }))
+  if size < 0 { return Grid { height: 0, width: 0, rows: [] } }
+  rows = range_list(0, size).map(i => range_list(0, size).map(j => identity_entry(i, j)))
   Grid { height: size, width: size, rows }
+}
+
+pub spec fn identity_entry(i: Int, j: Int) -> Int {
+  if i == j { 1 } else { 0 }
 }
 
 pub spec fn Grid.transposed(self) -> Grid {
   opaque
 
-  claim if @is_rectangle() { result.is_sized(@width, @height) }
+  claim result.is_sized(@width, @height)
   claim every i in 0..@width {
     every j in 0..@height { result.at(i, j) == @at(j, i) }
   }
@@ -50,7 +48,7 @@ pub spec fn Grid.transposed(self) -> Grid {
 pub spec fn Grid.times(self, other: Grid) -> Grid {
   opaque
 
-  claim if @is_rectangle() and other.is_rectangle() { result.is_sized(@height, other.width) }
+  claim result.is_sized(@height, other.width)
   claim every i in 0..@height {
     every j in 0..other.width { result.at(i, j) == terms(self, other, i, j, @width) }
   }
@@ -65,32 +63,53 @@ pub spec fn terms(a: Grid, b: Grid, i: Int, j: Int, n: Int) -> Int {
   if n <= 0 { 0 } else { terms(a, b, i, j, n - 1) + a.at(i, n - 1) * b.at(n - 1, j) }
 }
 
-pub proof fn equal_by_entries(a: Grid, b: Grid) {
-  require a.is_rectangle() and b.is_sized(a.height, a.width)
-  require every i in 0..a.height {
-    every j in 0..a.width { a.at(i, j) == b.at(i, j) }
-  }
+pub spec fn are_inverses(a: Grid, b: Grid) -> Bool {
+  a.is_sized(a.height, a.height)
+    and b.is_sized(a.height, a.height)
+    and a.times(b) == identity_grid(a.height)
+    and b.times(a) == identity_grid(a.height)
+}
 
-  claim a == b
+// A row operation. `add` has the target row, the factor and the source row.
+pub spec type Step = add(Int, Int, Int) | swap(Int, Int) | negate(Int)
 
-  prove every i in 0..a.height { a.rows[i] == b.rows[i] } by {
-    prove every j in 0..a.width { a.at(i, j) == a.rows[i][j] and b.at(i, j) == b.rows[i][j] }
+pub spec fn Step.fits(self, height: Int) -> Bool {
+  match self {
+    :add(target, _, source) => 0 <= target < height and 0 <= source < height and target != source
+    :swap(first, second) => 0 <= first < height and 0 <= second < height
+    :negate(row) => 0 <= row < height
   }
 }
 
-pub proof fn same_terms(
-  a: Grid,
-  b: Grid,
-  i: Int,
-  j: Int,
-  c: Grid,
-  d: Grid,
-  r: Int,
-  s: Int,
-  n: Int,
-) {
-  require every k in 0..n { a.at(i, k) * b.at(k, j) == c.at(r, k) * d.at(k, s) }
-  claim terms(a, b, i, j, n) == terms(c, d, r, s, n)
+pub spec fn Step.undone(self) -> Step {
+  if self is :add(target, factor, source) { :add(target, -factor, source) } else { self }
+}
 
-  if n > 0 { same_terms(a, b, i, j, c, d, r, s, n - 1) }
+pub spec fn Step.transposed(self) -> Step {
+  if self is :add(target, factor, source) { :add(source, factor, target) } else { self }
+}
+
+pub spec fn Grid.after(self, step: Step) -> Grid {
+  opaque
+
+  claim result.is_sized(@height, @width)
+  claim every i in 0..@height {
+    every j in 0..@width { result.at(i, j) == @entry_after(step, i, j) }
+  }
+
+  rows = range_list(0, @height).map(i => range_list(0, @width).map(j => @entry_after(step, i, j)))
+  Grid { ..self, rows }
+}
+
+pub spec fn Grid.entry_after(self, step: Step, i: Int, j: Int) -> Int {
+  match step {
+    :add(target, factor, source) => if i == target {
+      @at(i, j) + factor * @at(source, j)
+    } else {
+      @at(i, j)
+    }
+    :swap(first, second) =>
+      @at(if i == first { second } else if i == second { first } else { i }, j)
+    :negate(row) => if i == row { -@at(i, j) } else { @at(i, j) }
+  }
 }

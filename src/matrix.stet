@@ -1,6 +1,6 @@
 // Matrices of whole numbers. Each row is a vector.
 
-import ./grid { Grid, equal_by_entries, terms }
+import ./grid { Grid, equal_by_entries, identity_grid, terms }
 import ./integer { Integer }
 
 // A vector or a row didn't have the number of entries that its place called for.
@@ -87,7 +87,7 @@ pub fn Matrix.zero(row_count: Size, column_count: Size) -> Matrix {
 }
 
 pub fn Matrix.identity(size: Size) -> Matrix {
-  claim result.grid() == Grid.identity(size)
+  claim result.grid() == identity_grid(size)
 
   var matrix = Matrix.zero(size, size)
   for i in 0..size {
@@ -101,7 +101,7 @@ pub fn Matrix.identity(size: Size) -> Matrix {
     matrix.set(i, i, Integer(1))
   }
 
-  proof equal_by_entries(matrix.grid(), Grid.identity(size))
+  proof equal_by_entries(matrix.grid(), identity_grid(size))
   matrix
 }
 
@@ -210,20 +210,26 @@ pub fn Matrix.combine_rows(self, weights: [Integer]) -> List<Integer> {
 // Adds factor * the source row to the target row.
 pub fn Matrix.add_row_multiple(edit self, target: Size, factor: Integer, source: Size) {
   require target < @rows.size, source < @rows.size, target != source
+  claim @grid() == (old self).grid().after(:add(target, factor.value(), source))
 
   @rows.edit_two(target, source, (edit to, edit from) => add_multiple(edit to, factor, from))
+  proof equal_by_entries(@grid(), (old self).grid().after(:add(target, factor.value(), source)))
 }
 
 pub fn Matrix.swap_rows(edit self, first: Size, second: Size) {
   require first < @rows.size, second < @rows.size
+  claim @grid() == (old self).grid().after(:swap(first, second))
 
   @rows.swap(first, second)
+  proof equal_by_entries(@grid(), (old self).grid().after(:swap(first, second)))
 }
 
 pub fn Matrix.negate_row(edit self, row: Size) {
   require row < @rows.size
+  claim @grid() == (old self).grid().after(:negate(row))
 
-  for edit entry in @rows[row] { entry.negate() }
+  negate_all(edit @rows[row])
+  proof equal_by_entries(@grid(), (old self).grid().after(:negate(row)))
 }
 
 pub fn dot(a: [Integer], b: [Integer]) -> Integer {
@@ -249,4 +255,10 @@ pub fn add_multiple(edit target: [Integer], factor: Integer, source: [Integer]) 
 
   if factor.is_zero() { return }
   for i, entry in source { target[i].add_product(factor, entry) }
+}
+
+fn negate_all(edit entries: [Integer]) {
+  claim every i in 0..entries.size { entries[i].value() == -(old entries)[i].value() }
+
+  for edit entry in entries { entry.negate() }
 }
