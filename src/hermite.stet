@@ -15,6 +15,8 @@ pub type Hermite {
 }
 
 pub fn Hermite.of(matrix: Matrix) -> Hermite {
+  claim result.transform.turns(matrix.grid(), result.form.grid())
+
   var work = Elimination(matrix)
   pivot_columns = reduce(edit work)
   Hermite { form: work.matrix, transform: work.transform(), pivot_columns }
@@ -39,6 +41,8 @@ pub fn same_lattice(a: Matrix, b: Matrix) -> Bool fails SizeMismatch {
 // Bachem do, this takes in a row at a time, and keeps the rows so far in Hermite form, whose
 // entries are bounded by the input's minors.
 pub fn reduce(edit work: Elimination) -> List<Size> {
+  claim work.origin() == (old work).origin()
+
   var pivots = List<Size>()
   for row in 0..work.matrix.rows.size {
     first_changed = absorb_row(edit work, edit pivots, row)
@@ -51,6 +55,8 @@ pub fn reduce(edit work: Elimination) -> List<Size> {
 // Merges a row into the pivots' rows, so that it either vanishes or moves up with a new pivot.
 // Returns the number of rows at the top that it left alone.
 fn absorb_row(edit work: Elimination, edit pivots: List<Size>, row: Size) -> Size {
+  claim work.origin() == (old work).origin()
+
   var first_changed = pivots.size, above: Size = 0
   for column in 0..work.matrix.column_count {
     if work.matrix.rows[row][column].is_zero() { continue }
@@ -72,6 +78,8 @@ fn absorb_row(edit work: Elimination, edit pivots: List<Size>, row: Size) -> Siz
 // Clears the row's entry in a pivot's column by Euclid's algorithm, which leaves the greatest
 // common divisor as the pivot. Returns whether the pivot's row changed.
 fn clear_entry(edit work: Elimination, row: Size, column: Size, pivot_row: Size) -> Bool {
+  claim work.origin() == (old work).origin()
+
   var has_changed = false
   loop {
     factor = work.matrix.rows[row][column].nearest_quotient(work.matrix.rows[pivot_row][column])
@@ -88,6 +96,8 @@ fn clear_entry(edit work: Elimination, row: Size, column: Size, pivot_row: Size)
 // Brings the entries above each pivot into range, from the first pivot whose row has changed. It
 // works upward, so that it only subtracts rows that are already reduced.
 fn reduce_above_pivots(edit work: Elimination, pivots: [Size], first_changed: Size) {
+  claim work.origin() == (old work).origin()
+
   for row in reverse 0..pivots.size {
     for below in max(row + 1, first_changed)..pivots.size {
       column = pivots[below]

@@ -19,10 +19,14 @@ pub DependentRow is Shown {
 pub type ReducedBasis { pub readonly basis: Matrix, pub readonly transform: Transform }
 
 pub fn ReducedBasis.of(matrix: Matrix, delta: Delta) -> ReducedBasis fails DependentRow {
+  claim if succeeds { result.transform.turns(matrix.grid(), result.basis.grid()) }
+
   var work = Elimination(matrix), gram = GramSchmidt {}, row: Size = 0
 
   // The rows before `row` are reduced.
   while row < work.matrix.rows.size {
+    invariant work.origin() == matrix.grid()
+
     if row == gram.scaled.size { gram.add_next_row(work.matrix) }
     if row > 0 {
       shorten(edit work, edit gram, row, row - 1)
@@ -33,7 +37,11 @@ pub fn ReducedBasis.of(matrix: Matrix, delta: Delta) -> ReducedBasis fails Depen
         continue
       }
 
-      for earlier in reverse 0..row - 1 { shorten(edit work, edit gram, row, earlier) }
+      for earlier in reverse 0..row - 1 {
+        invariant work.origin() == matrix.grid()
+
+        shorten(edit work, edit gram, row, earlier)
+      }
     }
 
     row += 1
@@ -44,6 +52,8 @@ pub fn ReducedBasis.of(matrix: Matrix, delta: Delta) -> ReducedBasis fails Depen
 
 // Subtracts the multiple of an earlier row that leaves the row's coefficient on it at most a half.
 fn shorten(edit work: Elimination, edit gram: GramSchmidt, row: Size, earlier: Size) {
+  claim work.origin() == (old work).origin()
+
   factor = gram.scaled[row][earlier].nearest_quotient(gram.volumes[earlier + 1])
   if factor.is_zero() { return }
   work.subtract(row, factor, earlier)

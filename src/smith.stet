@@ -1,6 +1,7 @@
 // The Smith normal form.
 
 import ./elimination { Elimination, History, Transform }
+import ./grid { Grid }
 import ./hermite
 import ./integer { Integer }
 import ./matrix { Matrix }
@@ -16,12 +17,26 @@ pub type Smith {
   pub readonly invariant_factors: List<Integer>,
 }
 
+pub spec fn Smith.comes_from(self, a: Grid) -> Bool {
+  a.is_sized(@left.matrix.rows.size, @right.matrix.rows.size)
+    and @left.matrix.grid().times(a).times(@right.matrix.grid()) == @form.grid()
+    and @left.inverse.grid().times(@form.grid()).times(@right.inverse.grid()) == a
+}
+
 // Takes the Hermite forms of the rows and of the columns in turn, which leads to a diagonal matrix
 // and keeps the entries from growing on the way.
 pub fn Smith.of(matrix: Matrix) -> Smith {
+  claim result.comes_from(matrix.grid())
+
   var work = Elimination(matrix), columns = History(matrix.column_count), is_transposed = false
   var rank: Size = 0
+  proof grid.identity_changes_nothing(matrix.grid())
+  proof grid.transposes_back(matrix.grid())
   loop {
+    invariant columns.column_inverse().height == work.matrix.column_count
+    invariant work.origin().times(columns.column_inverse())
+      == if is_transposed { matrix.grid().transposed() } else { matrix.grid() }
+
     rank = hermite.reduce(edit work).size
     if is_diagonal(work.matrix) and not mix_unordered_pairs(edit work, rank) { break }
     work.transpose(edit columns)
@@ -29,10 +44,13 @@ pub fn Smith.of(matrix: Matrix) -> Smith {
   }
 
   if is_transposed { work.transpose(edit columns) }
+  (left, right) = (work.transform(), columns.column_transform())
+  proof grid.regroups(left.matrix.grid(), matrix.grid(), right.matrix.grid())
+  proof grid.inverse_undoes(right.inverse.grid(), right.matrix.grid(), work.origin())
   Smith {
     form: work.matrix,
-    left: work.transform(),
-    right: columns.column_transform(),
+    left,
+    right,
     invariant_factors: List.filled_by(rank, i => work.matrix.rows[i][i]),
   }
 }
@@ -50,6 +68,8 @@ fn is_diagonal(matrix: Matrix) -> Bool {
 // multiple. Those cost the same for many pairs as for one, so this takes all that it can without
 // using a row twice. Returns whether there were any.
 fn mix_unordered_pairs(edit work: Elimination, rank: Size) -> Bool {
+  claim work.origin() == (old work).origin()
+
   var is_paired = List.filled(rank, false)
   for i in 0..rank {
     if is_paired[i] { continue }
