@@ -1,6 +1,10 @@
 // The Hermite normal form, by rows.
 
+part lemmas/hermite
+
 import ./elimination { Elimination, Transform }
+import ./grid { Grid }
+import ./hermite_rule { is_echelon, is_hermite_form, is_in_range, is_reduced, is_zero_before }
 import ./matrix { Matrix, SizeMismatch }
 
 // transform.matrix * the input = form.
@@ -13,6 +17,7 @@ pub type Hermite {
   pub readonly transform: Transform,
   pub readonly pivot_columns: List<Size>,
 }
+  claim is_hermite_form(@form.grid(), @pivot_columns)
 
 pub fn Hermite.of(matrix: Matrix) -> Hermite {
   claim result.transform.turns(matrix.grid(), result.form.grid())
@@ -42,9 +47,14 @@ pub fn same_lattice(a: Matrix, b: Matrix) -> Bool fails SizeMismatch {
 // entries are bounded by the input's minors.
 pub fn reduce(edit work: Elimination) -> List<Size> {
   claim work.origin() == (old work).origin()
+  claim is_hermite_form(work.matrix.grid(), result)
 
   var pivots = List<Size>()
   for row in 0..work.matrix.rows.size {
+    invariant work.origin() == (old work).origin()
+    invariant is_echelon(work.matrix.grid(), pivots, row)
+    invariant is_reduced(work.matrix.grid(), pivots, pivots.size)
+
     first_changed = absorb_row(edit work, edit pivots, row)
     reduce_above_pivots(edit work, pivots, first_changed)
   }
@@ -55,17 +65,45 @@ pub fn reduce(edit work: Elimination) -> List<Size> {
 // Merges a row into the pivots' rows, so that it either vanishes or moves up with a new pivot.
 // Returns the number of rows at the top that it left alone.
 fn absorb_row(edit work: Elimination, edit pivots: List<Size>, row: Size) -> Size {
+  proved require row < work.matrix.rows.size and is_echelon(work.matrix.grid(), pivots, row)
+  proved require is_reduced(work.matrix.grid(), pivots, pivots.size)
   claim work.origin() == (old work).origin()
+  claim is_echelon(work.matrix.grid(), pivots, row + 1)
+  claim is_reduced(work.matrix.grid(), pivots, result)
 
   var first_changed = pivots.size, above: Size = 0
   for column in 0..work.matrix.column_count {
+    invariant work.origin() == (old work).origin() and pivots == old pivots
+    invariant is_echelon(work.matrix.grid(), pivots, row)
+    invariant is_reduced(work.matrix.grid(), pivots, first_changed)
+    invariant is_zero_before(work.matrix.grid(), row, column)
+    invariant above <= pivots.size and every i in 0..above { pivots[i] < column }
+
     if work.matrix.rows[row][column].is_zero() { continue }
-    while above < pivots.size and pivots[above] < column { above += 1 }
+    while above < pivots.size and pivots[above] < column {
+      invariant above <= pivots.size and every i in 0..above { pivots[i] < column }
+
+      above += 1
+    }
 
     if above == pivots.size or pivots[above] != column {
       if work.matrix.rows[row][column].sign() < 0 { work.negate(row) }
-      for i in reverse above..row { work.swap(i, i + 1) }
+      prove is_echelon(work.matrix.grid(), pivots, row)
+      prove is_reduced(work.matrix.grid(), pivots, first_changed)
+      prove is_zero_before(work.matrix.grid(), row, column)
+        and work.matrix.grid().at(row, column) > 0
+      spec before = work.matrix.grid()
+      move_up(edit work, row, above)
       pivots.insert(above, column)
+      proof pivot_is_inserted(
+        before,
+        work.matrix.grid(),
+        old pivots,
+        pivots,
+        row,
+        above,
+        first_changed,
+      )
       return min(first_changed, above)
     }
 
@@ -75,13 +113,47 @@ fn absorb_row(edit work: Elimination, edit pivots: List<Size>, row: Size) -> Siz
   first_changed
 }
 
+// Moves a row up, and keeps the others in order.
+fn move_up(edit work: Elimination, from: Size, to: Size) {
+  proved require to <= from < work.matrix.rows.size
+  claim work.origin() == (old work).origin()
+  claim has_moved_up((old work).matrix.grid(), work.matrix.grid(), from, to)
+
+  for i in reverse to..from {
+    invariant work.origin() == (old work).origin()
+    invariant has_moved_up((old work).matrix.grid(), work.matrix.grid(), from, i)
+
+    work.swap(i, i + 1)
+  }
+}
+
 // Clears the row's entry in a pivot's column by Euclid's algorithm, which leaves the greatest
 // common divisor as the pivot. Returns whether the pivot's row changed.
 fn clear_entry(edit work: Elimination, row: Size, column: Size, pivot_row: Size) -> Bool {
+  spec before = (old work).matrix.grid()
+
+  proved require pivot_row < row < before.height and column < before.width
+  proved require before.at(pivot_row, column) > 0
+  proved require is_zero_before(before, row, column) and is_zero_before(before, pivot_row, column)
   claim work.origin() == (old work).origin()
+  claim differs_only_in(before, work.matrix.grid(), row, if result { pivot_row } else { row })
+  claim is_zero_before(work.matrix.grid(), row, column + 1)
+  claim is_zero_before(work.matrix.grid(), pivot_row, column)
+  claim work.matrix.grid().at(pivot_row, column) > 0
 
   var has_changed = false
   loop {
+    invariant work.origin() == (old work).origin()
+    invariant differs_only_in(
+      before,
+      work.matrix.grid(),
+      row,
+      if has_changed { pivot_row } else { row },
+    )
+    invariant is_zero_before(work.matrix.grid(), row, column)
+    invariant is_zero_before(work.matrix.grid(), pivot_row, column)
+    invariant work.matrix.grid().at(pivot_row, column) != 0
+
     factor = work.matrix.rows[row][column].nearest_quotient(work.matrix.rows[pivot_row][column])
     work.subtract(row, factor, pivot_row)
     if work.matrix.rows[row][column].is_zero() { break }
@@ -96,14 +168,49 @@ fn clear_entry(edit work: Elimination, row: Size, column: Size, pivot_row: Size)
 // Brings the entries above each pivot into range, from the first pivot whose row has changed. It
 // works upward, so that it only subtracts rows that are already reduced.
 fn reduce_above_pivots(edit work: Elimination, pivots: [Size], first_changed: Size) {
+  proved require is_echelon(work.matrix.grid(), pivots, pivots.size)
+  proved require is_reduced(work.matrix.grid(), pivots, first_changed)
   claim work.origin() == (old work).origin()
+  claim is_echelon(work.matrix.grid(), pivots, pivots.size)
+  claim is_reduced(work.matrix.grid(), pivots, pivots.size)
+  claim are_same_from((old work).matrix.grid(), work.matrix.grid(), pivots.size)
 
   for row in reverse 0..pivots.size {
-    for below in max(row + 1, first_changed)..pivots.size {
-      column = pivots[below]
-      if work.matrix.rows[row][column].is_zero() { continue }
-      division = work.matrix.rows[row][column].divide(work.matrix.rows[below][column])
-      work.subtract(row, division.quotient, below)
+    invariant work.origin() == (old work).origin()
+    invariant are_same_from((old work).matrix.grid(), work.matrix.grid(), pivots.size)
+    invariant is_echelon(work.matrix.grid(), pivots, pivots.size)
+    invariant every k in 0..pivots.size {
+      every i in 0..k {
+        if i >= row or k < first_changed { is_in_range(work.matrix.grid(), i, k, pivots[k]) }
+      }
     }
+
+    reduce_row(edit work, pivots, row, max(row + 1, first_changed))
+  }
+}
+
+// Brings one row's entries into range, above the pivots from `start` on.
+inline fn reduce_row(edit work: Elimination, pivots: [Size], row: Size, start: Size) {
+  spec before = (old work).matrix.grid()
+
+  proved require row < start <= pivots.size and is_echelon(before, pivots, pivots.size)
+  proved require every k in row + 1..start { is_in_range(before, row, k, pivots[k]) }
+  claim work.origin() == (old work).origin()
+  claim differs_only_in(before, work.matrix.grid(), row, row)
+  claim every j in 0..pivots[row] + 1 { work.matrix.grid().at(row, j) == before.at(row, j) }
+  claim every k in row + 1..pivots.size { is_in_range(work.matrix.grid(), row, k, pivots[k]) }
+
+  for below in start..pivots.size {
+    invariant work.origin() == (old work).origin()
+    invariant differs_only_in(before, work.matrix.grid(), row, row)
+    invariant every j in 0..pivots[row] + 1 { work.matrix.grid().at(row, j) == before.at(row, j) }
+    invariant every k in row + 1..below { is_in_range(work.matrix.grid(), row, k, pivots[k]) }
+
+    column = pivots[below]
+    if work.matrix.rows[row][column].is_zero() { continue }
+    division = work.matrix.rows[row][column].divide(work.matrix.rows[below][column])
+    spec earlier = work.matrix.grid()
+    work.subtract(row, division.quotient, below)
+    prove every j in 0..column { work.matrix.grid().at(row, j) == earlier.at(row, j) }
   }
 }

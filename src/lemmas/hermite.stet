@@ -1,0 +1,52 @@
+// How each stage of the reduction changes the matrix.
+
+part of hermite
+
+spec fn differs_only_in(before: Grid, after: Grid, first_row: Int, second_row: Int) -> Bool {
+  after.is_sized(before.height, before.width) and every i in 0..before.height {
+    every j in 0..before.width {
+      i == first_row or i == second_row or after.at(i, j) == before.at(i, j)
+    }
+  }
+}
+
+spec fn are_same_from(before: Grid, after: Grid, row: Int) -> Bool {
+  after.is_sized(before.height, before.width) and every i in row..before.height {
+    every j in 0..before.width { after.at(i, j) == before.at(i, j) }
+  }
+}
+
+spec fn has_moved_up(before: Grid, after: Grid, from: Int, to: Int) -> Bool {
+  after.is_sized(before.height, before.width) and every i in 0..before.height {
+    every j in 0..before.width {
+      after.at(i, j)
+        == before.at(if i == to { from } else if to < i <= from { i - 1 } else { i }, j)
+    }
+  }
+}
+
+proof fn pivot_is_inserted(
+  before: Grid,
+  after: Grid,
+  pivots: [Size],
+  more: [Size],
+  from: Int,
+  to: Int,
+  count: Int,
+) {
+  require 0 <= to <= pivots.size and from < before.height and has_moved_up(before, after, from, to)
+  require is_echelon(before, pivots, from) and is_reduced(before, pivots, count)
+  require more.size == pivots.size + 1
+  require every k in 0..more.size {
+    k == to or more[k] == pivots[if k < to { k } else { k - 1 }]
+  }
+
+  require every k in 0..pivots.size {
+    if k < to { pivots[k] < more[to] } else { pivots[k] > more[to] }
+  }
+
+  require more[to] < before.width
+    and before.at(from, more[to]) > 0
+    and is_zero_before(before, from, more[to])
+  claim is_echelon(after, more, from + 1) and is_reduced(after, more, min(count, to))
+}
