@@ -33,6 +33,22 @@ pub spec fn identity_entry(i: Int, j: Int) -> Int {
   if i == j { 1 } else { 0 }
 }
 
+// The part whose top left corner is at (row, column). It has zeros wherever it sticks out.
+pub spec fn Grid.block(self, row: Int, column: Int, height: Int, width: Int) -> Grid {
+  opaque
+
+  claim if height >= 0 and width >= 0 { result.is_sized(height, width) }
+  claim every i in 0..height {
+    every j in 0..width { result.at(i, j) == @at(row + i, column + j) }
+  }
+
+  if height < 0 or width < 0 { return self }
+  rows = range_list(0, height).map(i => range_list(0, width).map(j => @at(row + i, column + j)))
+  Grid { height, width, rows }
+}
+
+pub spec fn Grid.top(self, height: Int) -> Grid { @block(0, 0, height, @width) }
+
 pub spec fn Grid.transposed(self) -> Grid {
   opaque
 
@@ -69,6 +85,18 @@ pub spec fn are_inverses(a: Grid, b: Grid) -> Bool {
     and a.times(b) == identity_grid(a.height)
     and b.times(a) == identity_grid(a.height)
 }
+
+// Each row of `sums` adds up the rows of `parts`, with the same row of `weights`.
+pub spec fn combines(weights: Grid, parts: Grid, sums: Grid) -> Bool {
+  weights.width == parts.height and weights.times(parts) == sums
+}
+
+// Each row of a is a whole-number combination of the rows of b.
+pub spec fn is_within(a: Grid, b: Grid) -> Bool {
+  any weights: Grid { combines(weights, b, a) }
+}
+
+pub spec fn have_same_lattice(a: Grid, b: Grid) -> Bool { is_within(a, b) and is_within(b, a) }
 
 // A row operation. `add` has the target row, the factor and the source row.
 pub spec type Step = add(Int, Int, Int) | swap(Int, Int) | negate(Int)

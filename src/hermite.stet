@@ -3,7 +3,7 @@
 part lemmas/hermite
 
 import ./elimination { Elimination, Transform }
-import ./grid { Grid }
+import ./grid { Grid, have_same_lattice }
 import ./hermite_rule { is_echelon, is_hermite_form, is_in_range, is_reduced, is_zero_before }
 import ./matrix { Matrix, SizeMismatch }
 
@@ -20,24 +20,45 @@ pub type Hermite {
   claim is_hermite_form(@form.grid(), @pivot_columns)
 
 pub fn Hermite.of(matrix: Matrix) -> Hermite {
+  claim have_same_lattice(matrix.grid(), result.form.grid())
+
   claim result.transform.turns(matrix.grid(), result.form.grid())
 
   var work = Elimination(matrix)
   pivot_columns = reduce(edit work)
-  Hermite { form: work.matrix, transform: work.transform(), pivot_columns }
+  transform = work.transform()
+  proof elimination.keeps_lattice(transform, matrix.grid(), work.matrix.grid())
+  Hermite { form: work.matrix, transform, pivot_columns }
 }
 
 pub fn Hermite.rank(self) -> Size { @pivot_columns.size }
 
 // Returns the form without its zero rows, which is the same for all matrices with this lattice.
-pub fn Hermite.basis(self) -> Matrix { @form.row_range(0, @rank()) }
+pub fn Hermite.basis(self) -> Matrix {
+  claim result.grid() == @form.grid().top(@pivot_columns.size)
+
+  @form.row_range(0, @rank())
+}
 
 pub fn same_lattice(a: Matrix, b: Matrix) -> Bool fails SizeMismatch {
+  claim succeeds == (a.column_count == b.column_count)
+  claim if succeeds { result == have_same_lattice(a.grid(), b.grid()) }
+
   if a.column_count != b.column_count {
     fail SizeMismatch { expected: a.column_count, found: b.column_count }
   }
 
-  Hermite.of(a).basis() == Hermite.of(b).basis()
+  (h, k) = (Hermite.of(a), Hermite.of(b))
+  proof hermite_rule.forms_decide(
+    a.grid(),
+    h.form.grid(),
+    h.pivot_columns,
+    b.grid(),
+    k.form.grid(),
+    k.pivot_columns,
+  )
+  proof matrix.equal_by_grid(h.basis(), k.basis())
+  h.basis() == k.basis()
 }
 
 // Brings the matrix to Hermite form, and returns the columns of its pivots.

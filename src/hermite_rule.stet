@@ -1,6 +1,8 @@
 // What it means to be in Hermite form. None of this is compiled.
 
-import ./grid { Grid }
+part lemmas/hermite_rule
+
+import ./grid { Grid, combines, have_same_lattice, is_within }
 
 // A row's pivot is its first entry that isn't zero, and `pivots` has their columns.
 pub spec fn is_hermite_form(form: Grid, pivots: [Size]) -> Bool {

@@ -30,6 +30,19 @@ pub spec fn Matrix.grid(self) -> Grid {
   Grid { height: @rows.size, width: @column_count, rows: @rows.map(row => row.map(n => n.value())) }
 }
 
+pub proof fn equal_by_grid(a: Matrix, b: Matrix) {
+  claim (a == b) == (a.grid() == b.grid())
+
+  if a.grid() == b.grid() {
+    prove every i in 0..a.rows.size { a.rows[i] == b.rows[i] } by {
+      prove every j in 0..a.column_count { a.rows[i][j] == b.rows[i][j] } by {
+        prove a.grid().at(i, j) == b.grid().at(i, j)
+        integer.equal_by_value(a.rows[i][j], b.rows[i][j])
+      }
+    }
+  }
+}
+
 // A vector's numbers, as a grid of one row.
 pub spec fn as_row(entries: [Integer]) -> Grid {
   opaque
@@ -116,8 +129,11 @@ pub fn Matrix.set(edit self, row: Size, column: Size, take entry: Integer) {
 // Returns the rows from `start` up to, but not including, `end`.
 pub fn Matrix.row_range(self, start: Size, end: Size) -> Matrix {
   require start <= end <= @rows.size
+  claim result.grid() == @grid().block(start, 0, end - start, @column_count)
 
-  Matrix { rows: copy @rows[start..end], column_count: @column_count }
+  range = Matrix { rows: copy @rows[start..end], column_count: @column_count }
+  proof equal_by_entries(range.grid(), @grid().block(start, 0, end - start, @column_count))
+  range
 }
 
 pub fn Matrix.transposed(self) -> Matrix {

@@ -67,6 +67,13 @@ pub proof fn only_term(a: Grid, b: Grid, i: Int, j: Int, n: Int, only: Int) {
   if n > 0 { only_term(a, b, i, j, n - 1, only) }
 }
 
+pub proof fn zero_terms(a: Grid, b: Grid, i: Int, j: Int, start: Int, end: Int) {
+  require 0 <= start <= end and every k in start..end { a.at(i, k) == 0 or b.at(k, j) == 0 }
+  claim terms(a, b, i, j, end) == terms(a, b, i, j, start)
+
+  if start < end { zero_terms(a, b, i, j, start, end - 1) }
+}
+
 pub proof fn identity_changes_nothing(a: Grid) {
   claim identity_grid(a.height).times(a) == a and a.times(identity_grid(a.width)) == a
 
@@ -232,4 +239,17 @@ pub proof fn steps_keep_inverses(forward: Grid, backward: Grid, step: Step) {
   regroups(forward, backward.transposed(), undoing)
   identity_changes_nothing(undoing)
   step_is_undone(identity, step.undone())
+}
+
+pub proof fn within_is_transitive(a: Grid, b: Grid, c: Grid) {
+  claim if is_within(a, b) and is_within(b, c) { is_within(a, c) }
+
+  prove every first: Grid {
+    every second: Grid {
+      if combines(first, b, a) and combines(second, c, b) { is_within(a, c) }
+    }
+  } by {
+    regroups(first, second, c)
+    prove combines(first.times(second), c, a)
+  }
 }
