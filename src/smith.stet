@@ -3,7 +3,7 @@
 import ./elimination { Elimination, History, Transform }
 import ./grid { Grid }
 import ./hermite
-import ./integer { Integer }
+import ./integer { Integer, is_multiple }
 import ./matrix { Matrix }
 
 // left.matrix * the input * right.matrix = form.
@@ -15,6 +15,23 @@ pub type Smith {
   pub readonly left: Transform,
   pub readonly right: Transform,
   pub readonly invariant_factors: List<Integer>,
+}
+  claim is_smith_form(@form.grid(), @invariant_factors.size)
+  claim every i, factor in @invariant_factors { factor.value() == @form.grid().at(i, i) }
+
+pub spec fn is_smith_form(form: Grid, rank: Int) -> Bool {
+  0 <= rank <= min(form.height, form.width)
+    and (every i in 0..form.height {
+      every j in 0..form.width {
+        if i == j and i < rank { form.at(i, j) > 0 } else { form.at(i, j) == 0 }
+      }
+    })
+    and divides_next(form, rank)
+}
+
+// Each of the first `count` diagonal entries is a multiple of the one before.
+pub spec fn divides_next(form: Grid, count: Int) -> Bool {
+  every i in 1..count { is_multiple(form.at(i, i), form.at(i - 1, i - 1)) }
 }
 
 pub spec fn Smith.comes_from(self, a: Grid) -> Bool {
@@ -37,13 +54,20 @@ pub fn Smith.of(matrix: Matrix) -> Smith {
     invariant work.origin().times(columns.column_inverse())
       == if is_transposed { matrix.grid().transposed() } else { matrix.grid() }
 
-    rank = hermite.reduce(edit work).size
-    if is_diagonal(work.matrix) and not mix_unordered_pairs(edit work, rank) { break }
+    pivots = hermite.reduce(edit work)
+    rank = pivots.size
+    if is_diagonal(work.matrix) {
+      prove every i in 0..rank { pivots[i] == i }
+      if not mix_unordered_pairs(edit work, rank) { break }
+    }
+
     work.transpose(edit columns)
     is_transposed = not is_transposed
   }
 
+  prove is_smith_form(work.matrix.grid(), rank)
   if is_transposed { work.transpose(edit columns) }
+  prove is_smith_form(work.matrix.grid(), rank)
   (left, right) = (work.transform(), columns.column_transform())
   proof grid.regroups(left.matrix.grid(), matrix.grid(), right.matrix.grid())
   proof grid.inverse_undoes(right.inverse.grid(), right.matrix.grid(), work.origin())
@@ -58,6 +82,12 @@ pub fn Smith.of(matrix: Matrix) -> Smith {
 pub fn Smith.rank(self) -> Size { @invariant_factors.size }
 
 fn is_diagonal(matrix: Matrix) -> Bool {
+  claim if result {
+    every i in 0..matrix.rows.size {
+      every j in 0..matrix.column_count { i == j or matrix.grid().at(i, j) == 0 }
+    }
+  }
+
   every i, row in matrix.rows {
     every j, entry in row { i == j or entry.is_zero() }
   }
@@ -68,20 +98,39 @@ fn is_diagonal(matrix: Matrix) -> Bool {
 // multiple. Those cost the same for many pairs as for one, so this takes all that it can without
 // using a row twice. Returns whether there were any.
 fn mix_unordered_pairs(edit work: Elimination, rank: Size) -> Bool {
+  spec before = (old work).matrix.grid()
+
   claim work.origin() == (old work).origin()
+  claim result or (work.matrix.grid() == before and divides_next(before, rank))
 
-  var is_paired = List.filled(rank, false)
+  var is_paired = List.filled(rank, false), has_mixed = false
   for i in 0..rank {
-    if is_paired[i] { continue }
+    invariant work.origin() == (old work).origin()
+    invariant has_mixed
+      or (work.matrix.grid() == before
+        and not is_paired.has(true)
+        and divides_next(before, min(i + 1, rank)))
 
-    // The farthest partner moves a factor the most.
-    for j in reverse i + 1..rank {
-      if is_paired[j] or work.matrix.rows[j][j].is_multiple_of(work.matrix.rows[i][i]) { continue }
-      work.subtract(i, Integer(-1), j)
-      is_paired[j] = true
-      break
-    }
+    if is_paired[i] { continue }
+    partner = find_partner(work.matrix, i, is_paired) else continue
+    work.subtract(i, Integer(-1), partner)
+    is_paired[partner] = true
+    has_mixed = true
   }
 
-  is_paired.has(true)
+  has_mixed
+}
+
+// Finds a later diagonal entry that's still unpaired, and that entry i doesn't divide. It takes the
+// last, since that moves a factor the farthest.
+fn find_partner(matrix: Matrix, i: Size, is_paired: [Bool]) -> Size? {
+  claim if result is none and i + 1 < is_paired.size and not is_paired[i + 1] {
+    is_multiple(matrix.grid().at(i + 1, i + 1), matrix.grid().at(i, i))
+  }
+
+  for j in reverse i + 1..is_paired.size {
+    if not is_paired[j] and not matrix.rows[j][j].is_multiple_of(matrix.rows[i][i]) { return j }
+  }
+
+  none
 }
