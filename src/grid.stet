@@ -13,6 +13,8 @@ pub spec fn Grid.is_sized(self, height: Int, width: Int) -> Bool {
 pub spec fn Grid.at(self, i: Int, j: Int) -> Int {
   opaque
 
+  claim result == 0 or (0 <= i < @height and 0 <= j < @width)
+
   if 0 <= i < @rows.size and 0 <= j < @rows[i].size { @rows[i][j] } else { 0 }
 }
 
@@ -59,6 +61,18 @@ pub spec fn Grid.transposed(self) -> Grid {
 
   rows = range_list(0, @width).map(i => range_list(0, @height).map(j => @at(j, i)))
   Grid { height: @width, width: @height, rows }
+}
+
+pub spec fn Grid.minus(self, other: Grid) -> Grid {
+  opaque
+
+  claim result.is_sized(@height, @width)
+  claim every i in 0..@height {
+    every j in 0..@width { result.at(i, j) == @at(i, j) - other.at(i, j) }
+  }
+
+  rows = range_list(0, @height).map(i => range_list(0, @width).map(j => @at(i, j) - other.at(i, j)))
+  Grid { ..self, rows }
 }
 
 pub spec fn Grid.times(self, other: Grid) -> Grid {

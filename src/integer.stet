@@ -29,6 +29,15 @@ pub spec fn is_multiple(n: Int, factor: Int) -> Bool {
   if factor == 0 { n == 0 } else { n % factor == 0 }
 }
 
+pub proof fn multiples_combine(a: Int, b: Int, times: Int, factor: Int) {
+  require is_multiple(a, factor) and is_multiple(b, factor)
+  claim is_multiple(a + b * times, factor)
+
+  if factor != 0 {
+    prove a + b * times == (a / factor + b / factor * times) * factor
+  }
+}
+
 pub proof fn equal_by_value(a: Integer, b: Integer) {
   claim (a == b) == (a.value() == b.value())
 

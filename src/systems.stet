@@ -3,9 +3,13 @@
 // If u * transposed(a) = h is a Hermite form, then substituting x = y * u turns the system into
 // y * h = b. The pivots settle y's first entries one at a time, and the rest are free.
 
+part lemmas/systems
+
+import ./grid { Grid, equal_by_entries, terms }
 import ./hermite { Hermite }
-import ./integer { Integer }
-import ./matrix { Matrix, SizeMismatch, add_multiple, dot }
+import ./hermite_rule { is_zero_before }
+import ./integer { Integer, is_multiple }
+import ./matrix { Matrix, SizeMismatch, add_multiple, as_row, dot }
 
 pub type Answer = solvable(Solutions) | unsolvable(Obstruction)
 
@@ -17,6 +21,14 @@ pub type Solutions {
   pub readonly differences: Matrix,
   pub readonly hermite: Hermite,
 }
+  claim @hermite.transform.matrix.rows.size == @particular.size
+    and @hermite.pivot_columns.size <= @particular.size
+  claim @differences.grid() == @hermite.transform.matrix.grid().block(
+    @hermite.pivot_columns.size,
+    0,
+    @particular.size - @hermite.pivot_columns.size,
+    @particular.size,
+  )
 
 // Evidence that there's no solution. Multiply each equation by its weight, and add them up. Each
 // coefficient on the left is then a multiple of the modulus, but the right side isn't. If the
@@ -27,16 +39,51 @@ pub type Obstruction {
   pub readonly hermite: Hermite,
 }
 
+// The system a * x = b, with x and b written as rows.
+pub spec fn solves(a: Grid, x: Grid, b: Grid) -> Bool {
+  x.is_sized(1, a.width) and x.times(a.transposed()) == b
+}
+
+pub spec fn has_no_solution(a: Grid, b: Grid) -> Bool {
+  every x: Grid { not solves(a, x, b) }
+}
+
+// x = particular + coefficients * differences.
+pub spec fn Solutions.gives(self, coefficients: Grid, x: Grid) -> Bool {
+  coefficients.is_sized(1, @differences.rows.size)
+    and x.is_sized(1, @particular.size)
+    and x.minus(as_row(@particular)) == coefficients.times(@differences.grid())
+}
+
+// Just the solutions are given, and none by two choices of coefficients.
+pub spec fn Solutions.are_all_of(self, a: Grid, b: Grid) -> Bool {
+  every x: Grid {
+    solves(a, x, b) == (any coefficients: Grid { @gives(coefficients, x) }) and every first: Grid {
+      every second: Grid {
+        if @gives(first, x) and @gives(second, x) { first == second }
+      }
+    }
+  }
+}
+
+pub spec fn Answer.is_right_for(self, a: Grid, b: Grid) -> Bool {
+  match self {
+    :solvable(solutions) => solves(a, as_row(solutions.particular), b)
+      and solutions.are_all_of(a, b)
+      and solutions.hermite.transform.turns(a.transposed(), solutions.hermite.form.grid())
+    :unsolvable(obstruction) => has_no_solution(a, b)
+      and obstruction.hermite.transform.turns(a.transposed(), obstruction.hermite.form.grid())
+  }
+}
+
 pub fn solve(a: Matrix, b: [Integer]) -> Answer fails SizeMismatch {
+  claim succeeds == (b.size == a.rows.size)
+  claim if succeeds { result.is_right_for(a.grid(), as_row(b)) }
+
   if b.size != a.rows.size { fail SizeMismatch { expected: a.rows.size, found: b.size } }
 
   hermite = Hermite.of(a.transposed())
-  var y = List.filled(a.column_count, Integer(0)), rest = copy b
-  for row, column in hermite.pivot_columns {
-    y[row] = rest[column].divide(hermite.form.rows[row][column]).quotient
-    add_multiple(edit rest, y[row].negated(), hermite.form.rows[row])
-  }
-
+  (y, rest) = divide_by_form(b, hermite)
   if rest.find_where(entry => not entry.is_zero()) is some(equation) {
     obstruction = Obstruction.at(equation, hermite)
     if not obstruction.rules_out(a, b) { panic("the evidence against a solution is wrong") }
@@ -44,36 +91,106 @@ pub fn solve(a: Matrix, b: [Integer]) -> Answer fails SizeMismatch {
   }
 
   particular = hermite.transform.matrix.combine_rows(y)
+  proof equal_by_entries(as_row(y).times(hermite.form.grid()), as_row(b))
+  proof grid.regroups(as_row(y), hermite.transform.matrix.grid(), a.grid().transposed())
+
   differences = hermite.transform.matrix.row_range(hermite.rank(), a.column_count)
-  :solvable(Solutions { particular, differences, hermite })
+  solutions = Solutions { particular, differences, hermite }
+  proof solutions_are_complete(solutions, a.grid(), as_row(b))
+  :solvable(solutions)
+}
+
+// Returns a y, and the rest b - y * form, which is as small as it can be in each pivot's column.
+fn divide_by_form(b: [Integer], hermite: Hermite) -> (List<Integer>, List<Integer>) {
+  spec form = hermite.form.grid()
+
+  proved require b.size == form.width
+  claim result.0.size == form.height and result.1.size == b.size
+  claim every j in 0..b.size {
+    result.1[j].value() == b[j].value() - as_row(result.0).times(form).at(0, j)
+  }
+
+  var y = List.filled(hermite.form.rows.size, Integer(0)), rest = copy b
+  for row, column in hermite.pivot_columns {
+    invariant y.size == form.height and rest.size == b.size
+    invariant every j in 0..b.size {
+      rest[j].value() == b[j].value() - terms(as_row(y), form, 0, j, row)
+    }
+
+    spec before = as_row(y)
+    y[row] = rest[column].divide(hermite.form.rows[row][column]).quotient
+    prove every j in 0..b.size {
+      terms(as_row(y), form, 0, j, row) == terms(before, form, 0, j, row)
+    } by {
+      grid.same_terms(as_row(y), form, 0, j, before, form, 0, j, row)
+    }
+
+    add_multiple(edit rest, y[row].negated(), hermite.form.rows[row])
+  }
+
+  prove every j in 0..b.size {
+    terms(as_row(y), form, 0, j, y.size) == terms(as_row(y), form, 0, j, hermite.pivot_columns.size)
+  } by {
+    grid.zero_terms(as_row(y), form, 0, j, hermite.pivot_columns.size, y.size)
+  }
+
+  (y, rest)
 }
 
 // Returns the solution that has these coefficients, one for each row of `differences`.
 pub fn Solutions.at(self, coefficients: [Integer]) -> List<Integer> {
   require coefficients.size == @differences.rows.size
+  claim @gives(as_row(coefficients), as_row(result))
 
   var solution = @differences.combine_rows(coefficients)
+  spec difference = as_row(solution)
   add_multiple(edit solution, Integer(1), @particular)
+  proof equal_by_entries(as_row(solution).minus(as_row(@particular)), difference)
   solution
 }
 
 // Returns the coefficients for which `at` gives x, or none if x isn't a solution.
 pub fn Solutions.coefficients_of(self, x: [Integer]) -> List<Integer>? {
   require x.size == @particular.size
+  claim if result is some(found) {
+    @gives(as_row(found), as_row(x))
+  } else {
+    every coefficients: Grid { not @gives(coefficients, as_row(x)) }
+  }
 
   var difference = copy x
   add_multiple(edit difference, Integer(-1), @particular)
   y = @hermite.transform.inverse.combine_rows(difference)
   rank = @hermite.rank()
+
+  proof equal_by_entries(as_row(difference), as_row(x).minus(as_row(@particular)))
+  proof equal_by_entries(as_row(y[rank..]), @free_part(as_row(x)))
+  prove every coefficients: Grid {
+    @gives(coefficients, as_row(x))
+      == (is_zero_before(as_row(y), 0, rank) and coefficients == as_row(y[rank..]))
+  } by {
+    coordinates_are_coefficients(self, coefficients, as_row(x))
+  }
+
   if y[..rank].all(entry => entry.is_zero()) { copy y[rank..] } else { none }
 }
 
 // Whether the weights and the modulus show that a * x = b has no solution.
 pub fn Obstruction.rules_out(self, a: Matrix, b: [Integer]) -> Bool {
-  @weights.size == a.rows.size
-    and @weights.size == b.size
-    and a.combine_rows(@weights).all(coefficient => coefficient.is_multiple_of(@modulus))
-    and not dot(@weights, b).is_multiple_of(@modulus)
+  claim if result { has_no_solution(a.grid(), as_row(b)) }
+
+  if @weights.size != a.rows.size or @weights.size != b.size { return false }
+  left_side = a.combine_rows(@weights)
+  if not left_side.all(coefficient => coefficient.is_multiple_of(@modulus)) { return false }
+
+  right_side = dot(@weights, b)
+  prove every x: Grid {
+    if solves(a.grid(), x, as_row(b)) { is_multiple(right_side.value(), @modulus.value()) }
+  } by {
+    weights_apply(as_row(@weights), @modulus.value(), a.grid(), x, as_row(b))
+  }
+
+  not right_side.is_multiple_of(@modulus)
 }
 
 // Makes the evidence from the first equation that can't be met along with those before it. The

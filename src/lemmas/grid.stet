@@ -74,6 +74,38 @@ pub proof fn zero_terms(a: Grid, b: Grid, i: Int, j: Int, start: Int, end: Int) 
   if start < end { zero_terms(a, b, i, j, start, end - 1) }
 }
 
+pub proof fn shifted_terms(a: Grid, b: Grid, c: Grid, d: Grid, j: Int, shift: Int, n: Int) {
+  require shift >= 0 and n >= 0
+  require every k in 0..n {
+    a.at(0, shift + k) == c.at(0, k) and b.at(shift + k, j) == d.at(k, j)
+  }
+
+  claim terms(a, b, 0, j, shift + n) == terms(a, b, 0, j, shift) + terms(c, d, 0, j, n)
+
+  if n > 0 { shifted_terms(a, b, c, d, j, shift, n - 1) }
+}
+
+proof fn terms_distribute(a: Grid, b: Grid, c: Grid, i: Int, j: Int, n: Int) {
+  require 0 <= i < a.height and n <= a.width
+  claim terms(a.minus(b), c, i, j, n) == terms(a, c, i, j, n) - terms(b, c, i, j, n)
+
+  if n > 0 { terms_distribute(a, b, c, i, j, n - 1) }
+}
+
+pub proof fn distributes(a: Grid, b: Grid, c: Grid) {
+  require b.is_sized(a.height, a.width)
+  claim a.minus(b).times(c) == a.times(c).minus(b.times(c))
+
+  (left, right) = (a.minus(b).times(c), a.times(c).minus(b.times(c)))
+  prove every i in 0..a.height {
+    every j in 0..c.width { left.at(i, j) == right.at(i, j) }
+  } by {
+    terms_distribute(a, b, c, i, j, a.width)
+  }
+
+  equal_by_entries(left, right)
+}
+
 pub proof fn identity_changes_nothing(a: Grid) {
   claim identity_grid(a.height).times(a) == a and a.times(identity_grid(a.width)) == a
 
