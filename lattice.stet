@@ -7,17 +7,13 @@
 pub module
 
 import ./src/elimination
+import ./src/grid
 import ./src/hermite
 import ./src/integer
 import ./src/lll
 import ./src/matrix
 import ./src/smith
 import ./src/systems
-import ./src/grid
-
-pub type Step = grid.Step
-
-pub type Grid = grid.Grid
 
 pub type Integer = integer.Integer
 pub type Division = integer.Division
@@ -33,22 +29,43 @@ pub type ReducedBasis = lll.ReducedBasis
 pub type Delta = lll.Delta
 pub type DependentRow = lll.DependentRow
 
+// A matrix's numbers, as the claims see them.
+pub type Grid = grid.Grid
+
 // Makes a vector from ordinary numbers.
 pub fn vector(entries: [Int]) -> List<Integer> { matrix.vector(entries) }
 
 // Returns the Hermite normal form of any matrix: transform.matrix * a = form.
-pub fn hermite_form(a: Matrix) -> Hermite { Hermite.of(a) }
+pub fn hermite_form(a: Matrix) -> Hermite {
+  claim result.transform.turns(a.grid(), result.form.grid())
+
+  Hermite.of(a)
+}
 
 // Whether the rows of two matrices generate the same lattice. They may have different numbers of
 // rows, but it fails unless they have the same number of columns.
-pub fn same_lattice(a: Matrix, b: Matrix) -> Bool fails SizeMismatch { hermite.same_lattice(a, b) }
+pub fn same_lattice(a: Matrix, b: Matrix) -> Bool fails SizeMismatch {
+  claim succeeds == (a.column_count == b.column_count)
+  claim if succeeds { result == grid.have_same_lattice(a.grid(), b.grid()) }
+
+  hermite.same_lattice(a, b)
+}
 
 // Returns the Smith normal form of any matrix: left.matrix * a * right.matrix = form.
-pub fn smith_form(a: Matrix) -> Smith { Smith.of(a) }
+pub fn smith_form(a: Matrix) -> Smith {
+  claim result.comes_from(a.grid())
+
+  Smith.of(a)
+}
 
 // Finds all whole-number solutions of a * x = b, or evidence that there are none. Each row of a is
 // an equation, and it fails unless b has an entry for each.
-pub fn solve(a: Matrix, b: [Integer]) -> Answer fails SizeMismatch { systems.solve(a, b) }
+pub fn solve(a: Matrix, b: [Integer]) -> Answer fails SizeMismatch {
+  claim succeeds == (b.size == a.rows.size)
+  claim if succeeds { result.is_right_for(a.grid(), matrix.as_row(b)) }
+
+  systems.solve(a, b)
+}
 
 // Returns an LLL-reduced basis of the same lattice: transform.matrix * a = basis. Its vectors are
 // fairly short, but may not include the shortest. It fails unless the rows of a are independent.
@@ -56,5 +73,7 @@ pub fn lll_reduce(
   a: Matrix,
   delta: Delta = Delta { numerator: 99, denominator: 100 },
 ) -> ReducedBasis fails DependentRow {
+  claim if succeeds { result.transform.turns(a.grid(), result.basis.grid()) }
+
   ReducedBasis.of(a, delta)
 }

@@ -113,9 +113,9 @@ pub spec fn is_within(a: Grid, b: Grid) -> Bool {
 pub spec fn have_same_lattice(a: Grid, b: Grid) -> Bool { is_within(a, b) and is_within(b, a) }
 
 // A row operation. `add` has the target row, the factor and the source row.
-pub spec type Step = add(Int, Int, Int) | swap(Int, Int) | negate(Int)
+internal spec type Step = add(Int, Int, Int) | swap(Int, Int) | negate(Int)
 
-pub spec fn Step.fits(self, height: Int) -> Bool {
+internal spec fn Step.fits(self, height: Int) -> Bool {
   match self {
     :add(target, _, source) => 0 <= target < height and 0 <= source < height and target != source
     :swap(first, second) => 0 <= first < height and 0 <= second < height
@@ -123,15 +123,15 @@ pub spec fn Step.fits(self, height: Int) -> Bool {
   }
 }
 
-pub spec fn Step.undone(self) -> Step {
+internal spec fn Step.undone(self) -> Step {
   if self is :add(target, factor, source) { :add(target, -factor, source) } else { self }
 }
 
-pub spec fn Step.transposed(self) -> Step {
+internal spec fn Step.transposed(self) -> Step {
   if self is :add(target, factor, source) { :add(source, factor, target) } else { self }
 }
 
-pub spec fn Grid.after(self, step: Step) -> Grid {
+internal spec fn Grid.after(self, step: Step) -> Grid {
   opaque
 
   claim result.is_sized(@height, @width)
@@ -143,7 +143,7 @@ pub spec fn Grid.after(self, step: Step) -> Grid {
   Grid { ..self, rows }
 }
 
-pub spec fn Grid.entry_after(self, step: Step, i: Int, j: Int) -> Int {
+internal spec fn Grid.entry_after(self, step: Step, i: Int, j: Int) -> Int {
   match step {
     :add(target, factor, source) => if i == target {
       @at(i, j) + factor * @at(source, j)

@@ -122,6 +122,8 @@ pub fn Matrix.row_count(self) -> Size { @rows.size }
 
 pub fn Matrix.set(edit self, row: Size, column: Size, take entry: Integer) {
   require row < @rows.size, column < @column_count
+  claim @column_count == old @column_count
+  claim @rows == (old @rows).with_item_at(row, (old @rows)[row].with_item_at(column, old entry))
 
   @rows[row][column] = entry
 }
@@ -224,7 +226,7 @@ pub fn Matrix.combine_rows(self, weights: [Integer]) -> List<Integer> {
 }
 
 // Adds factor * the source row to the target row.
-pub fn Matrix.add_row_multiple(edit self, target: Size, factor: Integer, source: Size) {
+internal fn Matrix.add_row_multiple(edit self, target: Size, factor: Integer, source: Size) {
   require target < @rows.size, source < @rows.size, target != source
   claim @grid() == (old self).grid().after(:add(target, factor.value(), source))
 
@@ -232,7 +234,7 @@ pub fn Matrix.add_row_multiple(edit self, target: Size, factor: Integer, source:
   proof equal_by_entries(@grid(), (old self).grid().after(:add(target, factor.value(), source)))
 }
 
-pub fn Matrix.swap_rows(edit self, first: Size, second: Size) {
+internal fn Matrix.swap_rows(edit self, first: Size, second: Size) {
   require first < @rows.size, second < @rows.size
   claim @grid() == (old self).grid().after(:swap(first, second))
 
@@ -240,7 +242,7 @@ pub fn Matrix.swap_rows(edit self, first: Size, second: Size) {
   proof equal_by_entries(@grid(), (old self).grid().after(:swap(first, second)))
 }
 
-pub fn Matrix.negate_row(edit self, row: Size) {
+internal fn Matrix.negate_row(edit self, row: Size) {
   require row < @rows.size
   claim @grid() == (old self).grid().after(:negate(row))
 

@@ -66,12 +66,21 @@ pub spec fn Solutions.are_all_of(self, a: Grid, b: Grid) -> Bool {
   }
 }
 
+pub spec fn Obstruction.is_evidence_for(self, a: Grid, b: Grid) -> Bool {
+  (weights, modulus) = (as_row(@weights), @modulus.value())
+  weights.width == a.height
+    and weights.width == b.width
+    and (every j in 0..a.width { is_multiple(weights.times(a).at(0, j), modulus) })
+    and not is_multiple(weights.times(b.transposed()).at(0, 0), modulus)
+}
+
 pub spec fn Answer.is_right_for(self, a: Grid, b: Grid) -> Bool {
   match self {
     :solvable(solutions) => solves(a, as_row(solutions.particular), b)
       and solutions.are_all_of(a, b)
       and solutions.hermite.transform.turns(a.transposed(), solutions.hermite.form.grid())
     :unsolvable(obstruction) => has_no_solution(a, b)
+      and obstruction.is_evidence_for(a, b)
       and obstruction.hermite.transform.turns(a.transposed(), obstruction.hermite.form.grid())
   }
 }
@@ -177,6 +186,8 @@ pub fn Solutions.coefficients_of(self, x: [Integer]) -> List<Integer>? {
 
 // Whether the weights and the modulus show that a * x = b has no solution.
 pub fn Obstruction.rules_out(self, a: Matrix, b: [Integer]) -> Bool {
+  claim result == @is_evidence_for(a.grid(), as_row(b))
+
   claim if result { has_no_solution(a.grid(), as_row(b)) }
 
   if @weights.size != a.rows.size or @weights.size != b.size { return false }

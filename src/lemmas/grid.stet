@@ -248,7 +248,7 @@ proof fn step_on_columns(a: Grid, step: Step) {
 }
 
 // A step on a's rows cancels the opposite step on the columns of what multiplies it.
-pub proof fn steps_cancel(backward: Grid, a: Grid, step: Step) {
+internal proof fn steps_cancel(backward: Grid, a: Grid, step: Step) {
   require backward.is_sized(a.height, a.height) and step.fits(a.height)
   claim backward.after(step.undone().transposed()).transposed().times(a.after(step))
     == backward.transposed().times(a)
@@ -259,7 +259,7 @@ pub proof fn steps_cancel(backward: Grid, a: Grid, step: Step) {
   step_is_undone(a, step)
 }
 
-pub proof fn steps_keep_inverses(forward: Grid, backward: Grid, step: Step) {
+internal proof fn steps_keep_inverses(forward: Grid, backward: Grid, step: Step) {
   require are_inverses(forward, backward.transposed()) and step.fits(forward.height)
   claim are_inverses(forward.after(step), backward.after(step.undone().transposed()).transposed())
 
