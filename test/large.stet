@@ -21,6 +21,7 @@ fn main() {
     try_solve(name, matrix)
   }
 
+  try_unsolvable("square", square)
   try_lll("square", square)
   try_lll("skewed", lattice.hermite_form(random_matrix(n / 2, n / 2)).form)
 }
@@ -46,6 +47,14 @@ fn try_solve(name: Str, a: Matrix) {
   :solvable(solutions) = lattice.solve(a, b) else panic("x is a solution")
   report("solve", name, a, start, [solutions.hermite.transform])
   confirm(solutions.coefficients_of(x).map(coefficients => solutions.at(coefficients)) == x)
+}
+
+fn try_unsolvable(name: Str, a: Matrix) {
+  b = random_matrix(1, a.rows.size).rows[0]
+  start = Clock.monotonic()
+  :unsolvable(evidence) = lattice.solve(a, b) else panic("the solution has fractions")
+  report("refute", name, a, start, [evidence.hermite.transform])
+  confirm(evidence.rules_out(a, b))
 }
 
 fn try_lll(name: Str, a: Matrix) {
