@@ -3,10 +3,10 @@ Exact answers about whole-number combinations of vectors: Hermite and Smith norm
 reduction, and all whole-number solutions of a linear system. Every result carries its
 transformations and their inverses, so you can check it by multiplying.
 
-Add it to a Stet project with `stet add PATH/TO/THIS/FOLDER math/lattice`.
+Add it to a Stet project with `stet add PATH/TO/THIS/FOLDER local/lattice`.
 
 ```stet
-import math/lattice { Matrix, vector }
+import local/lattice { Matrix, vector }
 
 fn main() {
   a = Matrix.of([[4, 6], [2, 8], [6, 14]])
@@ -54,9 +54,30 @@ shape and rank will do, even no rows or no columns. A `Transform` has a `matrix`
   the transposed matrix, with its transformation.
 - **Matrix.** Make one with `Matrix.of` (Ints), `of_integers`, or `zero` or `identity` and then `set`.
   It has `rows`, `row_count()`, `column_count`, `times`, `times_vector`, `combine_rows`,
-  `transposed`, `row_range`, and the row operations `add_row_multiple`, `swap_rows` and `negate_row`.
+  `transposed` and `row_range`.
 - **Integer.** Make one with `Integer(5)` or `Integer.parse("-123")`, and print it with `"{n}"`. It
   has `to_int`, `plus`, `minus`, `times`, `divide` (which rounds down), `gcd`, `compare` and more.
+
+Multiplying mismatched shapes, or dividing by zero, is a caller's bug and panics.
+
+## What's proved
+These hold for inputs of every size, whenever a call returns.
+- Adding, subtracting, multiplying, dividing and comparing Integers are exact. So are a matrix's
+  products and its transpose, and `==` on either type compares values.
+- Each result's transformations turn the input into the result, and their inverses turn it back. A
+  transformation times its inverse, in either order, is the identity.
+- A Hermite form and a Smith form have the shapes given above.
+- `same_lattice` is true exactly when each matrix's rows are combinations of the other's.
+- When `solve` gives solutions, `at` gives only solutions, and every solution comes from exactly one
+  choice of coefficients, which `coefficients_of` finds.
+- Evidence that passes `rules_out` leaves no solution.
+
+**Checked on every call:** `solve` tests its evidence with `rules_out` before it returns it, and each
+division that should be exact is tested for a remainder. Either would panic if it failed.
+
+**Only tested:** that LLL's basis is reduced (against plain Gram-Schmidt on fractions), and that it
+refuses just the dependent inputs; `gcd`, and reading and printing decimals; how long the numbers
+grow; and that every call ends without a panic.
 
 ## Size and speed
 Numbers have no limit but memory. To keep them from growing, the Hermite form takes in a row at a
