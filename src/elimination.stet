@@ -19,14 +19,6 @@ pub spec fn Transform.turns(self, before: Grid, after: Grid) -> Bool {
     and @inverse.grid().times(after) == before
 }
 
-pub proof fn keeps_lattice(transform: Transform, before: Grid, after: Grid) {
-  require transform.turns(before, after)
-  claim grid.have_same_lattice(before, after)
-
-  prove grid.combines(transform.matrix.grid(), before, after)
-  prove grid.combines(transform.inverse.grid(), after, before)
-}
-
 // The product of the operations so far. Its inverse is kept transposed, as `backward`, so that an
 // operation changes rows of both, which lie together in memory.
 pub type History { forward: Matrix, backward: Matrix }

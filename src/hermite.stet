@@ -26,9 +26,7 @@ pub fn Hermite.of(matrix: Matrix) -> Hermite {
 
   var work = Elimination(matrix)
   pivot_columns = reduce(edit work)
-  transform = work.transform()
-  proof elimination.keeps_lattice(transform, matrix.grid(), work.matrix.grid())
-  Hermite { form: work.matrix, transform, pivot_columns }
+  Hermite { form: work.matrix, transform: work.transform(), pivot_columns }
 }
 
 pub fn Hermite.rank(self) -> Size { @pivot_columns.size }
@@ -72,9 +70,9 @@ pub fn reduce(edit work: Elimination) -> List<Size> {
 
   var pivots = List<Size>()
   for row in 0..work.matrix.rows.size {
-    invariant work.origin() == (old work).origin()
+    // The rows so far are in Hermite form.
     invariant is_echelon(work.matrix.grid(), pivots, row)
-    invariant is_reduced(work.matrix.grid(), pivots, pivots.size)
+      and is_reduced(work.matrix.grid(), pivots, pivots.size)
 
     first_changed = absorb_row(edit work, edit pivots, row)
     reduce_above_pivots(edit work, pivots, first_changed)
@@ -94,18 +92,13 @@ fn absorb_row(edit work: Elimination, edit pivots: List<Size>, row: Size) -> Siz
 
   var first_changed = pivots.size, above: Size = 0
   for column in 0..work.matrix.column_count {
-    invariant work.origin() == (old work).origin() and pivots == old pivots
     invariant is_echelon(work.matrix.grid(), pivots, row)
     invariant is_reduced(work.matrix.grid(), pivots, first_changed)
     invariant is_zero_before(work.matrix.grid(), row, column)
     invariant above <= pivots.size and every i in 0..above { pivots[i] < column }
 
     if work.matrix.rows[row][column].is_zero() { continue }
-    while above < pivots.size and pivots[above] < column {
-      invariant above <= pivots.size and every i in 0..above { pivots[i] < column }
-
-      above += 1
-    }
+    while above < pivots.size and pivots[above] < column { above += 1 }
 
     if above == pivots.size or pivots[above] != column {
       if work.matrix.rows[row][column].sign() < 0 { work.negate(row) }
@@ -141,7 +134,6 @@ fn move_up(edit work: Elimination, from: Size, to: Size) {
   claim has_moved_up((old work).matrix.grid(), work.matrix.grid(), from, to)
 
   for i in reverse to..from {
-    invariant work.origin() == (old work).origin()
     invariant has_moved_up((old work).matrix.grid(), work.matrix.grid(), from, i)
 
     work.swap(i, i + 1)
@@ -164,7 +156,6 @@ fn clear_entry(edit work: Elimination, row: Size, column: Size, pivot_row: Size)
 
   var has_changed = false
   loop {
-    invariant work.origin() == (old work).origin()
     invariant differs_only_in(
       before,
       work.matrix.grid(),
@@ -197,9 +188,6 @@ fn reduce_above_pivots(edit work: Elimination, pivots: [Size], first_changed: Si
   claim are_same_from((old work).matrix.grid(), work.matrix.grid(), pivots.size)
 
   for row in reverse 0..pivots.size {
-    invariant work.origin() == (old work).origin()
-    invariant are_same_from((old work).matrix.grid(), work.matrix.grid(), pivots.size)
-    invariant is_echelon(work.matrix.grid(), pivots, pivots.size)
     invariant every k in 0..pivots.size {
       every i in 0..k {
         if i >= row or k < first_changed { is_in_range(work.matrix.grid(), i, k, pivots[k]) }
@@ -222,7 +210,6 @@ inline fn reduce_row(edit work: Elimination, pivots: [Size], row: Size, start: S
   claim every k in row + 1..pivots.size { is_in_range(work.matrix.grid(), row, k, pivots[k]) }
 
   for below in start..pivots.size {
-    invariant work.origin() == (old work).origin()
     invariant differs_only_in(before, work.matrix.grid(), row, row)
     invariant every j in 0..pivots[row] + 1 { work.matrix.grid().at(row, j) == before.at(row, j) }
     invariant every k in row + 1..below { is_in_range(work.matrix.grid(), row, k, pivots[k]) }

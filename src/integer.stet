@@ -29,15 +29,6 @@ pub spec fn is_multiple(n: Int, factor: Int) -> Bool {
   if factor == 0 { n == 0 } else { n % factor == 0 }
 }
 
-pub proof fn multiples_combine(a: Int, b: Int, times: Int, factor: Int) {
-  require is_multiple(a, factor) and is_multiple(b, factor)
-  claim is_multiple(a + b * times, factor)
-
-  if factor != 0 {
-    prove a + b * times == (a / factor + b / factor * times) * factor
-  }
-}
-
 pub proof fn equal_by_value(a: Integer, b: Integer) {
   claim (a == b) == (a.value() == b.value())
 
@@ -56,7 +47,6 @@ fn from_magnitude(is_negative: Bool, take magnitude: List<u64>) -> Integer {
   claim result.value()
     == if is_negative { -value_of(old magnitude) } else { value_of(old magnitude) }
 
-  proof limbs.trimmed_is_large(magnitude)
   var size = 1
   if magnitude.size <= 1 and (magnitude.last() else 0) <= largest_small {
     size = Int(magnitude.pop() else 0)
@@ -72,8 +62,6 @@ pub fn Integer.to_int(self) -> Int? {
   } else {
     not (Int.min_value() <= @value() <= Int.max_value())
   }
-
-  proof limbs.trimmed_is_large(@limbs)
 
   if @is_small() { return @small }
   if @small < 0 and @limbs.size == 1 and @limbs[0] == 1 << 63 { Int.min_value() } else { none }
@@ -175,7 +163,6 @@ fn Integer.add_large_product(edit self, a: Integer, b: Integer) {
   (a_word, b_word) = ([u64(a.small.abs())], [u64(b.small.abs())])
   a_limbs = if a.is_small() { a_word[..] } else { a.limbs[..] }
   b_limbs = if b.is_small() { b_word[..] } else { b.limbs[..] }
-  prove value_of(a_limbs) == absolute(a.value()) and value_of(b_limbs) == absolute(b.value())
   is_product_negative = (a.small < 0) != (b.small < 0)
 
   var is_negative = if @is_zero() { is_product_negative } else { @small < 0 }

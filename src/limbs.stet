@@ -42,8 +42,6 @@ pub fn compare(a: [u64], b: [u64]) -> Int {
   for i in reverse 0..a.size {
     invariant value_of(a) - value_of(b) == value_of(a[..i]) - value_of(b[..i])
 
-    proof top_limb_decides(a[..i + 1], b[..i + 1])
-    proof top_limb_decides(b[..i + 1], a[..i + 1])
     if a[i] != b[i] {
       return if a[i] < b[i] { -1 } else { 1 }
     }
@@ -98,7 +96,6 @@ inline fn pad(edit limbs: List<u64>, size: Int) {
   claim limbs.size == max(size, old limbs.size) and value_of(limbs) == value_of(old limbs)
 
   limbs.grow_to(size, 0)
-  proof zeros_add_nothing(limbs, old limbs.size)
 }
 
 // Replaces the dividend with the remainder, and returns the quotient. All four are trimmed.
@@ -122,11 +119,12 @@ pub fn divide(edit dividend: List<u64>, divisor: [u64]) -> List<u64> {
   pad(edit dividend, dividend.size + 1)
   proof zeros_add_nothing(quotient, 0)
   proof places_multiply(quotient.size, divisor.size - 1)
-  proof mul_monotonic(place(divisor.size - 1), value_of(divisor), place(quotient.size))
   for i in reverse 0..quotient.size {
     invariant value_of(old dividend) == value_of(quotient) * value_of(divisor) + value_of(dividend)
-    invariant value_of(dividend) < value_of(divisor) * place(i)
     invariant every j in 0..i { quotient[j] == 0 }
+
+    // This is why each window's quotient fits in a limb.
+    invariant value_of(dividend) < value_of(divisor) * place(i)
 
     spec (dividend_before, quotient_before) = (dividend, quotient)
     end = i + divisor.size + 1
@@ -182,12 +180,9 @@ fn guess_quotient(window: [u64], divisor: [u64]) -> u64 {
   proof tail_is_small(divisor, top - 1, scale)
   proof mul_monotonic(value_of(window) + 1, value_of(divisor) * radix, scale * radix)
   proof factor_is_less(w_top, (d_top + 1) * radix, place(top))
-  prove by_high >= 1
 
   guess = divide_three_by_two(high, middle, low, by_high, by_low)
   proof guess_is_close(w, d, w_top, d_top, place(top), guess)
-  proof factor_is_less((guess - 1) * value_of(divisor), value_of(window) + 1, scale * radix)
-  proof factor_is_less(value_of(window), (guess + 1) * value_of(divisor), scale * radix)
   guess
 }
 
@@ -208,7 +203,6 @@ inline fn divide_three_by_two(high: u64, middle: u64, low: u64, by_high: u64, by
     spec exact_rest = high * radix + middle - guess * by_high
 
     invariant if rest is some(limb) { limb == exact_rest } else { exact_rest >= radix }
-    invariant guess == radix - 1 or dividend < (guess + 1) * divisor
 
     guess -= 1
     rest = left.checked_add(by_high)
@@ -232,7 +226,7 @@ inline fn shifted_limb(limbs: [u64], at: Int, shift: Int) -> u64 {
 
 inline fn join_shifted(limb: u64, lower: u64, shift: Int) -> u64 {
   require 0 <= shift < 64
-  claim result == limb * (1 << shift) % radix + lower * (1 << shift) / radix by { cases shift }
+  claim result == limb * (1 << shift) % radix + lower * (1 << shift) / radix
 
   if shift == 0 { limb } else { (limb <<% shift) + (lower >> (64 - shift)) }
 }
@@ -308,12 +302,9 @@ fn complement(edit limbs: [u64]) {
 
   var borrow: u64 = 0
   for i in 0..limbs.size {
-    invariant borrow <= 1 and limbs[i..] == (old limbs)[i..]
     invariant value_of(limbs[..i]) + value_of((old limbs)[..i]) == borrow * place(i)
 
-    spec before = limbs
     (limbs[i], borrow) = subtract_step(0, limbs[i], 1, borrow)
-    prove limbs[..i + 1][..i] == before[..i]
   }
 }
 

@@ -37,11 +37,7 @@ pub fn ReducedBasis.of(matrix: Matrix, delta: Delta) -> ReducedBasis fails Depen
         continue
       }
 
-      for earlier in reverse 0..row - 1 {
-        invariant work.origin() == matrix.grid()
-
-        shorten(edit work, edit gram, row, earlier)
-      }
+      for earlier in reverse 0..row - 1 { shorten(edit work, edit gram, row, earlier) }
     }
 
     row += 1

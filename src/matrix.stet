@@ -36,7 +36,6 @@ pub proof fn equal_by_grid(a: Matrix, b: Matrix) {
   if a.grid() == b.grid() {
     prove every i in 0..a.rows.size { a.rows[i] == b.rows[i] } by {
       prove every j in 0..a.column_count { a.rows[i][j] == b.rows[i][j] } by {
-        prove a.grid().at(i, j) == b.grid().at(i, j)
         integer.equal_by_value(a.rows[i][j], b.rows[i][j])
       }
     }
@@ -104,7 +103,6 @@ pub fn Matrix.identity(size: Size) -> Matrix {
 
   var matrix = Matrix.zero(size, size)
   for i in 0..size {
-    invariant matrix.rows.size == size and matrix.column_count == size
     invariant every r in 0..size {
       every c in 0..size {
         matrix.rows[r][c].value() == if r == c and r < i { 1 } else { 0 }
@@ -114,7 +112,6 @@ pub fn Matrix.identity(size: Size) -> Matrix {
     matrix.set(i, i, Integer(1))
   }
 
-  proof equal_by_entries(matrix.grid(), identity_grid(size))
   matrix
 }
 
@@ -133,18 +130,14 @@ pub fn Matrix.row_range(self, start: Size, end: Size) -> Matrix {
   require start <= end <= @rows.size
   claim result.grid() == @grid().block(start, 0, end - start, @column_count)
 
-  range = Matrix { rows: copy @rows[start..end], column_count: @column_count }
-  proof equal_by_entries(range.grid(), @grid().block(start, 0, end - start, @column_count))
-  range
+  Matrix { rows: copy @rows[start..end], column_count: @column_count }
 }
 
 pub fn Matrix.transposed(self) -> Matrix {
   claim result.grid() == @grid().transposed()
 
   rows = List.filled_by(@column_count, column => @rows.map(row => row[column]))
-  transposed = Matrix { rows, column_count: @rows.size }
-  proof equal_by_entries(transposed.grid(), @grid().transposed())
-  transposed
+  Matrix { rows, column_count: @rows.size }
 }
 
 pub fn Matrix.times(self, other: Matrix) -> Matrix {
@@ -163,20 +156,8 @@ pub fn Matrix.times(self, other: Matrix) -> Matrix {
   } by {
     prove as_row(product.rows[i]).at(0, j)
       == terms(as_row(@rows[i]), other.grid(), 0, j, @column_count)
-    grid.same_terms(
-      as_row(@rows[i]),
-      other.grid(),
-      0,
-      j,
-      @grid(),
-      other.grid(),
-      i,
-      j,
-      @column_count,
-    )
   }
 
-  proof equal_by_entries(product.grid(), @grid().times(other.grid()))
   product
 }
 
@@ -188,21 +169,8 @@ pub fn Matrix.times_vector(self, entries: [Integer]) -> List<Integer> {
   product = @rows.map(row => dot(row, entries))
   prove every i in 0..@rows.size {
     as_row(product).at(0, i) == terms(as_row(entries), @grid().transposed(), 0, i, entries.size)
-  } by {
-    grid.same_terms(
-      as_row(@rows[i]),
-      as_row(entries).transposed(),
-      0,
-      0,
-      as_row(entries),
-      @grid().transposed(),
-      0,
-      i,
-      entries.size,
-    )
   }
 
-  proof equal_by_entries(as_row(product), as_row(entries).times(@grid().transposed()))
   product
 }
 
@@ -213,7 +181,6 @@ pub fn Matrix.combine_rows(self, weights: [Integer]) -> List<Integer> {
 
   var total = List.filled(@column_count, Integer(0))
   for i, weight in weights {
-    invariant total.size == @column_count
     invariant every j in 0..total.size {
       total[j].value() == terms(as_row(weights), @grid(), 0, j, i)
     }
@@ -221,7 +188,6 @@ pub fn Matrix.combine_rows(self, weights: [Integer]) -> List<Integer> {
     add_multiple(edit total, weight, @rows[i])
   }
 
-  proof equal_by_entries(as_row(total), as_row(weights).times(@grid()))
   total
 }
 
@@ -231,7 +197,6 @@ internal fn Matrix.add_row_multiple(edit self, target: Size, factor: Integer, so
   claim @grid() == (old self).grid().after(:add(target, factor.value(), source))
 
   @rows.edit_two(target, source, (edit to, edit from) => add_multiple(edit to, factor, from))
-  proof equal_by_entries(@grid(), (old self).grid().after(:add(target, factor.value(), source)))
 }
 
 internal fn Matrix.swap_rows(edit self, first: Size, second: Size) {
@@ -239,7 +204,6 @@ internal fn Matrix.swap_rows(edit self, first: Size, second: Size) {
   claim @grid() == (old self).grid().after(:swap(first, second))
 
   @rows.swap(first, second)
-  proof equal_by_entries(@grid(), (old self).grid().after(:swap(first, second)))
 }
 
 internal fn Matrix.negate_row(edit self, row: Size) {
@@ -247,7 +211,6 @@ internal fn Matrix.negate_row(edit self, row: Size) {
   claim @grid() == (old self).grid().after(:negate(row))
 
   negate_all(edit @rows[row])
-  proof equal_by_entries(@grid(), (old self).grid().after(:negate(row)))
 }
 
 pub fn dot(a: [Integer], b: [Integer]) -> Integer {

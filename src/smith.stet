@@ -105,7 +105,6 @@ fn mix_unordered_pairs(edit work: Elimination, rank: Size) -> Bool {
 
   var is_paired = List.filled(rank, false), has_mixed = false
   for i in 0..rank {
-    invariant work.origin() == (old work).origin()
     invariant has_mixed
       or (work.matrix.grid() == before
         and not is_paired.has(true)

@@ -121,7 +121,6 @@ fn divide_by_form(b: [Integer], hermite: Hermite) -> (List<Integer>, List<Intege
 
   var y = List.filled(hermite.form.rows.size, Integer(0)), rest = copy b
   for row, column in hermite.pivot_columns {
-    invariant y.size == form.height and rest.size == b.size
     invariant every j in 0..b.size {
       rest[j].value() == b[j].value() - terms(as_row(y), form, 0, j, row)
     }
@@ -152,9 +151,7 @@ pub fn Solutions.at(self, coefficients: [Integer]) -> List<Integer> {
   claim @gives(as_row(coefficients), as_row(result))
 
   var solution = @differences.combine_rows(coefficients)
-  spec difference = as_row(solution)
   add_multiple(edit solution, Integer(1), @particular)
-  proof equal_by_entries(as_row(solution).minus(as_row(@particular)), difference)
   solution
 }
 

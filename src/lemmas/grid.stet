@@ -9,10 +9,6 @@ pub proof fn equal_by_entries(a: Grid, b: Grid) {
   }
 
   claim a == b
-
-  prove every i in 0..a.height { a.rows[i] == b.rows[i] } by {
-    prove every j in 0..a.width { a.at(i, j) == a.rows[i][j] and b.at(i, j) == b.rows[i][j] }
-  }
 }
 
 pub proof fn same_terms(
@@ -32,11 +28,7 @@ pub proof fn same_terms(
   if n > 0 { same_terms(a, b, i, j, c, d, r, s, n - 1) }
 }
 
-pub proof fn transposes_back(a: Grid) {
-  claim a.transposed().transposed() == a
-
-  equal_by_entries(a.transposed().transposed(), a)
-}
+pub proof fn transposes_back(a: Grid) { claim a.transposed().transposed() == a }
 
 pub proof fn transposing_reverses(a: Grid, b: Grid) {
   require b.height == a.width
@@ -48,15 +40,11 @@ pub proof fn transposing_reverses(a: Grid, b: Grid) {
   } by {
     same_terms(a, b, j, i, b.transposed(), a.transposed(), i, j, a.width)
   }
-
-  equal_by_entries(left, right)
 }
 
 pub proof fn identity_is_symmetric(size: Int) {
   require size >= 0
   claim identity_grid(size).transposed() == identity_grid(size)
-
-  equal_by_entries(identity_grid(size).transposed(), identity_grid(size))
 }
 
 // If all of the terms but one are zero, the sum is that one.
@@ -118,9 +106,6 @@ pub proof fn identity_changes_nothing(a: Grid) {
     only_term(left, a, i, j, a.height, i)
     only_term(a, right, i, j, a.width, j)
   }
-
-  equal_by_entries(left.times(a), a)
-  equal_by_entries(a.times(right), a)
 }
 
 // The sum of a(i, k) * b(k, l) * c(l, j), for k below m and l below n.
@@ -143,13 +128,6 @@ proof fn double_sum_grows(a: Grid, b: Grid, c: Grid, i: Int, j: Int, m: Int, n: 
   if n > 0 { double_sum_grows(a, b, c, i, j, m, n - 1) }
 }
 
-proof fn summed_from_left(a: Grid, b: Grid, c: Grid, i: Int, j: Int, n: Int) {
-  require 0 <= i < a.height and n <= b.width
-  claim terms(a.times(b), c, i, j, n) == double_sum(a, b, c, i, j, a.width, n)
-
-  if n > 0 { summed_from_left(a, b, c, i, j, n - 1) }
-}
-
 proof fn summed_from_right(a: Grid, b: Grid, c: Grid, i: Int, j: Int, m: Int) {
   require 0 <= j < c.width and m <= b.height
   claim terms(a, b.times(c), i, j, m) == double_sum(a, b, c, i, j, m, b.width)
@@ -166,11 +144,8 @@ pub proof fn regroups(a: Grid, b: Grid, c: Grid) {
   prove every i in 0..a.height {
     every j in 0..c.width { left.at(i, j) == right.at(i, j) }
   } by {
-    summed_from_left(a, b, c, i, j, b.width)
     summed_from_right(a, b, c, i, j, a.width)
   }
-
-  equal_by_entries(left, right)
 }
 
 pub proof fn inverse_undoes(a: Grid, inverse: Grid, other: Grid) {
@@ -180,7 +155,6 @@ pub proof fn inverse_undoes(a: Grid, inverse: Grid, other: Grid) {
 
   identity_changes_nothing(other)
   if other.height == a.height { regroups(inverse, a, other) }
-  if other.width == a.height { regroups(other, a, inverse) }
 }
 
 pub proof fn inverses_transpose(a: Grid, inverse: Grid) {
@@ -215,8 +189,6 @@ proof fn step_passes_through(a: Grid, b: Grid, step: Step) {
   } by {
     terms_after(a, b, step, i, j, a.width)
   }
-
-  equal_by_entries(left, right)
 }
 
 // A step multiplies on the left by what it makes of the identity.
@@ -282,6 +254,5 @@ pub proof fn within_is_transitive(a: Grid, b: Grid, c: Grid) {
     }
   } by {
     regroups(first, second, c)
-    prove combines(first.times(second), c, a)
   }
 }

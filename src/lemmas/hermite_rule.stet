@@ -29,9 +29,7 @@ pub proof fn combination_starts(weights: Grid, row: Int, form: Grid, pivots: [Si
       and sum.at(row, pivots[first]) != 0)
 
   start = if first < pivots.size { pivots[first] } else { form.width }
-  prove every j in 0..start { sum.at(row, j) == 0 } by {
-    grid.only_term(weights, form, row, j, form.height, -1)
-  }
+  prove every j in 0..start { sum.at(row, j) == 0 }
 
   if first < pivots.size {
     grid.only_term(weights, form, row, start, form.height, first)
@@ -59,7 +57,6 @@ proof fn pivot_is_shared(
   claim k.at(first, k_pivots[first]) <= h.at(row, h_pivots[row])
 
   combination_starts(weights, row, k, k_pivots)
-  prove first < k_pivots.size and k_pivots[first] == h_pivots[row]
   if row > 0 { pivot_is_shared(h, h_pivots, weights, k, k_pivots, row - 1) }
 }
 
@@ -82,8 +79,6 @@ proof fn weights_are_plain(h: Grid, weights: Grid, k: Grid, pivots: [Size], row:
     if row < last {
       prove is_in_range(h, row, last, column) and is_in_range(k, row, last, column)
     }
-
-    prove weight == if last == row { 1 } else { 0 }
   }
 }
 
@@ -108,7 +103,6 @@ pub proof fn form_is_unique(
   }
 
   rank = h_pivots.size
-  prove rank == k_pivots.size
   prove every i in 0..rank {
     h_pivots[i] == k_pivots[i] and h.at(i, h_pivots[i]) == k.at(i, h_pivots[i])
   } by {
@@ -116,7 +110,6 @@ pub proof fn form_is_unique(
     pivot_is_shared(k, k_pivots, to_k, h, h_pivots, i)
   }
 
-  prove h_pivots == k_pivots
   prove every i in 0..rank {
     every j in 0..h.width { h.at(i, j) == k.at(i, j) }
   } by {
@@ -132,19 +125,12 @@ pub proof fn zero_rows_add_nothing(h: Grid, h_pivots: [Size], k: Grid, k_pivots:
   require h.top(h_pivots.size) == k.top(k_pivots.size)
   claim is_within(h, k)
 
-  rank = h_pivots.size
   weights = grid.identity_grid(h.height + k.height).block(0, 0, h.height, k.height)
   prove every i in 0..h.height {
     every j in 0..h.width { weights.times(k).at(i, j) == h.at(i, j) }
   } by {
     grid.only_term(weights, k, i, j, k.height, i)
-    if i < rank {
-      prove h.top(rank).at(i, j) == h.at(i, j) and k.top(rank).at(i, j) == k.at(i, j)
-    }
   }
-
-  grid.equal_by_entries(weights.times(k), h)
-  prove combines(weights, k, h)
 }
 
 // If a and b have the lattices of these forms, they have the same lattice just when the forms
@@ -154,17 +140,10 @@ pub proof fn forms_decide(a: Grid, h: Grid, h_pivots: [Size], b: Grid, k: Grid, 
   require have_same_lattice(a, h) and have_same_lattice(b, k)
   claim have_same_lattice(a, b) == (h.top(h_pivots.size) == k.top(k_pivots.size))
 
-  grid.within_is_transitive(a, h, k)
-  grid.within_is_transitive(a, k, b)
-  grid.within_is_transitive(b, k, h)
-  grid.within_is_transitive(b, h, a)
-  grid.within_is_transitive(h, a, b)
   grid.within_is_transitive(h, b, k)
-  grid.within_is_transitive(k, b, a)
   grid.within_is_transitive(k, a, h)
   if h.top(h_pivots.size) == k.top(k_pivots.size) {
     zero_rows_add_nothing(h, h_pivots, k, k_pivots)
-    zero_rows_add_nothing(k, k_pivots, h, h_pivots)
   } else {
     prove every to_h: Grid {
       every to_k: Grid {

@@ -8,11 +8,7 @@ proof fn one_limb_changed(before: [u64], after: [u64], at: Int) {
   claim value_of(after) == value_of(before) + (after[at] - before[at]) * place(at)
 
   last = before.size - 1
-  if at < last {
-    one_limb_changed(before[..last], after[..last], at)
-  } else {
-    prove before[..last] == after[..last]
-  }
+  if at < last { one_limb_changed(before[..last], after[..last], at) }
 }
 
 proof fn places_multiply(a: Int, b: Int) {
@@ -35,7 +31,6 @@ proof fn splits_at(limbs: [u64], at: Int) {
   if at <= last {
     splits_at(limbs[..last], at)
     places_multiply(at, last - at)
-    prove limbs[..last][at..] == limbs[at..][..last - at] and limbs[..last][..at] == limbs[..at]
   }
 }
 
@@ -50,25 +45,17 @@ pub proof fn trimmed_is_large(limbs: [u64]) {
   require is_trimmed(limbs)
   claim limbs.size == 0 or value_of(limbs) >= place(limbs.size - 1)
   claim limbs.size <= 1 or value_of(limbs) >= radix
-
-  if limbs.size > 1 { places_grow(1, limbs.size - 1) }
 }
 
 proof fn shorter_is_less(a: [u64], b: [u64]) {
   claim if a.size < b.size and is_trimmed(b) { value_of(a) < value_of(b) }
 
-  if a.size < b.size and is_trimmed(b) {
-    trimmed_is_large(b)
-    places_grow(a.size, b.size - 1)
-  }
+  if a.size < b.size and is_trimmed(b) { places_grow(a.size, b.size - 1) }
 }
 
 proof fn top_limb_decides(a: [u64], b: [u64]) {
   require a.size == b.size and a.size > 0
   claim if a[a.size - 1] < b[a.size - 1] { value_of(a) < value_of(b) }
-
-  top = a.size - 1
-  if a[top] < b[top] { mul_monotonic(a[top] + 1, b[top], place(top)) }
 }
 
 pub proof fn equal_by_value(a: [u64], b: [u64]) {
@@ -86,7 +73,6 @@ proof fn same_size_equal_by_value(a: [u64], b: [u64]) {
 
   if a.size > 0 {
     top_limb_decides(a, b)
-    top_limb_decides(b, a)
     same_size_equal_by_value(a[..a.size - 1], b[..a.size - 1])
   }
 }
@@ -96,7 +82,6 @@ proof fn product_fits(a: [u64], b: [u64], size: Int) {
   claim 0 <= value_of(a) * value_of(b) < place(size)
 
   places_multiply(a.size, b.size)
-  places_grow(a.size + b.size, size)
 }
 
 // The window's quotient by the divisor fits in one limb.
@@ -120,7 +105,6 @@ proof fn splits_in_three(limbs: [u64], start: Int, end: Int) {
       + value_of(limbs[end..]) * place(end)
 
   splits_at(limbs, end)
-  splits_at(limbs[..end], start)
 }
 
 proof fn window_is_small(limbs: [u64], start: Int, end: Int, divisor: Int) {
@@ -130,8 +114,6 @@ proof fn window_is_small(limbs: [u64], start: Int, end: Int, divisor: Int) {
 
   splits_in_three(limbs, start, end)
   places_multiply(end - start - 1, start + 1)
-  mul_monotonic(divisor, place(end - start - 1), place(start + 1))
-  factor_is_less(value_of(limbs[end..]), 1, place(end))
   factor_is_less(value_of(limbs[start..end]), divisor * radix, place(start))
 }
 
@@ -145,7 +127,6 @@ proof fn window_changed(before: [u64], after: [u64], start: Int, end: Int, divis
 
   splits_in_three(before, start, end)
   splits_in_three(after, start, end)
-  mul_monotonic(value_of(after[start..end]) + 1, divisor, place(start))
 }
 
 // What the first `size` limbs are worth once the magnitude is multiplied by a power of two. It's
@@ -166,10 +147,8 @@ proof fn tail_is_small(limbs: [u64], size: Int, scale: Int) {
     prove shifted_tail(limbs, size, scale) == (below * scale + kept * place(size - 1)) * radix
     room = radix / scale * (limbs[size - 1] * scale / radix + 1) - limbs[size - 1]
     prove room * scale == radix - kept
-    factor_is_less(0, room, scale)
     mul_monotonic(1, room, scale)
     mul_monotonic(below + 1, place(size - 1), scale)
-    mul_monotonic(kept + scale, radix, place(size - 1))
   }
 }
 
@@ -182,7 +161,6 @@ proof fn nothing_spills(window: [u64], divisor: [u64], scale: Int) {
   tail_is_small(divisor, divisor.size, scale)
   tail_is_small(window, window.size, scale)
   mul_monotonic(value_of(window), value_of(divisor) * radix, scale)
-  prove value_of(divisor) * scale < place(divisor.size)
   factor_is_less(window[divisor.size] * scale / radix, 1, place(window.size))
 }
 
@@ -194,14 +172,4 @@ proof fn guess_is_close(w: Int, d: Int, w_top: Int, d_top: Int, unit: Int, guess
   require 0 <= w < d * radix and d_top >= radix and 0 <= guess < radix
   require guess * d_top <= w_top and (guess == radix - 1 or w_top < (guess + 1) * d_top)
   claim (guess - 1) * d <= w < (guess + 1) * d
-
-  if guess > 0 {
-    mul_monotonic(d, (d_top + 1) * unit, guess - 1)
-    mul_monotonic((guess - 1) * (d_top + 1), w_top, unit)
-  }
-
-  if guess < radix - 1 {
-    mul_monotonic(w_top + 1, (guess + 1) * d_top, unit)
-    mul_monotonic(d_top * unit, d, guess + 1)
-  }
 }

@@ -48,7 +48,6 @@ proof fn coordinates_are_coefficients(solutions: Solutions, coefficients: Grid, 
   if solutions.gives(coefficients, x) {
     padding_skips_rows(solutions, coefficients)
     grid.inverse_undoes(u, inverse, solutions.padded(coefficients))
-    prove y == solutions.padded(coefficients)
     equal_by_entries(coefficients, solutions.free_part(x))
   } else if is_zero_before(y, 0, rank) and coefficients == solutions.free_part(x) {
     padding_skips_rows(solutions, coefficients)
@@ -67,10 +66,8 @@ proof fn solutions_have_free_coordinates(solutions: Solutions, a: Grid, b: Grid,
   y = solutions.coordinates(x)
   grid.regroups(x.minus(particular), solutions.hermite.transform.inverse.grid(), h)
   grid.distributes(x, particular, a.transposed())
-  prove y.times(h) == x.times(a.transposed()).minus(b)
   hermite_rule.combination_starts(y, 0, h, solutions.hermite.pivot_columns)
   if is_zero_before(y, 0, solutions.hermite.pivot_columns.size) {
-    prove every j in 0..b.width { y.times(h).at(0, j) == 0 }
     equal_by_entries(x.times(a.transposed()), b)
   }
 }
@@ -95,7 +92,6 @@ proof fn solutions_are_complete(solutions: Solutions, a: Grid, b: Grid) {
     }
   } by {
     solutions_have_free_coordinates(solutions, a, b, x)
-    coordinates_are_coefficients(solutions, coefficients, x)
   }
 }
 
@@ -103,15 +99,7 @@ proof fn multiples_add_up(row: Grid, column: Grid, modulus: Int, n: Int) {
   require every k in 0..n { is_multiple(row.at(0, k), modulus) }
   claim is_multiple(terms(row, column, 0, 0, n), modulus)
 
-  if n > 0 {
-    multiples_add_up(row, column, modulus, n - 1)
-    integer.multiples_combine(
-      terms(row, column, 0, 0, n - 1),
-      row.at(0, n - 1),
-      column.at(n - 1, 0),
-      modulus,
-    )
-  }
+  if n > 0 { multiples_add_up(row, column, modulus, n - 1) }
 }
 
 // At a solution, the weighted sum of the equations has equal sides.
