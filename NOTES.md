@@ -14,3 +14,12 @@ None. SPEC.md leaves the conventions to the builder, and README.md gives them.
    exactly one choice of whole-number coefficients.
 6. I'm never told that a system has no solution without evidence that rules out every one.
 7. LLL gives me a reduced basis of my lattice if my vectors are independent, and refuses them if not.
+
+## Other rules that a user would notice
+- `Integer.parse` takes ASCII digits with one optional `+` or `-`, and no spaces or separators.
+- `Matrix.of([])` has no columns. `Matrix.zero(0, n)` is the empty set of vectors of size n.
+- A matrix that's already in Hermite form gets the identity as its transformation.
+- Transformations and particular solutions are the same on every run, but aren't the only right ones.
+- An obstruction's modulus is never negative, and its weights have no common factor. A modulus above
+  zero doesn't say that there's a fractional solution.
+- `DependentRow` counts rows from 0.

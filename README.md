@@ -84,3 +84,15 @@ Numbers have no limit but memory. To keep them from growing, the Hermite form ta
 time and reduces after each (Kannan and Bachem), the Smith form alternates Hermite forms, and LLL
 works in whole numbers (de Weger). Matrices are stored densely, and a transformation is square, so
 `m` rows need memory for `m * m` entries. Long numbers are multiplied the schoolbook way.
+Each entry takes at least 32 bytes.
+
+These times are from test/large.stet, on one core. Dense entries are random, from -100 to 100.
+
+| Input | Call | Time | Longest entry of a transformation |
+|-|-|-|-|
+| Dense, 60 by 60 | Hermite, Smith or solve | 0.03 s | 146 digits |
+| Dense, 120 by 120 | the same | 0.5 s | 618 digits |
+| Dense, 210 by 210 | the same | 10 s | 1,134 digits |
+| A torus's boundary matrix, 1,800 by 2,700 | Smith | 2 s | 1 digit |
+| Dense, 120 by 120 | LLL | 0.4 s | 1 digit |
+| A Hermite form, 60 by 60, of 145 digits | LLL | 2 s | 145 digits |
