@@ -107,5 +107,27 @@ test "a long and skewed basis is reduced" {
   expect_reduction(Hermite.of(random_matrix(12, 12, :medium, 1)).form, strong)
 }
 
+test "a basis of many rows is reduced" {
+  expect_reduction(shuffled(random_matrix(24, 26, :tiny, 1), 1), each(weak, strong))
+}
+
+test "every row is shortened against every earlier one, however far apart they are" {
+  size = 70
+  var a = Matrix.identity(size)
+  for i in 0..size {
+    for j in 0..i { a.set(i, j, Integer(i + j)) }
+  }
+
+  expect ReducedBasis.of(a, strong).basis == Matrix.identity(size)
+}
+
+test "a dependent row is found far down, even if it takes fractions to make it" {
+  independent = random_matrix(20, 24, :tiny, 2)
+  sum = independent.combine_rows(List.filled(20, Integer(1)))
+  doubled = independent.rows.map(row => row.map(n => n.times(Integer(2))))
+  a = Matrix.of_integers(doubled + [sum, sum])
+  expect ReducedBasis.of(a, strong) fails DependentRow { row: 20 }
+}
+
 expect ReducedBasis.of(Matrix.zero(1, 2), strong) fails DependentRow { row: 0 }
 expect ReducedBasis.of(Matrix.of([[2, 4], [3, 6]]), strong) fails DependentRow { row: 1 }

@@ -36,6 +36,11 @@ test "equations that contradict each other have a modulus of zero" {
   expect obstruction.weights == vector([-3, 2]) and obstruction.modulus.is_zero()
 }
 
+test "an obstruction's weights have no common factor" {
+  obstruction = obstruction_of(Matrix.of([[2, 0], [0, 2]]), vector([2, 1]))
+  expect obstruction.weights == vector([0, 1]) and obstruction.modulus == Integer(2)
+}
+
 test "a planted solution is among those found" (sample: Sample, seed: u32) {
   a = matrix_of(sample)
   x = random_vector(a.column_count, seed)
@@ -63,6 +68,9 @@ test "any right side gets solutions or evidence" (sample: Sample, seed: u32) {
     :unsolvable(Obstruction { weights, modulus, hermite: carried }) => {
       expect a.transposed().times_vector(weights).all(entry => entry.is_multiple_of(modulus))
       expect not dot(weights, b).is_multiple_of(modulus) and modulus.sign() >= 0
+      var common = Integer(0)
+      for weight in weights { common = common.gcd(weight) }
+      expect common == Integer(1)
       carried
     }
   }

@@ -35,3 +35,11 @@ test "LLL finds short vectors, and refuses dependent ones" {
   expect lattice.lll_reduce(a, lattice.Delta { numerator: 1, denominator: 2 }).basis != a
   expect lattice.lll_reduce(Matrix.of([[1], [2]])) fails lattice.DependentRow { row: 1 }
 }
+
+test "LLL's delta is 99/100 unless another is given" {
+  // The rows are orthogonal, and the first one's length squared is 1,000,000.
+  just_enough = Matrix.of([[1000, 0, 0, 0, 0], [0, 900, 300, 300, 0]])  // 990,000
+  too_short = Matrix.of([[1000, 0, 0, 0, 0], [0, 994, 39, 21, 1]])      // 989,999
+  expect lattice.lll_reduce(just_enough).basis == just_enough
+  expect lattice.lll_reduce(too_short).basis.rows == too_short.rows.reversed()
+}
