@@ -1,5 +1,7 @@
 // Whole numbers of any size.
 
+part lemmas/integer
+
 import ./limbs { is_trimmed, value_of }
 
 // The least Int is left out, so that negating can't overflow.
@@ -28,6 +30,13 @@ pub spec fn absolute(n: Int) -> Int {
 pub spec fn is_multiple(n: Int, factor: Int) -> Bool {
   if factor == 0 { n == 0 } else { n % factor == 0 }
 }
+
+pub spec fn divides_both(factor: Int, a: Int, b: Int) -> Bool {
+  is_multiple(a, factor) and is_multiple(b, factor)
+}
+
+// A whole number for `every` to range over, since an Int there has only 64 bits.
+pub spec data Whole { value: Int }
 
 pub proof fn equal_by_value(a: Integer, b: Integer) {
   claim (a == b) == (a.value() == b.value())
@@ -226,12 +235,45 @@ pub fn Integer.is_multiple_of(self, factor: Integer) -> Bool {
 
 // Returns the greatest common divisor, which is never negative. It's zero if both numbers are.
 pub fn Integer.gcd(self, other: Integer) -> Integer {
+  claim result.value() >= 0
+
+  // Its divisors are just those that the numbers share, and it's one of them itself.
+  claim every divisor: Whole {
+    is_multiple(result.value(), divisor.value)
+      == divides_both(divisor.value, @value(), other.value())
+  }
+
+  claim divides_both(result.value(), @value(), other.value())
+
   var a = copy self, b = copy other
   while not b.is_zero() {
-    a = a.divide_toward_zero(b).remainder
+    decreases absolute(b.value())
+    invariant every divisor: Whole {
+      divides_both(divisor.value, a.value(), b.value())
+        == divides_both(divisor.value, @value(), other.value())
+    }
+
+    division = a.divide_toward_zero(b)
+    prove every divisor: Whole {
+      divides_both(divisor.value, a.value(), b.value())
+        == divides_both(divisor.value, b.value(), division.remainder.value())
+    } by {
+      multiples_combine(1, a.value(), -division.quotient.value(), b.value(), divisor.value)
+      multiples_combine(
+        1,
+        division.remainder.value(),
+        division.quotient.value(),
+        b.value(),
+        divisor.value,
+      )
+    }
+
+    a = take division.remainder
     swap(edit a, edit b)
   }
 
+  spec greatest = Whole { value: absolute(a.value()) }
+  prove divides_both(greatest.value, a.value(), b.value())
   a.abs()
 }
 
