@@ -316,34 +316,53 @@ const group_base = 1_000_000_000_000_000_000
 
 // Reads decimal digits, with an optional sign before them, and returns none for anything else.
 pub fn Integer.parse(text: Str) -> Integer? {
+  claim if result is some(n) { parsed_int(text) == n.value() } else { parsed_int(text) is none }
+
   is_negative = text.starts_with("-")
   digits = if is_negative or text.starts_with("+") { text.bytes[1..] } else { text.bytes }
+  var number = try parse_digits(digits)
+  if is_negative { number.negate() }
+  number
+}
+
+fn parse_digits(digits: [u8]) -> Integer? {
+  claim (result is not none) == (digits.size > 0 and are_digits(digits))
+  claim if result is some(n) { n.value() == value_of_digits(digits, 10) }
+
   if digits.is_empty() { return none }
 
-  var number = Integer(0)
-  for group in digits.chunks(group_digits) {
-    var longer = Integer(Int(try group.to_u64()))
-    longer.add_product(number, Integer(Int(10).pow(group.size)))
+  var number = Integer(0), start: Size = 0
+  while start < digits.size {
+    invariant start <= digits.size and are_digits(digits[..start])
+    invariant number.value() == value_of_digits(digits[..start], 10)
+
+    end = min(start + group_digits, digits.size)
+    proof group_fits(digits[start..end])
+    proof digits_join(digits[..start], digits[start..end])
+    var longer = Integer(try digits[start..end].parse_digits(10))
+    longer.add_product(number, Integer(Int(10).pow(end - start)))
     number = longer
+    start = end
   }
 
-  if is_negative { number.negate() }
   number
 }
 
 pub Integer is Shown {
   fn text(self) -> Text {
+    claim result == signed_decimal(@value())
+
     if @is_small() { return "{@small}" }
 
-    var rest = copy @limbs, groups = List<u64>()
-    while not rest.is_empty() {
-      quotient = limbs.divide(edit rest, [group_base])
-      groups.push(rest.first() else 0)
-      rest = quotient
-    }
-
+    groups = decimal_groups(@limbs)
+    spec magnitude = value_of(@limbs)
     var text: Text = if @small < 0 { "-" } else { "" }
+    spec sign = text
     for i, group in reverse groups {
+      invariant text
+        == if i == groups.size { sign } else { sign + decimal(without_groups(magnitude, i)) }
+
+      proof group_is_appended(without_groups(magnitude, i))
       text.add(group.zero_pad(if i == groups.size - 1 { 1 } else { group_digits }))
     }
 
@@ -351,6 +370,45 @@ pub Integer is Shown {
   }
 }
 
+// Returns a magnitude's groups of digits, with the least significant first.
+fn decimal_groups(magnitude: [u64]) -> List<Int> {
+  spec n = value_of(magnitude)
+
+  proved require is_trimmed(magnitude)
+  claim without_groups(n, result.size) == 0
+  claim every i, group in result {
+    without_groups(n, i) > 0 and group == without_groups(n, i) % group_base
+  }
+
+  var rest = copy magnitude, groups = List<Int>()
+  while not rest.is_empty() {
+    decreases value_of(rest)
+    invariant is_trimmed(rest) and value_of(rest) == without_groups(n, groups.size)
+    invariant every i, group in groups {
+      without_groups(n, i) > 0 and group == without_groups(n, i) % group_base
+    }
+
+    proof limbs.trimmed_is_large(rest)
+    quotient = limbs.divide(edit rest, [group_base])
+    proof limbs.trimmed_is_large(rest)
+    groups.push(Int(rest.first() else 0))
+    rest = quotient
+  }
+
+  groups
+}
+
+pub proof fn text_reads_back(n: Integer) {
+  claim Integer.parse(n.text()) == n
+
+  decimal_back(absolute(n.value()))
+  if Integer.parse(n.text()) is some(again) { equal_by_value(again, n) }
+}
+
 pub Integer is FromText {
-  fn read(text: Str) -> Integer? { Integer.parse(text) }
+  fn read(text: Str) -> Integer? {
+    claim result == Integer.parse(text)
+
+    Integer.parse(text)
+  }
 }

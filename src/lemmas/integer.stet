@@ -1,4 +1,4 @@
-// Facts about multiples.
+// Facts about multiples, and about decimal digits.
 
 part of integer
 
@@ -20,5 +20,56 @@ pub proof fn multiples_combine(p: Int, a: Int, q: Int, b: Int, factor: Int) {
 
   if divides_both(factor, a, b) {
     product_is_multiple(p * a + q * b, p * cofactor(a, factor) + q * cofactor(b, factor), factor)
+  }
+}
+
+spec fn are_digits(text: [u8]) -> Bool {
+  every c in text { digit_of(c) < 10 }
+}
+
+// What's left of a number once its last `count` groups of digits are dropped.
+spec fn without_groups(n: Int, count: Int) -> Int {
+  claim n < 0 or result >= 0
+
+  if count <= 0 { n } else { without_groups(n, count - 1) / group_base }
+}
+
+proof fn digits_join(first: [u8], second: [u8]) {
+  claim value_of_digits(first + second, 10)
+    == value_of_digits(first, 10) * Int(10).power(second.size) + value_of_digits(second, 10)
+
+  if second.size > 0 { digits_join(first, second[..second.size - 1]) }
+}
+
+proof fn digits_are_bounded(digits: [u8]) {
+  claim if are_digits(digits) { value_of_digits(digits, 10) < Int(10).power(digits.size) }
+
+  if digits.size > 0 { digits_are_bounded(digits[..digits.size - 1]) }
+}
+
+proof fn group_fits(group: [u8]) {
+  require group.size <= group_digits
+  claim Int(10).power(group.size) <= group_base
+  claim if are_digits(group) { value_of_digits(group, 10) < group_base }
+
+  digits_are_bounded(group)
+  power_grows_with_exponent(10, group.size, group_digits)
+}
+
+proof fn group_is_appended(n: Int) {
+  spec (start, group) = (n / group_base, n % group_base)
+
+  require n >= 0
+
+  claim if start > 0 {
+    decimal(n) == decimal(start) + zero_padded(group, group_digits)
+  }
+
+  if start > 0 {
+    number_reads_back(group, group_digits)
+    decimal_back(start)
+    prove zero_padded(group, group_digits).size == group_digits
+    digits_join(decimal(start), zero_padded(group, group_digits))
+    one_decimal(decimal(start) + zero_padded(group, group_digits))
   }
 }
