@@ -2,6 +2,8 @@
 
 part lemmas/grid
 
+import ./integer { is_multiple }
+
 pub spec data Grid { height: Int, width: Int, rows: List<List<Int>> }
   where width >= 0 and rows.size == height and every row in rows { row.size == width }
 

@@ -226,6 +226,16 @@ pub fn Integer.exact_quotient(self, factor: Integer) -> Integer {
   take division.quotient
 }
 
+// The same, for a caller that proves it.
+internal fn Integer.without_factor(self, factor: Integer) -> Integer {
+  require not factor.is_zero()
+  proved require is_multiple(@value(), factor.value())
+  claim result.value() * factor.value() == @value()
+
+  division = @divide_toward_zero(factor)
+  take division.quotient
+}
+
 // Zero is a multiple of every number, and the only multiple of zero.
 pub fn Integer.is_multiple_of(self, factor: Integer) -> Bool {
   claim result == is_multiple(@value(), factor.value())

@@ -3,12 +3,12 @@
 // If u * transposed(a) = h is a Hermite form, then substituting x = y * u turns the system into
 // y * h = b. The pivots settle y's first entries one at a time, and the rest are free.
 
-part lemmas/systems
+part lemmas/systems, lemmas/obstruction
 
 import ./grid { Grid, equal_by_entries, terms }
 import ./hermite { Hermite }
 import ./hermite_rule { is_zero_before }
-import ./integer { Integer, is_multiple }
+import ./integer { Integer, Whole, cofactor, is_multiple }
 import ./matrix { Matrix, SizeMismatch, add_multiple, as_row, dot }
 
 pub type Answer = solvable(Solutions) | unsolvable(Obstruction)
@@ -37,6 +37,15 @@ pub type Obstruction {
   pub readonly weights: List<Integer>,
   pub readonly modulus: Integer,
   pub readonly hermite: Hermite,
+}
+  claim @modulus.value() >= 0 and has_no_common_factor(as_row(@weights))
+
+pub spec fn divides_row(factor: Int, row: Grid) -> Bool {
+  every j in 0..row.width { is_multiple(row.at(0, j), factor) }
+}
+
+pub spec fn has_no_common_factor(row: Grid) -> Bool {
+  every factor: Whole { factor.value <= 1 or not divides_row(factor.value, row) }
 }
 
 // The system a * x = b, with x and b written as rows.
@@ -95,7 +104,8 @@ pub fn solve(a: Matrix, b: [Integer]) -> Answer fails SizeMismatch {
   (y, rest) = divide_by_form(b, hermite)
   if rest.find_where(entry => not entry.is_zero()) is some(equation) {
     obstruction = Obstruction.at(equation, hermite)
-    if not obstruction.rules_out(a, b) { panic("the evidence against a solution is wrong") }
+    proof rest_gives_evidence(obstruction, a.grid(), as_row(b), as_row(y), as_row(rest), equation)
+    proof evidence_leaves_no_solution(obstruction, a.grid(), as_row(b))
     return :unsolvable(obstruction)
   }
 
@@ -119,10 +129,18 @@ fn divide_by_form(b: [Integer], hermite: Hermite) -> (List<Integer>, List<Intege
     result.1[j].value() == b[j].value() - as_row(result.0).times(form).at(0, j)
   }
 
+  claim every k, column in hermite.pivot_columns {
+    0 <= result.1[column].value() < form.at(k, column)
+  }
+
   var y = List.filled(hermite.form.rows.size, Integer(0)), rest = copy b
   for row, column in hermite.pivot_columns {
     invariant every j in 0..b.size {
       rest[j].value() == b[j].value() - terms(as_row(y), form, 0, j, row)
+    }
+
+    invariant every k in 0..row {
+      0 <= rest[hermite.pivot_columns[k]].value() < form.at(k, hermite.pivot_columns[k])
     }
 
     spec before = as_row(y)
@@ -187,45 +205,175 @@ pub fn Obstruction.rules_out(self, a: Matrix, b: [Integer]) -> Bool {
 
   claim if result { has_no_solution(a.grid(), as_row(b)) }
 
+  proof evidence_leaves_no_solution(self, a.grid(), as_row(b))
+
   if @weights.size != a.rows.size or @weights.size != b.size { return false }
   left_side = a.combine_rows(@weights)
   if not left_side.all(coefficient => coefficient.is_multiple_of(@modulus)) { return false }
-
-  right_side = dot(@weights, b)
-  prove every x: Grid {
-    if solves(a.grid(), x, as_row(b)) { is_multiple(right_side.value(), @modulus.value()) }
-  } by {
-    weights_apply(as_row(@weights), @modulus.value(), a.grid(), x, as_row(b))
-  }
-
-  not right_side.is_multiple_of(@modulus)
+  not dot(@weights, b).is_multiple_of(@modulus)
 }
 
 // Makes the evidence from the first equation that can't be met along with those before it. The
 // weights cancel the unknowns that the earlier equations settled, which leaves one unknown or none.
 fn Obstruction.at(equation: Size, take hermite: Hermite) -> Obstruction {
-  settled = hermite.pivot_columns.count(column => column < equation)
-  rows = hermite.form.rows
+  proved require equation < hermite.form.column_count
+  claim result.hermite == old hermite and result.isolates(equation)
 
-  // Starting from the product of the pivots makes each division exact.
-  var weights = List.filled(hermite.form.column_count, Integer(0))
-  weights[equation] = Integer(1)
-  for row, column in hermite.pivot_columns[..settled] {
-    weights[equation] = weights[equation].times(rows[row][column])
+  spec form = hermite.form.grid()
+  settled = hermite.pivot_columns.find_where(column => column >= equation) else hermite.rank()
+  var weights = cancelling_weights(hermite, settled, equation)
+  spec unreduced = as_row(weights)
+  _factor = remove_common_factor(edit weights)
+  prove every row in 0..settled { weighed(form, row, as_row(weights)) == 0 } by {
+    weights_scale(form, row, unreduced, _factor.value(), as_row(weights), form.width)
   }
 
-  for row, column in reverse hermite.pivot_columns[..settled] {
-    weights[column] = dot(rows[row], weights).exact_quotient(rows[row][column]).negated()
+  prove every row in settled..form.height {
+    weighed(form, row, as_row(weights)) == form.at(row, equation) * weights[equation].value()
+  } by {
+    grid.only_term(form, as_row(weights).transposed(), row, 0, form.width, equation)
   }
 
-  remove_common_factor(edit weights)
-  modulus = if settled < hermite.rank() { dot(rows[settled], weights) } else { Integer(0) }
+  modulus = if settled < hermite.rank() {
+    weigh(hermite.form, settled, weights)
+  } else {
+    Integer(0)
+  }
+
   Obstruction { weights, modulus, hermite }
 }
 
-// The entries can't all be zero.
-fn remove_common_factor(edit entries: [Integer]) {
+// Returns weights that end at the equation, and that make zero of each row whose pivot is before
+// it.
+fn cancelling_weights(hermite: Hermite, settled: Size, equation: Size) -> List<Integer> {
+  spec form = hermite.form.grid()
+  spec pivots = hermite.pivot_columns
+
+  proved require equation < form.width and settled <= pivots.size
+  proved require every k in 0..settled { pivots[k] < equation }
+  claim result.size == form.width and ends_at(as_row(result), equation)
+  claim every row in 0..settled { weighed(form, row, as_row(result)) == 0 }
+
+  // Starting from the product of the pivots makes each division exact.
+  var product = Integer(1)
+  for row in 0..settled {
+    invariant product.value() == pivot_product(form, pivots, row) and product.value() > 0
+
+    product = product.times(hermite.form.rows[row][hermite.pivot_columns[row]])
+  }
+
+  var weights = List.filled(hermite.form.column_count, Integer(0))
+  weights[equation] = product
+  for row in reverse 0..settled {
+    invariant weights.size == form.width and ends_at(as_row(weights), equation)
+    invariant every k in 0..row { as_row(weights).at(0, pivots[k]) == 0 }
+    invariant every k in row..settled { weighed(form, k, as_row(weights)) == 0 }
+    invariant divides_row(pivot_product(form, pivots, row), as_row(weights))
+
+    column = hermite.pivot_columns[row]
+    spec before = as_row(weights)
+    proof division_is_exact(
+      form,
+      row,
+      before,
+      pivot_product(form, pivots, row),
+      form.at(row, column),
+    )
+    sum = weigh(hermite.form, row, weights)
+    weights[column] = sum.without_factor(hermite.form.rows[row][column]).negated()
+    prove every k in row..settled { weighed(form, k, as_row(weights)) == 0 } by {
+      one_weight_changed(form, k, before, as_row(weights), column, form.width)
+    }
+
+    proof factor_remains(
+      before,
+      as_row(weights),
+      column,
+      sum.value(),
+      pivot_product(form, pivots, row),
+      form.at(row, column),
+    )
+  }
+
+  weights
+}
+
+fn weigh(form: Matrix, row: Size, weights: [Integer]) -> Integer {
+  proved require row < form.rows.size and weights.size == form.column_count
+  claim result.value() == weighed(form.grid(), row, as_row(weights))
+
+  spec column = as_row(weights).transposed()
+  proof grid.same_terms(
+    as_row(form.rows[row]),
+    column,
+    0,
+    0,
+    form.grid(),
+    column,
+    row,
+    0,
+    weights.size,
+  )
+  dot(form.rows[row], weights)
+}
+
+// Divides the entries by their greatest common divisor, and returns it.
+fn remove_common_factor(edit entries: [Integer]) -> Integer {
+  proved require any entry in entries { entry.value() != 0 }
+  claim result.value() > 0 and has_no_common_factor(as_row(entries))
+  claim every j in 0..entries.size {
+    (old entries)[j].value() == result.value() * entries[j].value()
+  }
+
+  factor = common_factor(entries)
+  for i in 0..entries.size {
+    invariant every j in 0..i {
+      (old entries)[j].value() == factor.value() * entries[j].value()
+    }
+
+    invariant every j in i..entries.size { entries[j] == (old entries)[j] }
+
+    entries[i] = entries[i].without_factor(factor)
+  }
+
+  prove every other: Whole {
+    other.value <= 1 or not divides_row(other.value, as_row(entries))
+  } by {
+    greater = Whole { value: other.value * factor.value() }
+    prove every j in 0..entries.size {
+      is_multiple(as_row(old entries).at(0, j), greater.value)
+    } by {
+      integer.product_is_multiple(
+        as_row(old entries).at(0, j),
+        cofactor(as_row(entries).at(0, j), other.value),
+        greater.value,
+      )
+    }
+
+    prove is_multiple(factor.value(), greater.value)
+  }
+
+  factor
+}
+
+fn common_factor(entries: [Integer]) -> Integer {
+  claim result.value() >= 0 and divides_row(result.value(), as_row(entries))
+  claim every divisor: Whole {
+    is_multiple(result.value(), divisor.value) == divides_row(divisor.value, as_row(entries))
+  }
+
   var factor = Integer(0)
-  for entry in entries { factor = factor.gcd(entry) }
-  for edit entry in entries { entry = entry.exact_quotient(factor) }
+  for i, entry in entries {
+    invariant factor.value() >= 0
+    invariant every divisor: Whole {
+      is_multiple(factor.value(), divisor.value)
+        == every j in 0..i { is_multiple(as_row(entries).at(0, j), divisor.value) }
+    }
+
+    factor = factor.gcd(entry)
+  }
+
+  spec greatest = Whole { value: factor.value() }
+  prove divides_row(greatest.value, as_row(entries))
+  factor
 }

@@ -73,6 +73,20 @@ pub proof fn shifted_terms(a: Grid, b: Grid, c: Grid, d: Grid, j: Int, shift: In
   if n > 0 { shifted_terms(a, b, c, d, j, shift, n - 1) }
 }
 
+pub proof fn multiples_add_up(a: Grid, b: Grid, i: Int, j: Int, n: Int, factor: Int) {
+  require every k in 0..n {
+    is_multiple(a.at(i, k), factor) or is_multiple(b.at(k, j), factor)
+  }
+
+  claim is_multiple(terms(a, b, i, j, n), factor)
+
+  if n > 0 {
+    multiples_add_up(a, b, i, j, n - 1, factor)
+    integer.multiples_combine(1, terms(a, b, i, j, n - 1), a.at(i, n - 1), b.at(n - 1, j), factor)
+    integer.multiples_combine(1, terms(a, b, i, j, n - 1), b.at(n - 1, j), a.at(i, n - 1), factor)
+  }
+}
+
 proof fn terms_distribute(a: Grid, b: Grid, c: Grid, i: Int, j: Int, n: Int) {
   require 0 <= i < a.height and n <= a.width
   claim terms(a.minus(b), c, i, j, n) == terms(a, c, i, j, n) - terms(b, c, i, j, n)

@@ -95,13 +95,6 @@ proof fn solutions_are_complete(solutions: Solutions, a: Grid, b: Grid) {
   }
 }
 
-proof fn multiples_add_up(row: Grid, column: Grid, modulus: Int, n: Int) {
-  require every k in 0..n { is_multiple(row.at(0, k), modulus) }
-  claim is_multiple(terms(row, column, 0, 0, n), modulus)
-
-  if n > 0 { multiples_add_up(row, column, modulus, n - 1) }
-}
-
 // At a solution, the weighted sum of the equations has equal sides.
 proof fn weights_apply(weights: Grid, modulus: Int, a: Grid, x: Grid, b: Grid) {
   require solves(a, x, b) and weights.is_sized(1, a.height)
@@ -111,5 +104,15 @@ proof fn weights_apply(weights: Grid, modulus: Int, a: Grid, x: Grid, b: Grid) {
   grid.transposing_reverses(x, a.transposed())
   grid.transposes_back(a)
   grid.regroups(weights, a, x.transposed())
-  multiples_add_up(weights.times(a), x.transposed(), modulus, a.width)
+  grid.multiples_add_up(weights.times(a), x.transposed(), 0, 0, a.width, modulus)
+}
+
+proof fn evidence_leaves_no_solution(obstruction: Obstruction, a: Grid, b: Grid) {
+  claim if obstruction.is_evidence_for(a, b) { has_no_solution(a, b) }
+
+  if obstruction.is_evidence_for(a, b) {
+    prove every x: Grid { not solves(a, x, b) } by {
+      weights_apply(as_row(obstruction.weights), obstruction.modulus.value(), a, x, b)
+    }
+  }
 }
