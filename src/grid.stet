@@ -90,6 +90,9 @@ pub spec fn Grid.times(self, other: Grid) -> Grid {
   Grid { height: @height, width: other.width, rows }
 }
 
+// The dot product of each row with each.
+pub spec fn Grid.dot_products(self) -> Grid { @times(@transposed()) }
+
 // The sum of the first n terms of the entry (i, j) of a * b.
 pub spec fn terms(a: Grid, b: Grid, i: Int, j: Int, n: Int) -> Int {
   if n <= 0 { 0 } else { terms(a, b, i, j, n - 1) + a.at(i, n - 1) * b.at(n - 1, j) }

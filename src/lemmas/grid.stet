@@ -193,7 +193,7 @@ proof fn terms_after(a: Grid, b: Grid, step: Step, i: Int, j: Int, n: Int) {
   if n > 0 { terms_after(a, b, step, i, j, n - 1) }
 }
 
-proof fn step_passes_through(a: Grid, b: Grid, step: Step) {
+internal proof fn step_passes_through(a: Grid, b: Grid, step: Step) {
   require step.fits(a.height)
   claim a.after(step).times(b) == a.times(b).after(step)
 
