@@ -11,6 +11,7 @@ import ./src/grid
 import ./src/hermite
 import ./src/integer
 import ./src/lll
+import ./src/lll_rule
 import ./src/matrix
 import ./src/smith
 import ./src/systems
@@ -73,6 +74,8 @@ pub fn lll_reduce(
   a: Matrix,
   delta: Delta = Delta { numerator: 99, denominator: 100 },
 ) -> ReducedBasis fails DependentRow {
+  claim succeeds == lll_rule.are_independent(a.grid(), a.rows.size)
+  claim if fails DependentRow { row } { lll_rule.is_first_dependent(a.grid(), row) }
   claim if succeeds { result.transform.turns(a.grid(), result.basis.grid()) }
 
   ReducedBasis.of(a, delta)

@@ -7,6 +7,7 @@
 part lemmas/gram
 
 import ./grid { Grid, Step, equal_by_entries }
+import ./integer
 import ./minors { cleared, has_volumes, is_next, volume }
 
 // Row i's coefficient on orthogonalized row j, times volume(g, j + 1).
@@ -45,6 +46,23 @@ pub proof fn layers_are_symmetric(basis: Grid, k: Int) {
     minors.clearing_steps(g, k - 1)
     symmetry_lasts(cleared(g, k - 1), k - 1, volume(g, k - 1), cleared(g, k))
   }
+}
+
+// How the dot product of two rows loses its part along orthogonalized row k.
+pub proof fn projection_steps(basis: Grid, k: Int, x: Int, y: Int) {
+  spec g = basis.dot_products()
+  spec scaled =
+    volume(g, k + 1) * cleared(g, k).at(x, y) - coefficient(g, x, k) * coefficient(g, y, k)
+
+  require k >= 0 and has_volumes(g, k + 1) and 0 <= x < g.height and 0 <= y < g.height
+
+  claim cleared(g, k + 1).at(x, y) * volume(g, k) == scaled
+    and integer.is_multiple(scaled, volume(g, k))
+
+  minors.clearing_steps(g, k)
+  minors.columns_are_cleared(g, k)
+  layers_are_symmetric(basis, k)
+  integer.product_is_multiple(scaled, cleared(g, k + 1).at(x, y), volume(g, k))
 }
 
 // Adding a multiple of an earlier row changes only this row's coefficients, up to that one.

@@ -1,8 +1,12 @@
 // LLL reduction, in de Weger's form, which scales the Gram-Schmidt fractions into whole numbers.
 
 import ./elimination { Elimination, Transform }
+import ./gram { agree_from, coefficient, is_exchanged, swapped_volume }
+import ./grid { Grid }
 import ./integer { Integer }
-import ./matrix { Matrix, dot }
+import ./lll_rule { are_independent, is_first_dependent }
+import ./matrix { Matrix, add_multiple, as_row, dot }
+import ./minors { cleared, has_volumes, volume }
 
 // The fraction in Lovász's condition. Nearer to 1 gives a shorter basis, and takes longer.
 pub data Delta { numerator: u32, denominator: u32 }
@@ -19,70 +23,170 @@ pub DependentRow is Shown {
 pub type ReducedBasis { pub readonly basis: Matrix, pub readonly transform: Transform }
 
 pub fn ReducedBasis.of(matrix: Matrix, delta: Delta) -> ReducedBasis fails DependentRow {
+  claim succeeds == are_independent(matrix.grid(), matrix.rows.size)
+  claim if fails DependentRow { row } { is_first_dependent(matrix.grid(), row) }
   claim if succeeds { result.transform.turns(matrix.grid(), result.basis.grid()) }
 
-  var work = Elimination(matrix), gram = GramSchmidt {}, row: Size = 0
+  var work = Elimination(matrix), numbers = GramSchmidt(matrix), row: Size = 0
 
   // The rows before `row` are reduced.
   while row < work.matrix.rows.size {
+    decreases (
+      matrix.rows.size - numbers.scaled.size,
+      numbers.total_volume(),
+      matrix.rows.size - row,
+    )
     invariant work.origin() == matrix.grid()
+      and numbers.follows(work)
+      and row <= numbers.scaled.size
 
-    if row == gram.scaled.size { gram.add_next_row(work.matrix) }
+    if row == numbers.scaled.size { add_next_row(work, edit numbers) }
     if row > 0 {
-      shorten(edit work, edit gram, row, row - 1)
-      if gram.should_swap(row, delta) {
+      shorten(edit work, edit numbers, row, row - 1)
+      if numbers.should_swap(row, delta) {
         work.swap(row - 1, row)
-        gram.swap_with_previous(row)
+        numbers.swap_with_previous(row)
         row = max(row - 1, 1)
         continue
       }
 
-      for earlier in reverse 0..row - 1 { shorten(edit work, edit gram, row, earlier) }
+      spec (count, volumes) = (numbers.scaled.size, numbers.volumes)
+      for earlier in reverse 0..row - 1 {
+        invariant work.origin() == matrix.grid() and numbers.follows(work)
+        invariant numbers.scaled.size == count and numbers.volumes == volumes
+
+        shorten(edit work, edit numbers, row, earlier)
+      }
     }
 
     row += 1
   }
 
+  proof lll_rule.volumes_show_independence(matrix.grid(), matrix.rows.size)
   ReducedBasis { basis: work.matrix, transform: work.transform() }
 }
 
 // Subtracts the multiple of an earlier row that leaves the row's coefficient on it at most a half.
-fn shorten(edit work: Elimination, edit gram: GramSchmidt, row: Size, earlier: Size) {
+fn shorten(edit work: Elimination, edit numbers: GramSchmidt, row: Size, earlier: Size) {
+  proved require numbers.follows(work) and earlier < row < numbers.scaled.size
   claim work.origin() == (old work).origin()
+  claim numbers.follows(work) and numbers.volumes == (old numbers).volumes
 
-  factor = gram.scaled[row][earlier].nearest_quotient(gram.volumes[earlier + 1])
+  factor = numbers.scaled[row][earlier].nearest_quotient(numbers.volumes[earlier + 1])
   if factor.is_zero() { return }
   work.subtract(row, factor, earlier)
-  gram.subtract(row, factor, earlier)
+  numbers.subtract(row, factor, earlier)
 }
 
 // The orthogonalization of the rows that have been reached so far.
 type GramSchmidt {
   // volumes[i] is the square of the volume that the first i rows span.
-  volumes: List<Integer> = [Integer(1)],
+  volumes: List<Integer>,
   // For j < i, scaled[i][j] is row i's coefficient on orthogonalized row j, times volumes[j + 1].
-  scaled: List<List<Integer>> = [],
+  scaled: List<List<Integer>>,
+  basis: ProofOnly<Grid>,
 }
-
-fn GramSchmidt.add_next_row(edit self, matrix: Matrix) fails DependentRow {
-  row = @scaled.size
-  var scaled = List<Integer>()
-  for j in 0..row {
-    scaled.push(@project(dot(matrix.rows[row], matrix.rows[j]), scaled, @scaled[j]))
+  claim has_volumes(@basis.dot_products(), @scaled.size) and @volumes.size == @scaled.size + 1
+  claim every k, entry in @volumes { entry.value() == volume(@basis.dot_products(), k) }
+  claim every i, row in @scaled {
+    row.size == i and are_coefficients(row, @basis.dot_products(), i)
   }
 
-  volume = @project(dot(matrix.rows[row], matrix.rows[row]), scaled, scaled)
-  if volume.is_zero() { fail DependentRow { row } }
-  @volumes.push(volume)
-  @scaled.push(scaled)
+// They're the first of row i's scaled coefficients.
+spec fn are_coefficients(entries: [Integer], g: Grid, i: Int) -> Bool {
+  every j, entry in entries { entry.value() == coefficient(g, i, j) }
 }
 
-// Takes two rows' dot product and their first n scaled coefficients. Returns the dot product of
-// their parts that are orthogonal to the first n rows, times volumes[n].
-fn GramSchmidt.project(self, take product: Integer, a: [Integer], b: [Integer]) -> Integer {
-  for i in 0..a.size {
+// These are the numbers of the work's rows. The next volume is the same as the input's, so a
+// dependent row here is one there too.
+spec fn GramSchmidt.follows(self, work: Elimination) -> Bool {
+  @basis == work.matrix.grid()
+    and has_volumes(work.origin().dot_products(), @scaled.size)
+    and agree_from(work.origin().dot_products(), @basis.dot_products(), @scaled.size)
+}
+
+// Each swap lowers this, which is why the reduction ends.
+spec fn GramSchmidt.total_volume(self) -> Int { @volumes.sum(entry => entry.value()) }
+
+fn GramSchmidt.new(matrix: Matrix) -> GramSchmidt {
+  claim result.basis == matrix.grid() and result.scaled.size == 0
+
+  GramSchmidt { volumes: [Integer(1)], scaled: [], basis: proof_only(matrix.grid()) }
+}
+
+fn add_next_row(work: Elimination, edit numbers: GramSchmidt) fails DependentRow {
+  spec input = work.origin()
+
+  proved require numbers.follows(work) and numbers.scaled.size < work.matrix.rows.size
+  claim if succeeds {
+    numbers.follows(work) and numbers.scaled.size == (old numbers).scaled.size + 1
+  }
+
+  claim if fails DependentRow { row } {
+    is_first_dependent(input, row) and not are_independent(input, input.height)
+  }
+
+  row = numbers.scaled.size
+  spec g = numbers.basis.dot_products()
+  var scaled = List<Integer>()
+  for j in 0..row {
+    invariant scaled.size == j and are_coefficients(scaled, g, row)
+
+    scaled.push(numbers.project(work.matrix, row, scaled, j, numbers.scaled[j]))
+  }
+
+  next_volume = numbers.project(work.matrix, row, scaled, row, scaled)
+  proof minors.columns_are_cleared(input.dot_products(), row)
+  proof minors.columns_are_cleared(g, row)
+  proof lll_rule.volumes_are_not_negative(input, row)
+  if next_volume.is_zero() {
+    proof lll_rule.no_volume_shows_dependence(input, row)
+    fail DependentRow { row }
+  }
+
+  proof gram.agreement_lasts(input.dot_products(), g, row)
+  numbers.volumes.push(next_volume)
+  numbers.scaled.push(scaled)
+}
+
+// Takes two rows, each with its first n scaled coefficients, where the second is row n. Returns the
+// dot product of their parts that are orthogonal to the first n rows, times volumes[n].
+fn GramSchmidt.project(
+  self,
+  matrix: Matrix,
+  row: Size,
+  a: [Integer],
+  n: Size,
+  b: [Integer],
+) -> Integer {
+  spec g = @basis.dot_products()
+
+  proved require matrix.grid() == @basis and n <= row < matrix.rows.size and n <= @scaled.size
+  proved require a.size == n
+    and b.size == n
+    and are_coefficients(a, g, row)
+    and are_coefficients(b, g, n)
+  claim result.value() == coefficient(g, row, n)
+
+  proof minors.nothing_is_cleared(g)
+  proof grid.same_terms(
+    as_row(matrix.rows[row]),
+    as_row(matrix.rows[n]).transposed(),
+    0,
+    0,
+    @basis,
+    @basis.transposed(),
+    row,
+    n,
+    matrix.column_count,
+  )
+  var product = dot(matrix.rows[row], matrix.rows[n])
+  for i in 0..n {
+    invariant product.value() == cleared(g, i).at(row, n)
+
+    proof gram.projection_steps(@basis, i, row, n)
     product =
-      two_products(@volumes[i + 1], product, a[i].negated(), b[i]).exact_quotient(@volumes[i])
+      two_products(@volumes[i + 1], product, a[i].negated(), b[i]).without_factor(@volumes[i])
   }
 
   product
@@ -90,47 +194,95 @@ fn GramSchmidt.project(self, take product: Integer, a: [Integer], b: [Integer]) 
 
 // Follows the subtraction of factor * an earlier row from the row.
 fn GramSchmidt.subtract(edit self, row: Size, factor: Integer, earlier: Size) {
+  proved require earlier < row < @scaled.size
+  claim @basis == (old @basis).after(:add(row, -factor.value(), earlier))
+    and @volumes == old @volumes
+  claim agree_from((old @basis).dot_products(), @basis.dot_products(), @scaled.size)
+
+  proof gram.after_adding(@basis, row, -factor.value(), earlier, @scaled.size)
+
   opposite = factor.negated()
   @scaled[row][earlier].add_product(opposite, @volumes[earlier + 1])
-  @scaled.edit_two(row, earlier, (edit to, edit from) => {
-    for j, entry in from { to[j].add_product(opposite, entry) }
-  })
+  @scaled.edit_two(
+    row,
+    earlier,
+    (edit to, edit from) => add_multiple(edit to[..earlier], opposite, from),
+  )
+  @basis = proof_only(@basis.after(:add(row, -factor.value(), earlier)))
 }
 
 // Whether Lovász's condition fails: swapping the row with the one before would shrink
 // volumes[row] by more than delta.
 fn GramSchmidt.should_swap(self, row: Size, delta: Delta) -> Bool {
+  spec g = @basis.dot_products()
+
+  proved require 0 < row < @scaled.size
+  claim result
+    == (swapped_volume(g, row) * delta.denominator
+      < volume(g, row) * volume(g, row) * delta.numerator)
+  claim if result { swapped_volume(g, row) < volume(g, row) * volume(g, row) }
+
   before = @volumes[row].times(@volumes[row]).times(Integer(delta.numerator))
   @product_of_volumes(row).times(Integer(delta.denominator)).compare(before) < 0
 }
 
 // Returns volumes[row] times what it would be after that swap.
 fn GramSchmidt.product_of_volumes(self, row: Size) -> Integer {
-  coefficient = @scaled[row][row - 1]
-  two_products(@volumes[row - 1], @volumes[row + 1], coefficient, coefficient)
+  proved require 0 < row < @scaled.size
+  claim result.value() == swapped_volume(@basis.dot_products(), row)
+
+  between = @scaled[row][row - 1]
+  two_products(@volumes[row - 1], @volumes[row + 1], between, between)
 }
 
 fn GramSchmidt.swap_with_previous(edit self, row: Size) {
-  volume = @product_of_volumes(row).exact_quotient(@volumes[row])
+  spec g = (old @basis).dot_products()
+  spec h = (old @basis).after(:swap(row - 1, row)).dot_products()
+
+  proved require 0 < row < @scaled.size and swapped_volume(g, row) < volume(g, row) * volume(g, row)
+  claim @basis == (old @basis).after(:swap(row - 1, row)) and @scaled.size == (old @scaled).size
+  claim agree_from(g, h, @scaled.size) and @total_volume() < (old self).total_volume()
+
+  proof gram.after_swapping(@basis, row, @scaled.size)
+  proof integer.product_is_multiple(swapped_volume(g, row), volume(h, row), volume(g, row))
+  smaller = @product_of_volumes(row).without_factor(@volumes[row])
+  prove smaller.value() == volume(h, row) < volume(g, row)
 
   // The two rows exchange their coefficients on earlier rows, and the one between them stays.
-  coefficient = @scaled[row].remove(row - 1)
-  opposite = coefficient.negated()
+  between = @scaled[row].remove(row - 1)
+  opposite = between.negated()
   @scaled.swap(row - 1, row)
 
-  for edit later in @scaled[row + 1..] {
-    first = two_products(@volumes[row - 1], later[row], coefficient, later[row - 1])
+  for i in row + 1..@scaled.size {
+    invariant @scaled.size == (old @scaled).size
+    invariant every k in 0..i {
+      @scaled[k].size == (if k == row { k - 1 } else { k }) and are_coefficients(@scaled[k], h, k)
+    }
+
+    invariant every k in i..@scaled.size { @scaled[k] == (old @scaled)[k] }
+
+    prove is_exchanged(g, h, row, i)
+    edit later = @scaled[i]
+    first = two_products(@volumes[row - 1], later[row], between, later[row - 1])
     second = two_products(@volumes[row + 1], later[row - 1], opposite, later[row])
-    later[row - 1] = first.exact_quotient(@volumes[row])
-    later[row] = second.exact_quotient(@volumes[row])
+    proof integer.product_is_multiple(first.value(), coefficient(h, i, row - 1), volume(g, row))
+    proof integer.product_is_multiple(second.value(), coefficient(h, i, row), volume(g, row))
+    later[row - 1] = first.without_factor(@volumes[row])
+    later[row] = second.without_factor(@volumes[row])
+    prove later[row - 1].value() == coefficient(h, i, row - 1)
+      and later[row].value() == coefficient(h, i, row)
+    prove are_coefficients(later, h, i)
   }
 
-  @scaled[row].push(coefficient)
-  @volumes[row] = volume
+  @scaled[row].push(between)
+  @volumes[row] = smaller
+  @basis = proof_only(@basis.after(:swap(row - 1, row)))
 }
 
 // Returns a * b + c * d.
 fn two_products(a: Integer, b: Integer, c: Integer, d: Integer) -> Integer {
+  claim result.value() == a.value() * b.value() + c.value() * d.value()
+
   var sum = a.times(b)
   sum.add_product(c, d)
   sum
