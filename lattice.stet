@@ -30,8 +30,9 @@ pub type ReducedBasis = lll.ReducedBasis
 pub type Delta = lll.Delta
 pub type DependentRow = lll.DependentRow
 
-// A matrix's numbers, as the claims see them.
+// Matrices and fractions, as the claims see them.
 pub type Grid = grid.Grid
+pub type Fraction = lll_rule.Fraction
 
 // Makes a vector from ordinary numbers.
 pub fn vector(entries: [Int]) -> List<Integer> { matrix.vector(entries) }
@@ -77,6 +78,9 @@ pub fn lll_reduce(
   claim succeeds == lll_rule.are_independent(a.grid(), a.rows.size)
   claim if fails DependentRow { row } { lll_rule.is_first_dependent(a.grid(), row) }
   claim if succeeds { result.transform.turns(a.grid(), result.basis.grid()) }
+  claim if succeeds {
+    lll_rule.is_lll_reduced(result.basis.grid(), delta.fraction())
+  }
 
   ReducedBasis.of(a, delta)
 }

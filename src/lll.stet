@@ -4,13 +4,20 @@ import ./elimination { Elimination, Transform }
 import ./gram { agree_from, coefficient, is_exchanged, swapped_volume }
 import ./grid { Grid }
 import ./integer { Integer }
-import ./lll_rule { are_independent, is_first_dependent }
+import ./lll_rule {
+  are_independent, is_first_dependent, is_in_order, is_lll_reduced, is_short, start_alike,
+  starts_reduced,
+}
 import ./matrix { Matrix, add_multiple, as_row, dot }
 import ./minors { cleared, has_volumes, volume }
 
 // The fraction in Lovász's condition. Nearer to 1 gives a shorter basis, and takes longer.
 pub data Delta { numerator: u32, denominator: u32 }
   where denominator < 4 * numerator and numerator < denominator
+
+pub spec fn Delta.fraction(self) -> lll_rule.Fraction {
+  lll_rule.Fraction { top: @numerator, bottom: @denominator }
+}
 
 // This row is the first that's a combination of those before it, perhaps with fractions.
 pub data DependentRow { row: Size }
@@ -26,10 +33,10 @@ pub fn ReducedBasis.of(matrix: Matrix, delta: Delta) -> ReducedBasis fails Depen
   claim succeeds == are_independent(matrix.grid(), matrix.rows.size)
   claim if fails DependentRow { row } { is_first_dependent(matrix.grid(), row) }
   claim if succeeds { result.transform.turns(matrix.grid(), result.basis.grid()) }
+  claim if succeeds { is_lll_reduced(result.basis.grid(), delta.fraction()) }
 
   var work = Elimination(matrix), numbers = GramSchmidt(matrix), row: Size = 0
 
-  // The rows before `row` are reduced.
   while row < work.matrix.rows.size {
     decreases (
       matrix.rows.size - numbers.scaled.size,
@@ -40,42 +47,83 @@ pub fn ReducedBasis.of(matrix: Matrix, delta: Delta) -> ReducedBasis fails Depen
       and numbers.follows(work)
       and row <= numbers.scaled.size
 
+    // The rows before `row` are reduced.
+    invariant starts_reduced(numbers.basis.dot_products(), row, delta.fraction())
+
     if row == numbers.scaled.size { add_next_row(work, edit numbers) }
-    if row > 0 {
-      shorten(edit work, edit numbers, row, row - 1)
-      if numbers.should_swap(row, delta) {
-        work.swap(row - 1, row)
-        numbers.swap_with_previous(row)
-        row = max(row - 1, 1)
-        continue
-      }
-
-      spec (count, volumes) = (numbers.scaled.size, numbers.volumes)
-      for earlier in reverse 0..row - 1 {
-        invariant work.origin() == matrix.grid() and numbers.follows(work)
-        invariant numbers.scaled.size == count and numbers.volumes == volumes
-
-        shorten(edit work, edit numbers, row, earlier)
-      }
-    }
-
-    row += 1
+    row = reduce_row(edit work, edit numbers, row, delta)
   }
 
   proof lll_rule.volumes_show_independence(matrix.grid(), matrix.rows.size)
+  proof lll_rule.numbers_show_reduction(work.matrix.grid(), delta.fraction())
   ReducedBasis { basis: work.matrix, transform: work.transform() }
+}
+
+// Either reduces the row or swaps it with the one before. Returns how many rows are then reduced.
+fn reduce_row(edit work: Elimination, edit numbers: GramSchmidt, row: Size, delta: Delta) -> Size {
+  spec before = (old numbers).basis.dot_products()
+
+  proved require numbers.follows(work) and row < numbers.scaled.size
+  proved require starts_reduced(before, row, delta.fraction())
+  claim work.origin() == (old work).origin() and numbers.follows(work)
+  claim result <= numbers.scaled.size == (old numbers).scaled.size
+  claim starts_reduced(numbers.basis.dot_products(), result, delta.fraction())
+  claim numbers.total_volume() < (old numbers).total_volume()
+    or (result > row and numbers.volumes == (old numbers).volumes)
+
+  if row == 0 { return 1 }
+  shorten(edit work, edit numbers, row, row - 1)
+  if numbers.should_swap(row, delta) {
+    work.swap(row - 1, row)
+    numbers.swap_with_previous(row)
+    proof lll_rule.start_stays_reduced(
+      before,
+      numbers.basis.dot_products(),
+      row - 1,
+      delta.fraction(),
+    )
+    return max(row - 1, 1)
+  }
+
+  spec in_order = numbers.basis.dot_products()
+  for earlier in reverse 0..row - 1 {
+    spec g = numbers.basis.dot_products()
+
+    invariant work.origin() == (old work).origin() and numbers.follows(work)
+    invariant numbers.volumes == (old numbers).volumes and start_alike(before, g, row)
+    invariant swapped_volume(g, row) == swapped_volume(in_order, row)
+    invariant every j in earlier..row { is_short(g, row, j) }
+
+    shorten(edit work, edit numbers, row, earlier)
+  }
+
+  prove is_in_order(numbers.basis.dot_products(), row, delta.fraction())
+  proof lll_rule.start_stays_reduced(before, numbers.basis.dot_products(), row, delta.fraction())
+  row + 1
 }
 
 // Subtracts the multiple of an earlier row that leaves the row's coefficient on it at most a half.
 fn shorten(edit work: Elimination, edit numbers: GramSchmidt, row: Size, earlier: Size) {
+  spec g = (old work).matrix.grid().dot_products()
+
   proved require numbers.follows(work) and earlier < row < numbers.scaled.size
   claim work.origin() == (old work).origin()
   claim numbers.follows(work) and numbers.volumes == (old numbers).volumes
+  claim is_short(numbers.basis.dot_products(), row, earlier)
+  claim differs_only_up_to(g, numbers.basis.dot_products(), row, earlier)
 
   factor = numbers.scaled[row][earlier].nearest_quotient(numbers.volumes[earlier + 1])
   if factor.is_zero() { return }
+  proof gram.after_adding(numbers.basis, row, -factor.value(), earlier, numbers.scaled.size)
   work.subtract(row, factor, earlier)
   numbers.subtract(row, factor, earlier)
+}
+
+// As far as this row, only its coefficients on rows up to `earlier` differ.
+spec fn differs_only_up_to(g: Grid, h: Grid, row: Int, earlier: Int) -> Bool {
+  start_alike(g, h, row)
+    and volume(g, row + 1) == volume(h, row + 1)
+    and every j in earlier + 1..row { coefficient(g, row, j) == coefficient(h, row, j) }
 }
 
 // The orthogonalization of the rows that have been reached so far.
@@ -217,9 +265,7 @@ fn GramSchmidt.should_swap(self, row: Size, delta: Delta) -> Bool {
   spec g = @basis.dot_products()
 
   proved require 0 < row < @scaled.size
-  claim result
-    == (swapped_volume(g, row) * delta.denominator
-      < volume(g, row) * volume(g, row) * delta.numerator)
+  claim result == not is_in_order(g, row, delta.fraction())
   claim if result { swapped_volume(g, row) < volume(g, row) * volume(g, row) }
 
   before = @volumes[row].times(@volumes[row]).times(Integer(delta.numerator))
@@ -241,6 +287,7 @@ fn GramSchmidt.swap_with_previous(edit self, row: Size) {
 
   proved require 0 < row < @scaled.size and swapped_volume(g, row) < volume(g, row) * volume(g, row)
   claim @basis == (old @basis).after(:swap(row - 1, row)) and @scaled.size == (old @scaled).size
+  claim start_alike(g, h, row - 1)
   claim agree_from(g, h, @scaled.size) and @total_volume() < (old self).total_volume()
 
   proof gram.after_swapping(@basis, row, @scaled.size)

@@ -2,7 +2,9 @@
 
 part lemmas/lll_rule
 
+import ./gram { coefficient, swapped_volume }
 import ./grid { Grid }
+import ./integer { absolute }
 import ./minors { clearing_weights, cleared, has_volumes, volume }
 
 // The only combination of the first `count` rows that's zero is the one that uses none of them.
@@ -22,4 +24,69 @@ pub spec fn is_relation(weights: Grid, a: Grid, count: Int) -> Bool {
 
 pub spec fn is_first_dependent(a: Grid, row: Int) -> Bool {
   row < a.height and are_independent(a, row) and not are_independent(a, row + 1)
+}
+
+pub spec data Fraction { top: Int, bottom: Int }
+
+pub spec fn Fraction.plus(self, other: Fraction) -> Fraction {
+  Fraction { top: @top * other.bottom + other.top * @bottom, bottom: @bottom * other.bottom }
+}
+
+pub spec fn Fraction.times(self, other: Fraction) -> Fraction {
+  Fraction { top: @top * other.top, bottom: @bottom * other.bottom }
+}
+
+// It's false unless both bottoms are positive.
+pub spec fn Fraction.is_at_most(self, other: Fraction) -> Bool {
+  @bottom > 0 and other.bottom > 0 and @top * other.bottom <= other.top * @bottom
+}
+
+// Gram-Schmidt's row i is the basis's row i, plus the combination of earlier rows that makes it
+// orthogonal to them. To keep to whole numbers, row i of weights * basis is that row times
+// weights(i, i).
+pub spec fn orthogonalizes(weights: Grid, basis: Grid) -> Bool {
+  weights.is_sized(basis.height, basis.height) and every i in 0..basis.height {
+    weights.at(i, i) > 0
+      and (every j in i + 1..basis.height { weights.at(i, j) == 0 })
+      and (every j in 0..i { weights.times(basis).times(basis.transposed()).at(i, j) == 0 })
+  }
+}
+
+// The square of the length of Gram-Schmidt's row i.
+pub spec fn squared_length(weights: Grid, basis: Grid, i: Int) -> Fraction {
+  Fraction {
+    top: weights.times(basis).dot_products().at(i, i),
+    bottom: weights.at(i, i) * weights.at(i, i),
+  }
+}
+
+// The square of the coefficient of the basis's row i on Gram-Schmidt's row j.
+pub spec fn squared_coefficient(weights: Grid, basis: Grid, i: Int, j: Int) -> Fraction {
+  parts = weights.times(basis)
+  mu = Fraction {
+    top: weights.at(j, j) * parts.times(basis.transposed()).at(j, i),
+    bottom: parts.dot_products().at(j, j),
+  }
+
+  mu.times(mu)
+}
+
+pub spec fn meets_lovasz(weights: Grid, basis: Grid, i: Int, delta: Fraction) -> Bool {
+  previous = squared_length(weights, basis, i - 1)
+  along_previous = squared_coefficient(weights, basis, i, i - 1).times(previous)
+  delta.times(previous).is_at_most(squared_length(weights, basis, i).plus(along_previous))
+}
+
+// Each coefficient is at most 1/2 in size, and Lovász's condition holds.
+pub spec fn is_lll_reduced(basis: Grid, delta: Fraction) -> Bool {
+  opaque
+
+  quarter = Fraction { top: 1, bottom: 4 }
+  any weights: Grid {
+    orthogonalizes(weights, basis) and every i in 1..basis.height {
+      meets_lovasz(weights, basis, i, delta) and every j in 0..i {
+        squared_coefficient(weights, basis, i, j).is_at_most(quarter)
+      }
+    }
+  }
 }

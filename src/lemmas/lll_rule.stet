@@ -91,3 +91,179 @@ pub proof fn no_volume_shows_dependence(basis: Grid, row: Int) {
   prove weights.at(0, row) != 0
   prove is_relation(weights, basis, row + 1) and is_relation(weights, basis, basis.height)
 }
+
+// The two conditions, in the whole numbers that the code keeps.
+pub spec fn is_short(g: Grid, i: Int, j: Int) -> Bool {
+  2 * absolute(coefficient(g, i, j)) <= volume(g, j + 1)
+}
+
+pub spec fn is_in_order(g: Grid, i: Int, delta: Fraction) -> Bool {
+  opaque
+
+  volume(g, i) * volume(g, i) * delta.top <= swapped_volume(g, i) * delta.bottom
+}
+
+pub spec fn starts_reduced(g: Grid, count: Int, delta: Fraction) -> Bool {
+  (every i in 1..count { is_in_order(g, i, delta) }) and every i in 0..count {
+    every j in 0..i { is_short(g, i, j) }
+  }
+}
+
+// The first `count` rows have the same numbers in g and h.
+pub spec fn start_alike(g: Grid, h: Grid, count: Int) -> Bool {
+  (every k in 0..count + 1 { volume(g, k) == volume(h, k) }) and every i in 0..count {
+    every j in 0..i { coefficient(g, i, j) == coefficient(h, i, j) }
+  }
+}
+
+pub proof fn start_stays_reduced(g: Grid, h: Grid, count: Int, delta: Fraction) {
+  require starts_reduced(g, count, delta) and start_alike(g, h, count)
+  claim starts_reduced(h, count, delta)
+
+  prove every i in 1..count { is_in_order(h, i, delta) } by {
+    prove is_in_order(g, i, delta)
+    prove swapped_volume(g, i) == swapped_volume(h, i)
+  }
+}
+
+spec fn Fraction.stands_for(self, top: Int, bottom: Int) -> Bool {
+  @bottom > 0 and bottom > 0 and @top * bottom == top * @bottom
+}
+
+proof fn fraction_cancels(f: Fraction, factor: Int, p: Int, q: Int) {
+  require factor > 0 and q > 0 and f.stands_for(factor * p, factor * q)
+  claim f.stands_for(p, q)
+}
+
+proof fn fractions_combine(f: Fraction, p: Int, q: Int, g: Fraction, u: Int, v: Int) {
+  require f.stands_for(p, q) and g.stands_for(u, v)
+  claim f.times(g).stands_for(p * u, q * v) and f.plus(g).stands_for(p * v + u * q, q * v)
+}
+
+proof fn fractions_compare(f: Fraction, p: Int, q: Int, g: Fraction, u: Int, v: Int) {
+  require f.stands_for(p, q) and g.stands_for(u, v) and p * v <= u * q
+  claim f.is_at_most(g)
+
+  mul_monotonic(p * v, u * q, f.bottom * g.bottom)
+  prove f.top * g.bottom * (q * v) <= g.top * f.bottom * (q * v)
+}
+
+proof fn numbers_give_fractions(basis: Grid, i: Int, j: Int) {
+  spec g = basis.dot_products()
+  spec (scaled, next) = (coefficient(g, i, j), volume(g, j + 1))
+
+  require has_volumes(g, g.height) and 0 <= j <= i < g.height
+
+  claim squared_coefficient(orthogonalizer(g), basis, i, j).stands_for(scaled * scaled, next * next)
+  claim squared_length(orthogonalizer(g), basis, j).stands_for(next, volume(g, j))
+
+  row_is_orthogonalized(basis, j)
+  gram.layers_are_symmetric(basis, j)
+  mu = Fraction { top: volume(g, j) * scaled, bottom: volume(g, j) * next }
+  prove squared_coefficient(orthogonalizer(g), basis, i, j) == mu.times(mu)
+  fractions_combine(mu, scaled, next, mu, scaled, next)
+}
+
+// Lovász's condition, for three volumes in a row and the scaled coefficient between their rows.
+proof fn lovasz_scales(
+  previous: Fraction,
+  current: Fraction,
+  mu_squared: Fraction,
+  delta: Fraction,
+  a: Int,
+  b: Int,
+  c: Int,
+  between: Int,
+) {
+  require previous.stands_for(b, a)
+    and current.stands_for(c, b)
+    and mu_squared.stands_for(between * between, b * b)
+  require delta.bottom > 0 and b * b * delta.top <= (a * c + between * between) * delta.bottom
+  claim delta.times(previous).is_at_most(current.plus(mu_squared.times(previous)))
+
+  (along, sum) = (mu_squared.times(previous), a * c + between * between)
+  fractions_combine(mu_squared, between * between, b * b, previous, b, a)
+  fraction_cancels(along, b, between * between, a * b)
+  fractions_combine(current, c, b, along, between * between, a * b)
+  fraction_cancels(current.plus(along), b, sum, a * b)
+  fractions_combine(delta, delta.top, delta.bottom, previous, b, a)
+  mul_monotonic(b * b * delta.top, sum * delta.bottom, a)
+  fractions_compare(
+    delta.times(previous),
+    delta.top * b,
+    delta.bottom * a,
+    current.plus(along),
+    sum,
+    a * b,
+  )
+}
+
+proof fn row_meets_lovasz(basis: Grid, i: Int, delta: Fraction) {
+  spec g = basis.dot_products()
+
+  require has_volumes(g, g.height)
+    and 0 < i < g.height
+    and delta.bottom > 0
+    and is_in_order(g, i, delta)
+
+  claim meets_lovasz(orthogonalizer(g), basis, i, delta)
+
+  weights = orthogonalizer(g)
+  numbers_give_fractions(basis, i, i - 1)
+  numbers_give_fractions(basis, i, i)
+  lovasz_scales(
+    squared_length(weights, basis, i - 1),
+    squared_length(weights, basis, i),
+    squared_coefficient(weights, basis, i, i - 1),
+    delta,
+    volume(g, i - 1),
+    volume(g, i),
+    volume(g, i + 1),
+    coefficient(g, i, i - 1),
+  )
+}
+
+proof fn coefficient_is_small(basis: Grid, i: Int, j: Int) {
+  spec g = basis.dot_products()
+  spec square = squared_coefficient(orthogonalizer(g), basis, i, j)
+
+  require has_volumes(g, g.height) and 0 <= j < i < g.height and is_short(g, i, j)
+
+  claim square.is_at_most(Fraction { top: 1, bottom: 4 })
+
+  (scaled, next) = (coefficient(g, i, j), volume(g, j + 1))
+  numbers_give_fractions(basis, i, j)
+  mul_nonnegative(next - 2 * scaled, next + 2 * scaled)
+  fractions_compare(square, scaled * scaled, next * next, Fraction { top: 1, bottom: 4 }, 1, 4)
+}
+
+pub proof fn numbers_show_reduction(basis: Grid, delta: Fraction) {
+  spec g = basis.dot_products()
+
+  require has_volumes(g, g.height) and starts_reduced(g, g.height, delta) and delta.bottom > 0
+
+  claim is_lll_reduced(basis, delta)
+
+  weights = orthogonalizer(g)
+  prove every i in 0..g.height {
+    every j in 0..i { weights.times(basis).times(basis.transposed()).at(i, j) == 0 }
+  } by {
+    row_is_orthogonalized(basis, i)
+    minors.columns_are_cleared(g, i)
+  }
+
+  prove orthogonalizes(weights, basis)
+  prove every i in 1..g.height { meets_lovasz(weights, basis, i, delta) } by {
+    row_meets_lovasz(basis, i, delta)
+  }
+
+  prove every i in 0..g.height {
+    every j in 0..i {
+      squared_coefficient(weights, basis, i, j).is_at_most(Fraction { top: 1, bottom: 4 })
+    }
+  } by {
+    coefficient_is_small(basis, i, j)
+  }
+
+  unfold is_lll_reduced(basis, delta)
+}
