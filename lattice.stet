@@ -6,6 +6,8 @@
 
 pub module
 
+must terminate
+
 import ./src/elimination
 import ./src/grid
 import ./src/hermite

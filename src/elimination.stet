@@ -141,6 +141,15 @@ pub fn Elimination.transform(self) -> Transform {
   Transform { matrix: @history.forward, inverse: @history.backward.transposed() }
 }
 
+pub proof fn keeps_lattice(work: Elimination) {
+  claim grid.have_same_lattice(work.origin(), work.matrix.grid())
+
+  (forward, inverse) = (work.history.forward.grid(), work.history.backward.grid().transposed())
+  grid.inverse_undoes(inverse, forward, work.matrix.grid())
+  prove grid.combines(forward, work.origin(), work.matrix.grid())
+  prove grid.combines(inverse, work.matrix.grid(), work.origin())
+}
+
 proof fn step_is_recorded(work: Elimination, step: grid.Step) {
   spec backward = work.history.backward.grid().after(step.undone().transposed())
 

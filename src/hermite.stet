@@ -5,6 +5,7 @@ part lemmas/hermite
 import ./elimination { Elimination, Transform }
 import ./grid { Grid, have_same_lattice }
 import ./hermite_rule { is_echelon, is_hermite_form, is_in_range, is_reduced, is_zero_before }
+import ./integer { absolute }
 import ./matrix { Matrix, SizeMismatch }
 
 // transform.matrix * the input = form.
@@ -156,6 +157,7 @@ fn clear_entry(edit work: Elimination, row: Size, column: Size, pivot_row: Size)
 
   var has_changed = false
   loop {
+    decreases absolute(work.matrix.grid().at(pivot_row, column))
     invariant differs_only_in(
       before,
       work.matrix.grid(),
@@ -166,11 +168,13 @@ fn clear_entry(edit work: Elimination, row: Size, column: Size, pivot_row: Size)
     invariant is_zero_before(work.matrix.grid(), pivot_row, column)
     invariant work.matrix.grid().at(pivot_row, column) != 0
 
+    spec pivot = work.matrix.grid().at(pivot_row, column)
     factor = work.matrix.rows[row][column].nearest_quotient(work.matrix.rows[pivot_row][column])
     work.subtract(row, factor, pivot_row)
     if work.matrix.rows[row][column].is_zero() { break }
     work.swap(row, pivot_row)
     has_changed = true
+    prove 2 * absolute(work.matrix.grid().at(pivot_row, column)) <= absolute(pivot)
   }
 
   if work.matrix.rows[pivot_row][column].sign() < 0 { work.negate(pivot_row) }

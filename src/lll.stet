@@ -52,6 +52,8 @@ pub fn ReducedBasis.of(matrix: Matrix, delta: Delta) -> ReducedBasis fails Depen
 
     if row == numbers.scaled.size { add_next_row(work, edit numbers) }
     row = reduce_row(edit work, edit numbers, row, delta)
+    prove numbers.total_volume() >= 0
+    prove numbers.scaled.size <= matrix.rows.size
   }
 
   proof lll_rule.volumes_show_independence(matrix.grid(), matrix.rows.size)
@@ -154,7 +156,11 @@ spec fn GramSchmidt.follows(self, work: Elimination) -> Bool {
 }
 
 // Each swap lowers this, which is why the reduction ends.
-spec fn GramSchmidt.total_volume(self) -> Int { @volumes.sum(entry => entry.value()) }
+spec fn GramSchmidt.total_volume(self) -> Int {
+  claim result >= 0
+
+  @volumes.sum(entry => entry.value())
+}
 
 fn GramSchmidt.new(matrix: Matrix) -> GramSchmidt {
   claim result.basis == matrix.grid() and result.scaled.size == 0

@@ -1,9 +1,12 @@
 // The Smith normal form.
 
+part lemmas/smith
+
 import ./elimination { Elimination, History, Transform }
-import ./grid { Grid }
+import ./grid { Grid, combines, have_same_lattice }
 import ./hermite
-import ./integer { Integer, is_multiple }
+import ./hermite_rule { is_hermite_form }
+import ./integer { Integer, absolute, is_multiple }
 import ./matrix { Matrix }
 
 // left.matrix * the input * right.matrix = form.
@@ -46,25 +49,44 @@ pub fn Smith.of(matrix: Matrix) -> Smith {
   claim result.comes_from(matrix.grid())
 
   var work = Elimination(matrix), columns = History(matrix.column_count), is_transposed = false
-  var rank: Size = 0
   proof grid.identity_changes_nothing(matrix.grid())
   proof grid.transposes_back(matrix.grid())
+  var pivots = hermite.reduce(edit work)
   loop {
+    spec form = work.matrix.grid()
+    spec size = min(form.height, form.width)
+    spec settled = settled_count(form)
+    spec isolated = isolated_count(form)
+
+    decreases (
+      size - settled,
+      Int(form.at(settled, settled) == 0),
+      absolute(form.at(settled, settled)),
+      size - isolated,
+      Int(form.at(isolated, isolated) == 0),
+      absolute(form.at(isolated, isolated)),
+    )
+    invariant is_hermite_form(form, pivots)
     invariant columns.column_inverse().height == work.matrix.column_count
     invariant work.origin().times(columns.column_inverse())
       == if is_transposed { matrix.grid().transposed() } else { matrix.grid() }
 
-    pivots = hermite.reduce(edit work)
-    rank = pivots.size
+    spec (before, pivots_before) = (work.matrix.grid(), pivots)
     if is_diagonal(work.matrix) {
-      prove every i in 0..rank { pivots[i] == i }
-      if not mix_unordered_pairs(edit work, rank) { break }
+      prove every i in 0..pivots.size { pivots[i] == i }
+      if not mix_unordered_pairs(edit work, pivots.size) { break }
     }
 
+    spec mixed = work.matrix.grid()
     work.transpose(edit columns)
     is_transposed = not is_transposed
+    spec unreduced = work
+    pivots = hermite.reduce(edit work)
+    proof same_origin_same_lattice(unreduced, work)
+    proof round_makes_progress(before, pivots_before, mixed, work.matrix.grid(), pivots)
   }
 
+  rank = pivots.size
   prove is_smith_form(work.matrix.grid(), rank)
   if is_transposed { work.transpose(edit columns) }
   prove is_smith_form(work.matrix.grid(), rank)
@@ -82,11 +104,7 @@ pub fn Smith.of(matrix: Matrix) -> Smith {
 pub fn Smith.rank(self) -> Size { @invariant_factors.size }
 
 fn is_diagonal(matrix: Matrix) -> Bool {
-  claim if result {
-    every i in 0..matrix.rows.size {
-      every j in 0..matrix.column_count { i == j or matrix.grid().at(i, j) == 0 }
-    }
-  }
+  claim result == is_diagonal_grid(matrix.grid())
 
   every i, row in matrix.rows {
     every j, entry in row { i == j or entry.is_zero() }
@@ -100,18 +118,21 @@ fn is_diagonal(matrix: Matrix) -> Bool {
 fn mix_unordered_pairs(edit work: Elimination, rank: Size) -> Bool {
   spec before = (old work).matrix.grid()
 
+  proved require is_diagonal_grid(before) and is_isolated(before, rank)
+  proved require every i in rank..before.height { before.at(i, i) == 0 }
   claim work.origin() == (old work).origin()
+  claim if result { is_mix_of(before, work.matrix.grid()) }
   claim result or (work.matrix.grid() == before and divides_next(before, rank))
 
   var is_paired = List.filled(rank, false), has_mixed = false
   for i in 0..rank {
     invariant has_mixed
-      or (work.matrix.grid() == before
-        and not is_paired.has(true)
-        and divides_next(before, min(i + 1, rank)))
+      or (work.matrix.grid() == before and not is_paired.has(true) and is_settled(before, i))
+    invariant not has_mixed or (settled_count(before) < i and is_mix_of(before, work.matrix.grid()))
 
     if is_paired[i] { continue }
     partner = find_partner(work.matrix, i, is_paired) else continue
+    proof row_is_mixed(before, work.matrix.grid(), i, partner)
     work.subtract(i, Integer(-1), partner)
     is_paired[partner] = true
     has_mixed = true
@@ -123,8 +144,13 @@ fn mix_unordered_pairs(edit work: Elimination, rank: Size) -> Bool {
 // Finds a later diagonal entry that's still unpaired, and that entry i doesn't divide. It takes the
 // last, since that moves a factor the farthest.
 fn find_partner(matrix: Matrix, i: Size, is_paired: [Bool]) -> Size? {
-  claim if result is none and i + 1 < is_paired.size and not is_paired[i + 1] {
-    is_multiple(matrix.grid().at(i + 1, i + 1), matrix.grid().at(i, i))
+  spec m = matrix.grid()
+
+  proved require i < is_paired.size <= min(m.height, m.width)
+  claim if result is some(j) {
+    i < j < is_paired.size and not is_multiple(m.at(j, j), m.at(i, i))
+  } else {
+    every j in i + 1..is_paired.size { is_paired[j] or is_multiple(m.at(j, j), m.at(i, i)) }
   }
 
   for j in reverse i + 1..is_paired.size {
