@@ -6,7 +6,9 @@
 
 pub module
 
+must not panic
 must terminate
+must be proved
 
 import ./src/elimination
 import ./src/grid

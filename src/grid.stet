@@ -4,8 +4,19 @@ part lemmas/grid
 
 import ./integer { is_multiple }
 
-pub spec data Grid { height: Int, width: Int, rows: List<List<Int>> }
-  where width >= 0 and rows.size == height and every row in rows { row.size == width }
+// The rule is a claim, since `must not panic` can't see past a `where` on a proof's lists.
+pub spec type Grid {
+  pub readonly height: Int,
+  pub readonly width: Int,
+  pub readonly rows: List<List<Int>>,
+}
+  claim @width >= 0 and @rows.size == @height and every row in @rows { row.size == @width }
+
+pub spec fn Grid.of(rows: List<List<Int>>, width: Int) -> Grid {
+  require width >= 0 and every row in rows { row.size == width }
+
+  Grid { height: rows.size, width, rows }
+}
 
 pub spec fn Grid.is_sized(self, height: Int, width: Int) -> Bool {
   @height == height and @width == width

@@ -218,12 +218,10 @@ pub fn Integer.nearest_quotient(self, divisor: Integer) -> Integer {
 
 // Divides by a number that's known to be a factor, and panics if it isn't one.
 pub fn Integer.exact_quotient(self, factor: Integer) -> Integer {
-  require not factor.is_zero()
+  require not factor.is_zero(), @is_multiple_of(factor)
   claim result.value() * factor.value() == @value()
 
-  division = @divide_toward_zero(factor)
-  if not division.remainder.is_zero() { panic("an exact division left a remainder") }
-  take division.quotient
+  @without_factor(factor)
 }
 
 // The same, for a caller that proves it.

@@ -27,7 +27,7 @@ pub spec fn Matrix.grid(self) -> Grid {
     every j in 0..@column_count { result.at(i, j) == @rows[i][j].value() }
   }
 
-  Grid { height: @rows.size, width: @column_count, rows: @rows.map(row => row.map(n => n.value())) }
+  Grid.of(@rows.map(row => row.map(n => n.value())), @column_count)
 }
 
 pub proof fn equal_by_grid(a: Matrix, b: Matrix) {
@@ -49,7 +49,7 @@ pub spec fn as_row(entries: [Integer]) -> Grid {
   claim result.is_sized(1, entries.size)
   claim every j in 0..entries.size { result.at(0, j) == entries[j].value() }
 
-  Grid { height: 1, width: entries.size, rows: [entries.map(n => n.value())] }
+  Grid.of([entries.map(n => n.value())], entries.size)
 }
 
 pub Matrix is Shown {

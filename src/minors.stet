@@ -30,7 +30,7 @@ pub spec fn clearing_weights(g: Grid, k: Int) -> Grid {
 
   rows =
     range_list(0, g.height).map(x => range_list(0, g.height).map(i => clearing_weight(g, k, x, i)))
-  Grid { height: g.height, width: g.height, rows }
+  Grid.of(rows, g.height)
 }
 
 pub spec fn clearing_weight(g: Grid, k: Int, x: Int, i: Int) -> Int {

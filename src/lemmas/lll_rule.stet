@@ -13,7 +13,7 @@ spec fn orthogonalizer(g: Grid) -> Grid {
 
   rows = range_list(0, g.height)
     .map(i => range_list(0, g.height).map(j => clearing_weights(g, i).at(i, j)))
-  Grid { height: g.height, width: g.height, rows }
+  Grid.of(rows, g.height)
 }
 
 proof fn row_is_orthogonalized(basis: Grid, i: Int) {

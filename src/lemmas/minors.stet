@@ -122,11 +122,7 @@ spec fn mixed(p: Int, a: Grid, i: Int, q: Int, b: Grid, j: Int) -> Grid {
   claim result.is_sized(1, a.width)
   claim every t in 0..a.width { result.at(0, t) == p * a.at(i, t) + q * b.at(j, t) }
 
-  Grid {
-    height: 1,
-    width: a.width,
-    rows: [range_list(0, a.width).map(t => p * a.at(i, t) + q * b.at(j, t))],
-  }
+  Grid.of([range_list(0, a.width).map(t => p * a.at(i, t) + q * b.at(j, t))], a.width)
 }
 
 proof fn mixed_terms(p: Int, a: Grid, i: Int, q: Int, b: Grid, j: Int, g: Grid, y: Int, n: Int) {
