@@ -87,8 +87,7 @@ pub proof fn after_adding(basis: Grid, row: Int, factor: Int, earlier: Int, coun
   step_on_dot_products(basis, step)
   minors.columns_are_cleared(g, earlier)
   step_commutes(g, step, row)
-  rows_are_cleared(basis, row)
-  equal_by_entries(after_both(cleared(g, row), step), cleared(g, row))
+  adding_is_passed(basis, row, factor, earlier)
   prove every k in row..count + 1 { agree_from(g, h, k) } by { agreement_reaches(g, h, row, k) }
   prove every k in 0..row { volume(h, k) == volume(g, k) } by { step_commutes(g, step, k) }
   prove every i in 0..count {
@@ -101,6 +100,7 @@ pub proof fn after_adding(basis: Grid, row: Int, factor: Int, earlier: Int, coun
     if j < row {
       step_commutes(g, step, j)
       rows_are_cleared(basis, j)
+      entry_after_adding(cleared(g, j), row, factor, earlier, i, j)
     } else {
       prove agree_from(g, h, j)
     }

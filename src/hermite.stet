@@ -171,6 +171,7 @@ fn clear_entry(edit work: Elimination, row: Size, column: Size, pivot_row: Size)
     spec pivot = work.matrix.grid().at(pivot_row, column)
     factor = work.matrix.rows[row][column].nearest_quotient(work.matrix.rows[pivot_row][column])
     work.subtract(row, factor, pivot_row)
+    prove 2 * absolute(work.matrix.grid().at(row, column)) <= absolute(pivot)
     if work.matrix.rows[row][column].is_zero() { break }
     work.swap(row, pivot_row)
     has_changed = true

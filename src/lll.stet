@@ -105,7 +105,8 @@ fn reduce_row(edit work: Elimination, edit numbers: GramSchmidt, row: Size, delt
 }
 
 // Subtracts the multiple of an earlier row that leaves the row's coefficient on it at most a half.
-fn shorten(edit work: Elimination, edit numbers: GramSchmidt, row: Size, earlier: Size) {
+// An importer's proofs fail unless it's inline, which slow/importer.sh shows.
+inline fn shorten(edit work: Elimination, edit numbers: GramSchmidt, row: Size, earlier: Size) {
   spec g = (old work).matrix.grid().dot_products()
 
   proved require numbers.follows(work) and earlier < row < numbers.scaled.size
@@ -250,7 +251,7 @@ fn GramSchmidt.project(
 fn GramSchmidt.subtract(edit self, row: Size, factor: Integer, earlier: Size) {
   proved require earlier < row < @scaled.size
   claim @basis == (old @basis).after(:add(row, -factor.value(), earlier))
-    and @volumes == old @volumes
+  claim @volumes == old @volumes and @scaled.size == (old @scaled).size
   claim agree_from((old @basis).dot_products(), @basis.dot_products(), @scaled.size)
 
   proof gram.after_adding(@basis, row, -factor.value(), earlier, @scaled.size)

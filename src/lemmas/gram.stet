@@ -35,6 +35,32 @@ proof fn step_on_dot_products(basis: Grid, step: Step) {
   dot_products_are_symmetric(after)
 }
 
+proof fn entry_after_adding(p: Grid, row: Int, factor: Int, earlier: Int, x: Int, y: Int) {
+  require 0 <= earlier < row < p.height == p.width and 0 <= x < p.height and 0 <= y < p.height
+  require y != row or (p.at(x, earlier) == 0 and p.at(earlier, earlier) == 0)
+  claim after_both(p, :add(row, factor, earlier)).at(x, y)
+    == p.at(x, y) + if x == row { factor * p.at(earlier, y) } else { 0 }
+}
+
+// Once the earlier row is cleared, adding it changes nothing.
+proof fn adding_is_passed(basis: Grid, row: Int, factor: Int, earlier: Int) {
+  spec layer = cleared(basis.dot_products(), row)
+
+  require 0 <= earlier < row < basis.height and has_volumes(basis.dot_products(), row)
+
+  claim after_both(layer, :add(row, factor, earlier)) == layer
+
+  after = after_both(layer, :add(row, factor, earlier))
+  rows_are_cleared(basis, row)
+  prove every x in 0..layer.height {
+    every y in 0..layer.height { after.at(x, y) == layer.at(x, y) }
+  } by {
+    entry_after_adding(layer, row, factor, earlier, x, y)
+  }
+
+  equal_by_entries(after, layer)
+}
+
 proof fn next_is_unique(layer: Grid, k: Int, divisor: Int, first: Grid, second: Grid) {
   require divisor > 0 and is_next(layer, k, divisor, first) and is_next(layer, k, divisor, second)
   claim first == second
@@ -85,6 +111,11 @@ proof fn step_commutes_once(layer: Grid, k: Int, divisor: Int, next: Grid, step:
   prove is_next(layer.after(step), k, divisor, next.after(step)) by { cases step }
 }
 
+proof fn pivot_is_spared(layer: Grid, step: Step, k: Int) {
+  require step.fits(layer.height) and layer.width == layer.height and k >= 0 and spares(step, k + 1)
+  claim after_both(layer, step).at(k, k) == layer.at(k, k) by { cases step }
+}
+
 proof fn step_commutes(g: Grid, step: Step, k: Int) {
   spec h = after_both(g, step)
 
@@ -102,7 +133,7 @@ proof fn step_commutes(g: Grid, step: Step, k: Int) {
     step_commutes(g, step, k - 1)
     minors.columns_are_cleared(g, k - 1)
     minors.columns_are_cleared(h, k - 1)
-    prove volume(h, k) == volume(g, k)
+    pivot_is_spared(layer, step, k - 1)
     minors.clearing_steps(g, k - 1)
     minors.clearing_steps(h, k - 1)
     step_commutes_once(layer, k - 1, divisor, next, step)
@@ -249,6 +280,25 @@ proof fn pair_has_volumes(g: Grid, h: Grid, k: Int) {
   prove volume(h, k + 2) * volume(g, k) == volume(g, k + 2) * volume(g, k)
 }
 
+// The pair's entries are a, b and c between them, a later row's are u and v, and d is the divisor.
+proof fn exchange_identities(
+  d: Int,
+  a: Int,
+  b: Int,
+  c: Int,
+  u: Int,
+  v: Int,
+  next: Int,
+  second: Int,
+  swapped: Int,
+) {
+  require d > 0 and next * d == a * b - c * c
+  require second * d == a * v - u * c and swapped * d == b * u - v * c
+  claim v * a == d * second + c * u and swapped * a == next * u - c * second
+
+  prove swapped * a * d == (next * u - c * second) * d
+}
+
 proof fn later_row_is_exchanged(g: Grid, h: Grid, k: Int, i: Int) {
   require k >= 0
     and has_volumes(g, k + 2)
@@ -264,9 +314,18 @@ proof fn later_row_is_exchanged(g: Grid, h: Grid, k: Int, i: Int) {
   next_coefficient(g, k, k + 1)
   next_coefficient(g, k, i)
   next_coefficient(h, k, i)
-  (first, second) = (coefficient(g, i, k), coefficient(g, i, k + 1))
-  prove coefficient(h, i, k + 1) * volume(g, k + 1) * volume(g, k)
-    == (volume(g, k + 2) * first - coefficient(g, k + 1, k) * second) * volume(g, k)
+  (p, d) = (cleared(g, k), volume(g, k))
+  exchange_identities(
+    d,
+    p.at(k, k),
+    p.at(k + 1, k + 1),
+    p.at(k + 1, k),
+    p.at(i, k),
+    p.at(i, k + 1),
+    volume(g, k + 2),
+    coefficient(g, i, k + 1),
+    coefficient(h, i, k + 1),
+  )
 }
 
 proof fn pair_is_swapped(basis: Grid, row: Int) {
