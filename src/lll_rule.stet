@@ -78,15 +78,39 @@ pub spec fn meets_lovasz(weights: Grid, basis: Grid, i: Int, delta: Fraction) ->
 }
 
 // Each coefficient is at most 1/2 in size, and Lovász's condition holds.
+pub spec fn meets_conditions(weights: Grid, basis: Grid, delta: Fraction) -> Bool {
+  quarter = Fraction { top: 1, bottom: 4 }
+  every i in 1..basis.height {
+    meets_lovasz(weights, basis, i, delta) and every j in 0..i {
+      squared_coefficient(weights, basis, i, j).is_at_most(quarter)
+    }
+  }
+}
+
 pub spec fn is_lll_reduced(basis: Grid, delta: Fraction) -> Bool {
   opaque
 
-  quarter = Fraction { top: 1, bottom: 4 }
   any weights: Grid {
-    orthogonalizes(weights, basis) and every i in 1..basis.height {
-      meets_lovasz(weights, basis, i, delta) and every j in 0..i {
-        squared_coefficient(weights, basis, i, j).is_at_most(quarter)
-      }
+    orthogonalizes(weights, basis) and meets_conditions(weights, basis, delta)
+  }
+}
+
+// What a caller gets from that rule, in plain dot products, so that a slip in it would show. No row
+// gets shorter by adding or subtracting the first, and the second isn't much shorter than the
+// first.
+pub proof fn reduced_means_short(basis: Grid, delta: Fraction) {
+  spec g = basis.dot_products()
+
+  require is_lll_reduced(basis, delta)
+
+  claim every i in 1..basis.height { 2 * absolute(g.at(0, i)) <= g.at(0, 0) }
+  claim basis.height < 2 or delta.top * g.at(0, 0) <= delta.bottom * g.at(1, 1)
+
+  prove every weights: Grid {
+    if orthogonalizes(weights, basis) and meets_conditions(weights, basis, delta) {
+      has_short_start(g, delta)
     }
+  } by {
+    conditions_give_short_start(weights, basis, delta)
   }
 }

@@ -141,11 +141,16 @@ proof fn fractions_combine(f: Fraction, p: Int, q: Int, g: Fraction, u: Int, v: 
 }
 
 proof fn fractions_compare(f: Fraction, p: Int, q: Int, g: Fraction, u: Int, v: Int) {
-  require f.stands_for(p, q) and g.stands_for(u, v) and p * v <= u * q
-  claim f.is_at_most(g)
+  require f.stands_for(p, q) and g.stands_for(u, v)
+  claim f.is_at_most(g) == (p * v <= u * q)
 
-  mul_monotonic(p * v, u * q, f.bottom * g.bottom)
-  prove f.top * g.bottom * (q * v) <= g.top * f.bottom * (q * v)
+  prove (g.top * f.bottom - f.top * g.bottom) * (q * v) == (u * q - p * v) * (f.bottom * g.bottom)
+
+  if p * v <= u * q {
+    mul_nonnegative(u * q - p * v, f.bottom * g.bottom)
+  } else {
+    mul_monotonic(u * q - p * v, -1, f.bottom * g.bottom)
+  }
 }
 
 proof fn numbers_give_fractions(basis: Grid, i: Int, j: Int) {
@@ -265,5 +270,117 @@ pub proof fn numbers_show_reduction(basis: Grid, delta: Fraction) {
     coefficient_is_small(basis, i, j)
   }
 
+  prove meets_conditions(weights, basis, delta)
   unfold is_lll_reduced(basis, delta)
+}
+
+spec fn has_short_start(g: Grid, delta: Fraction) -> Bool {
+  (every i in 1..g.height { 2 * absolute(g.at(0, i)) <= g.at(0, 0) })
+    and (g.height < 2 or delta.top * g.at(0, 0) <= delta.bottom * g.at(1, 1))
+}
+
+proof fn part_has_products(weights: Grid, basis: Grid, i: Int, j: Int) {
+  spec parts = weights.times(basis)
+  spec products = parts.times(basis.transposed())
+
+  require orthogonalizes(weights, basis) and 0 <= i < basis.height and 0 <= j < basis.height
+
+  claim products.at(i, j) == grid.terms(weights, basis.dot_products(), i, j, i + 1)
+  claim parts.dot_products().at(i, i) == products.at(i, i) * weights.at(i, i)
+
+  grid.regroups(weights, basis, basis.transposed())
+  grid.zero_terms(weights, basis.dot_products(), i, j, i + 1, basis.height)
+  grid.transposing_reverses(weights, basis)
+  grid.regroups(parts, basis.transposed(), weights.transposed())
+  grid.only_term(products, weights.transposed(), i, i, basis.height, i)
+}
+
+proof fn first_fractions(weights: Grid, basis: Grid, i: Int) {
+  spec g = basis.dot_products()
+  spec square = squared_coefficient(weights, basis, i, 0)
+
+  require orthogonalizes(weights, basis) and 0 <= i < basis.height and square.bottom > 0
+
+  claim g.at(0, 0) > 0 and square.stands_for(g.at(0, i) * g.at(0, i), g.at(0, 0) * g.at(0, 0))
+  claim squared_length(weights, basis, 0).stands_for(g.at(0, 0), 1)
+
+  part_has_products(weights, basis, 0, 0)
+  part_has_products(weights, basis, 0, i)
+  squares_add_up(basis, 0, basis.width)
+  scale = weights.at(0, 0) * weights.at(0, 0)
+  mu = Fraction { top: scale * g.at(0, i), bottom: scale * g.at(0, 0) }
+  prove square == mu.times(mu)
+  prove g.at(0, 0) > 0
+  fractions_combine(mu, g.at(0, i), g.at(0, 0), mu, g.at(0, i), g.at(0, 0))
+}
+
+proof fn second_length(weights: Grid, basis: Grid) {
+  spec g = basis.dot_products()
+
+  require orthogonalizes(weights, basis) and basis.height >= 2 and g.at(0, 0) > 0
+
+  claim squared_length(weights, basis, 1)
+    .stands_for(g.at(0, 0) * g.at(1, 1) - g.at(0, 1) * g.at(0, 1), g.at(0, 0))
+
+  part_has_products(weights, basis, 1, 0)
+  part_has_products(weights, basis, 1, 1)
+  grid.same_terms(basis, basis.transposed(), 0, 1, basis, basis.transposed(), 1, 0, basis.width)
+  (first, second) = (weights.at(1, 0), weights.at(1, 1))
+  prove first * g.at(0, 0) + second * g.at(0, 1) == 0
+  prove squared_length(weights, basis, 1).top == (first * g.at(0, 1) + second * g.at(1, 1)) * second
+}
+
+proof fn second_is_long(weights: Grid, basis: Grid, delta: Fraction) {
+  spec g = basis.dot_products()
+
+  require orthogonalizes(weights, basis)
+    and basis.height >= 2
+    and meets_lovasz(weights, basis, 1, delta)
+  require squared_coefficient(weights, basis, 1, 0).bottom > 0
+
+  claim delta.top * g.at(0, 0) <= delta.bottom * g.at(1, 1)
+
+  first_fractions(weights, basis, 1)
+  second_length(weights, basis)
+  (a, square) = (g.at(0, 0), g.at(0, 1) * g.at(0, 1))
+  (previous, current) = (squared_length(weights, basis, 0), squared_length(weights, basis, 1))
+  along = squared_coefficient(weights, basis, 1, 0).times(previous)
+  fractions_combine(squared_coefficient(weights, basis, 1, 0), square, a * a, previous, a, 1)
+  fraction_cancels(along, a, square, a)
+  fractions_combine(current, a * g.at(1, 1) - square, a, along, square, a)
+  fraction_cancels(current.plus(along), a * a, g.at(1, 1), 1)
+  prove delta.bottom > 0
+  fractions_combine(delta, delta.top, delta.bottom, previous, a, 1)
+  fractions_compare(
+    delta.times(previous),
+    delta.top * a,
+    delta.bottom,
+    current.plus(along),
+    g.at(1, 1),
+    1,
+  )
+}
+
+proof fn conditions_give_short_start(weights: Grid, basis: Grid, delta: Fraction) {
+  spec g = basis.dot_products()
+
+  require orthogonalizes(weights, basis) and meets_conditions(weights, basis, delta)
+
+  claim has_short_start(g, delta)
+
+  prove every i in 1..basis.height { 2 * absolute(g.at(0, i)) <= g.at(0, 0) } by {
+    square = squared_coefficient(weights, basis, i, 0)
+    prove square.is_at_most(Fraction { top: 1, bottom: 4 })
+    first_fractions(weights, basis, i)
+    fractions_compare(
+      square,
+      g.at(0, i) * g.at(0, i),
+      g.at(0, 0) * g.at(0, 0),
+      Fraction { top: 1, bottom: 4 },
+      1,
+      4,
+    )
+  }
+
+  if basis.height >= 2 { second_is_long(weights, basis, delta) }
 }
