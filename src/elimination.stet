@@ -146,8 +146,6 @@ pub proof fn keeps_lattice(work: Elimination) {
 
   (forward, inverse) = (work.history.forward.grid(), work.history.backward.grid().transposed())
   grid.inverse_undoes(inverse, forward, work.matrix.grid())
-  prove grid.combines(forward, work.origin(), work.matrix.grid())
-  prove grid.combines(inverse, work.matrix.grid(), work.origin())
 }
 
 proof fn step_is_recorded(work: Elimination, step: grid.Step) {

@@ -24,7 +24,6 @@ pub proof fn agreement_lasts(g: Grid, h: Grid, k: Int) {
 
   minors.columns_are_cleared(g, k)
   minors.columns_are_cleared(h, k)
-  minors.clearing_steps(g, k)
   minors.clearing_steps(h, k)
   next_is_unique(cleared(g, k), k, volume(g, k), cleared(g, k + 1), cleared(h, k + 1))
 }
@@ -44,7 +43,6 @@ pub proof fn layers_are_symmetric(basis: Grid, k: Int) {
   } else {
     layers_are_symmetric(basis, k - 1)
     minors.clearing_steps(g, k - 1)
-    symmetry_lasts(cleared(g, k - 1), k - 1, volume(g, k - 1), cleared(g, k))
   }
 }
 
@@ -101,8 +99,6 @@ pub proof fn after_adding(basis: Grid, row: Int, factor: Int, earlier: Int, coun
       step_commutes(g, step, j)
       rows_are_cleared(basis, j)
       entry_after_adding(cleared(g, j), row, factor, earlier, i, j)
-    } else {
-      prove agree_from(g, h, j)
     }
   }
 }
@@ -151,9 +147,7 @@ pub proof fn after_swapping(basis: Grid, row: Int, count: Int) {
   step_on_dot_products(basis, step)
   pair_is_swapped(basis, row)
   agreement_reaches(g, h, row + 1, count)
-  prove every k in row + 1..count + 1 { agree_from(g, h, k) } by {
-    agreement_reaches(g, h, row + 1, k)
-  }
+  prove every k in row + 1..count + 1 { agree_from(g, h, k) }
 
   prove every k in 0..row {
     volume(h, k) == volume(g, k) and cleared(h, k) == after_both(cleared(g, k), step)

@@ -95,8 +95,9 @@ fn absorb_row(edit work: Elimination, edit pivots: List<Size>, row: Size) -> Siz
   for column in 0..work.matrix.column_count {
     invariant is_echelon(work.matrix.grid(), pivots, row)
     invariant is_reduced(work.matrix.grid(), pivots, first_changed)
+
+    // The row is cleared from left to right.
     invariant is_zero_before(work.matrix.grid(), row, column)
-    invariant above <= pivots.size and every i in 0..above { pivots[i] < column }
 
     if work.matrix.rows[row][column].is_zero() { continue }
     while above < pivots.size and pivots[above] < column { above += 1 }
@@ -104,9 +105,6 @@ fn absorb_row(edit work: Elimination, edit pivots: List<Size>, row: Size) -> Siz
     if above == pivots.size or pivots[above] != column {
       if work.matrix.rows[row][column].sign() < 0 { work.negate(row) }
       prove is_echelon(work.matrix.grid(), pivots, row)
-      prove is_reduced(work.matrix.grid(), pivots, first_changed)
-      prove is_zero_before(work.matrix.grid(), row, column)
-        and work.matrix.grid().at(row, column) > 0
       spec before = work.matrix.grid()
       move_up(edit work, row, above)
       pivots.insert(above, column)

@@ -265,23 +265,12 @@ pub fn Integer.gcd(self, other: Integer) -> Integer {
     prove every divisor: Whole {
       divides_both(divisor.value, a.value(), b.value())
         == divides_both(divisor.value, b.value(), division.remainder.value())
-    } by {
-      multiples_combine(1, a.value(), -division.quotient.value(), b.value(), divisor.value)
-      multiples_combine(
-        1,
-        division.remainder.value(),
-        division.quotient.value(),
-        b.value(),
-        divisor.value,
-      )
     }
 
     a = take division.remainder
     swap(edit a, edit b)
   }
 
-  spec greatest = Whole { value: absolute(a.value()) }
-  prove divides_both(greatest.value, a.value(), b.value())
   a.abs()
 }
 
@@ -341,8 +330,10 @@ fn parse_digits(digits: [u8]) -> Integer? {
 
   var number = Integer(0), start: Size = 0
   while start < digits.size {
-    invariant start <= digits.size and are_digits(digits[..start])
-    invariant number.value() == value_of_digits(digits[..start], 10)
+    // The digits so far have been read.
+    invariant start <= digits.size
+      and are_digits(digits[..start])
+      and number.value() == value_of_digits(digits[..start], 10)
 
     end = min(start + group_digits, digits.size)
     proof group_fits(digits[start..end])
@@ -392,13 +383,8 @@ fn decimal_groups(magnitude: [u64]) -> List<Int> {
   while not rest.is_empty() {
     decreases value_of(rest)
     invariant is_trimmed(rest) and value_of(rest) == without_groups(n, groups.size)
-    invariant every i, group in groups {
-      without_groups(n, i) > 0 and group == without_groups(n, i) % group_base
-    }
 
-    proof limbs.trimmed_is_large(rest)
     quotient = limbs.divide(edit rest, [group_base])
-    proof limbs.trimmed_is_large(rest)
     groups.push(Int(rest.first() else 0))
     rest = quotient
   }
@@ -409,7 +395,6 @@ fn decimal_groups(magnitude: [u64]) -> List<Int> {
 pub proof fn text_reads_back(n: Integer) {
   claim Integer.parse(n.text()) == n
 
-  decimal_back(absolute(n.value()))
   if Integer.parse(n.text()) is some(again) { equal_by_value(again, n) }
 }
 

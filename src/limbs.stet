@@ -108,7 +108,6 @@ pub fn divide(edit dividend: List<u64>, divisor: [u64]) -> List<u64> {
   claim value_of(dividend) < value_of(divisor)
   claim is_trimmed(result) and is_trimmed(dividend)
 
-  proof trimmed_is_large(divisor)
   if dividend.size < divisor.size {
     proof shorter_is_less(dividend, divisor)
     trim(edit dividend)

@@ -52,8 +52,6 @@ pub fn ReducedBasis.of(matrix: Matrix, delta: Delta) -> ReducedBasis fails Depen
 
     if row == numbers.scaled.size { add_next_row(work, edit numbers) }
     row = reduce_row(edit work, edit numbers, row, delta)
-    prove numbers.total_volume() >= 0
-    prove numbers.scaled.size <= matrix.rows.size
   }
 
   proof lll_rule.volumes_show_independence(matrix.grid(), matrix.rows.size)
@@ -91,10 +89,11 @@ fn reduce_row(edit work: Elimination, edit numbers: GramSchmidt, row: Size, delt
   for earlier in reverse 0..row - 1 {
     spec g = numbers.basis.dot_products()
 
-    invariant work.origin() == (old work).origin() and numbers.follows(work)
     invariant numbers.volumes == (old numbers).volumes and start_alike(before, g, row)
-    invariant swapped_volume(g, row) == swapped_volume(in_order, row)
     invariant every j in earlier..row { is_short(g, row, j) }
+
+    // Shortening against the other rows doesn't disturb Lovász's condition.
+    invariant swapped_volume(g, row) == swapped_volume(in_order, row)
 
     shorten(edit work, edit numbers, row, earlier)
   }
@@ -185,14 +184,11 @@ fn add_next_row(work: Elimination, edit numbers: GramSchmidt) fails DependentRow
   spec g = numbers.basis.dot_products()
   var scaled = List<Integer>()
   for j in 0..row {
-    invariant scaled.size == j and are_coefficients(scaled, g, row)
-
     scaled.push(numbers.project(work.matrix, row, scaled, j, numbers.scaled[j]))
   }
 
   next_volume = numbers.project(work.matrix, row, scaled, row, scaled)
   proof minors.columns_are_cleared(input.dot_products(), row)
-  proof minors.columns_are_cleared(g, row)
   proof lll_rule.volumes_are_not_negative(input, row)
   if next_volume.is_zero() {
     proof lll_rule.no_volume_shows_dependence(input, row)
@@ -298,7 +294,6 @@ fn GramSchmidt.swap_with_previous(edit self, row: Size) {
   claim agree_from(g, h, @scaled.size) and @total_volume() < (old self).total_volume()
 
   proof gram.after_swapping(@basis, row, @scaled.size)
-  proof integer.product_is_multiple(swapped_volume(g, row), volume(h, row), volume(g, row))
   smaller = @product_of_volumes(row).without_factor(@volumes[row])
   prove smaller.value() == volume(h, row) < volume(g, row)
 
@@ -308,7 +303,6 @@ fn GramSchmidt.swap_with_previous(edit self, row: Size) {
   @scaled.swap(row - 1, row)
 
   for i in row + 1..@scaled.size {
-    invariant @scaled.size == (old @scaled).size
     invariant every k in 0..i {
       @scaled[k].size == (if k == row { k - 1 } else { k }) and are_coefficients(@scaled[k], h, k)
     }

@@ -102,16 +102,7 @@ pub fn Matrix.identity(size: Size) -> Matrix {
   claim result.grid() == identity_grid(size)
 
   var matrix = Matrix.zero(size, size)
-  for i in 0..size {
-    invariant every r in 0..size {
-      every c in 0..size {
-        matrix.rows[r][c].value() == if r == c and r < i { 1 } else { 0 }
-      }
-    }
-
-    matrix.set(i, i, Integer(1))
-  }
-
+  for i in 0..size { matrix.set(i, i, Integer(1)) }
   matrix
 }
 

@@ -72,10 +72,8 @@ pub proof fn columns_are_cleared(g: Grid, k: Int) {
     repeated_column_gives_zero(g, bordered(k, x), y)
   }
 
-  if k < g.height {
-    entry_is_determinant(g, k, k, k)
-    prove bordered(k, k) == range_list(0, k + 1)
-  }
+  // The next pivot is the determinant of the next corner.
+  if k < g.height { entry_is_determinant(g, k, k, k) }
 }
 
 // A combination of the first `count` rows is zero in the first `count` columns only if it uses
@@ -93,8 +91,6 @@ pub proof fn corner_is_independent(g: Grid, count: Int, weights: Grid) {
     columns_are_cleared(g, k)
     corner_is_independent(g, k, fewer)
     grid.zero_terms(fewer, g, 0, k, 0, g.height)
-    prove weights.at(0, k) == 0
-    prove every i in 0..g.height { fewer.at(0, i) == volume(g, k) * weights.at(0, i) }
   }
 }
 

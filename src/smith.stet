@@ -58,6 +58,7 @@ pub fn Smith.of(matrix: Matrix) -> Smith {
     spec settled = settled_count(form)
     spec isolated = isolated_count(form)
 
+    // src/lemmas/smith.stet says why this falls. A zero counts as larger than any other entry.
     decreases (
       size - settled,
       Int(form.at(settled, settled) == 0),
@@ -87,7 +88,6 @@ pub fn Smith.of(matrix: Matrix) -> Smith {
   }
 
   rank = pivots.size
-  prove is_smith_form(work.matrix.grid(), rank)
   if is_transposed { work.transpose(edit columns) }
   prove is_smith_form(work.matrix.grid(), rank)
   (left, right) = (work.transform(), columns.column_transform())

@@ -302,18 +302,6 @@ fn weigh(form: Matrix, row: Size, weights: [Integer]) -> Integer {
   proved require row < form.rows.size and weights.size == form.column_count
   claim result.value() == weighed(form.grid(), row, as_row(weights))
 
-  spec column = as_row(weights).transposed()
-  proof grid.same_terms(
-    as_row(form.rows[row]),
-    column,
-    0,
-    0,
-    form.grid(),
-    column,
-    row,
-    0,
-    weights.size,
-  )
   dot(form.rows[row], weights)
 }
 
@@ -330,8 +318,6 @@ fn remove_common_factor(edit entries: [Integer]) -> Integer {
     invariant every j in 0..i {
       (old entries)[j].value() == factor.value() * entries[j].value()
     }
-
-    invariant every j in i..entries.size { entries[j] == (old entries)[j] }
 
     entries[i] = entries[i].without_factor(factor)
   }
@@ -363,17 +349,6 @@ fn common_factor(entries: [Integer]) -> Integer {
   }
 
   var factor = Integer(0)
-  for i, entry in entries {
-    invariant factor.value() >= 0
-    invariant every divisor: Whole {
-      is_multiple(factor.value(), divisor.value)
-        == every j in 0..i { is_multiple(as_row(entries).at(0, j), divisor.value) }
-    }
-
-    factor = factor.gcd(entry)
-  }
-
-  spec greatest = Whole { value: factor.value() }
-  prove divides_row(greatest.value, as_row(entries))
+  for entry in entries { factor = factor.gcd(entry) }
   factor
 }

@@ -31,7 +31,6 @@ proof fn step_on_dot_products(basis: Grid, step: Step) {
   grid.step_passes_through(basis, basis.transposed(), step)
   grid.transposing_reverses(after, basis.transposed())
   grid.transposes_back(basis)
-  grid.step_passes_through(basis, after.transposed(), step)
   dot_products_are_symmetric(after)
 }
 
@@ -64,19 +63,6 @@ proof fn adding_is_passed(basis: Grid, row: Int, factor: Int, earlier: Int) {
 proof fn next_is_unique(layer: Grid, k: Int, divisor: Int, first: Grid, second: Grid) {
   require divisor > 0 and is_next(layer, k, divisor, first) and is_next(layer, k, divisor, second)
   claim first == second
-
-  equal_by_entries(first, second)
-}
-
-proof fn symmetry_lasts(layer: Grid, k: Int, divisor: Int, next: Grid) {
-  require divisor > 0 and is_next(layer, k, divisor, next) and 0 <= k < layer.height == layer.width
-  require every x in 0..layer.height {
-    every y in 0..layer.height { layer.at(x, y) == layer.at(y, x) }
-  }
-
-  claim every x in 0..layer.height {
-    every y in 0..layer.height { next.at(x, y) == next.at(y, x) }
-  }
 }
 
 proof fn rows_are_cleared(basis: Grid, k: Int) {
@@ -108,12 +94,12 @@ proof fn step_commutes_once(layer: Grid, k: Int, divisor: Int, next: Grid, step:
   require step.fits(layer.height) and spares(step, k + 1)
   claim is_next(layer.after(step).transposed(), k, divisor, next.after(step).transposed())
 
-  prove is_next(layer.after(step), k, divisor, next.after(step)) by { cases step }
+  prove is_next(layer.after(step), k, divisor, next.after(step))
 }
 
 proof fn pivot_is_spared(layer: Grid, step: Step, k: Int) {
   require step.fits(layer.height) and layer.width == layer.height and k >= 0 and spares(step, k + 1)
-  claim after_both(layer, step).at(k, k) == layer.at(k, k) by { cases step }
+  claim after_both(layer, step).at(k, k) == layer.at(k, k)
 }
 
 proof fn step_commutes(g: Grid, step: Step, k: Int) {
@@ -134,7 +120,6 @@ proof fn step_commutes(g: Grid, step: Step, k: Int) {
     minors.columns_are_cleared(g, k - 1)
     minors.columns_are_cleared(h, k - 1)
     pivot_is_spared(layer, step, k - 1)
-    minors.clearing_steps(g, k - 1)
     minors.clearing_steps(h, k - 1)
     step_commutes_once(layer, k - 1, divisor, next, step)
     step_commutes_once(
@@ -167,8 +152,6 @@ proof fn two_steps(p: Grid, q: Grid, r: Grid, k: Int, d: Int, x: Int, y: Int) {
   prove q.at(x, y) * d == p.at(k, k) * p.at(x, y) - p.at(x, k) * p.at(k, y)
   prove q.at(x, l) * d == p.at(k, k) * p.at(x, l) - p.at(x, k) * p.at(k, l)
   prove q.at(l, y) * d == p.at(k, k) * p.at(l, y) - p.at(l, k) * p.at(k, y)
-  prove (q.at(l, l) * d) * (q.at(x, y) * d) - (q.at(x, l) * d) * (q.at(l, y) * d)
-    == p.at(k, k) * three_by_three(p, k, x, y)
 }
 
 // Where a row comes from, when rows k and k + 1 are swapped.
@@ -202,8 +185,6 @@ proof fn swap_keeps_determinant(p: Grid, k: Int, x: Int, y: Int) {
   // With a row or a column repeated, both are zero.
   prove if k <= x <= k + 1 or k <= y <= k + 1 {
     three_by_three(p, k, x, y) == 0 and three_by_three(p, k, moved(k, x), moved(k, y)) == 0
-  } by {
-    cases x == k, x == k + 1, y == k, y == k + 1
   }
 }
 
@@ -220,8 +201,6 @@ proof fn pair_is_passed(g: Grid, h: Grid, k: Int) {
   minors.columns_are_cleared(h, k)
   minors.clearing_steps(g, k)
   minors.clearing_steps(h, k)
-  minors.clearing_steps(g, k + 1)
-  minors.clearing_steps(h, k + 1)
   prove every x in 0..g.height {
     every y in 0..g.height { cleared(h, k + 2).at(x, y) == cleared(g, k + 2).at(x, y) }
   } by {
@@ -275,7 +254,6 @@ proof fn pair_has_volumes(g: Grid, h: Grid, k: Int) {
   minors.columns_are_cleared(h, k + 1)
   next_coefficient(g, k, k + 1)
   prove volume(h, k + 1) * volume(g, k + 1) == swapped_volume(g, k + 1)
-  prove volume(h, k + 1) > 0
   next_coefficient(h, k, k + 1)
   prove volume(h, k + 2) * volume(g, k) == volume(g, k + 2) * volume(g, k)
 }
@@ -295,8 +273,6 @@ proof fn exchange_identities(
   require d > 0 and next * d == a * b - c * c
   require second * d == a * v - u * c and swapped * d == b * u - v * c
   claim v * a == d * second + c * u and swapped * a == next * u - c * second
-
-  prove swapped * a * d == (next * u - c * second) * d
 }
 
 proof fn later_row_is_exchanged(g: Grid, h: Grid, k: Int, i: Int) {

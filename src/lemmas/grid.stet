@@ -80,11 +80,7 @@ pub proof fn multiples_add_up(a: Grid, b: Grid, i: Int, j: Int, n: Int, factor: 
 
   claim is_multiple(terms(a, b, i, j, n), factor)
 
-  if n > 0 {
-    multiples_add_up(a, b, i, j, n - 1, factor)
-    integer.multiples_combine(1, terms(a, b, i, j, n - 1), a.at(i, n - 1), b.at(n - 1, j), factor)
-    integer.multiples_combine(1, terms(a, b, i, j, n - 1), b.at(n - 1, j), a.at(i, n - 1), factor)
-  }
+  if n > 0 { multiples_add_up(a, b, i, j, n - 1, factor) }
 }
 
 proof fn terms_distribute(a: Grid, b: Grid, c: Grid, i: Int, j: Int, n: Int) {
@@ -104,8 +100,6 @@ pub proof fn distributes(a: Grid, b: Grid, c: Grid) {
   } by {
     terms_distribute(a, b, c, i, j, a.width)
   }
-
-  equal_by_entries(left, right)
 }
 
 pub proof fn identity_changes_nothing(a: Grid) {

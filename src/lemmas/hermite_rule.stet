@@ -76,9 +76,6 @@ proof fn weights_are_plain(h: Grid, weights: Grid, k: Grid, pivots: [Size], row:
     grid.zero_terms(weights, k, row, column, count, k.height)
     prove h.at(row, column)
       == (if row < last { k.at(row, column) } else { 0 }) + weight * k.at(last, column)
-    if row < last {
-      prove is_in_range(h, row, last, column) and is_in_range(k, row, last, column)
-    }
   }
 }
 

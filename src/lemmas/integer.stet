@@ -17,10 +17,6 @@ pub proof fn product_is_multiple(n: Int, times: Int, factor: Int) {
 
 pub proof fn multiples_combine(p: Int, a: Int, q: Int, b: Int, factor: Int) {
   claim if divides_both(factor, a, b) { is_multiple(p * a + q * b, factor) }
-
-  if divides_both(factor, a, b) {
-    product_is_multiple(p * a + q * b, p * cofactor(a, factor) + q * cofactor(b, factor), factor)
-  }
 }
 
 spec fn are_digits(text: [u8]) -> Bool {
@@ -41,19 +37,10 @@ proof fn digits_join(first: [u8], second: [u8]) {
   if second.size > 0 { digits_join(first, second[..second.size - 1]) }
 }
 
-proof fn digits_are_bounded(digits: [u8]) {
-  claim if are_digits(digits) { value_of_digits(digits, 10) < Int(10).power(digits.size) }
-
-  if digits.size > 0 { digits_are_bounded(digits[..digits.size - 1]) }
-}
-
 proof fn group_fits(group: [u8]) {
   require group.size <= group_digits
   claim Int(10).power(group.size) <= group_base
   claim if are_digits(group) { value_of_digits(group, 10) < group_base }
-
-  digits_are_bounded(group)
-  power_grows_with_exponent(10, group.size, group_digits)
 }
 
 proof fn group_is_appended(n: Int) {
@@ -67,8 +54,6 @@ proof fn group_is_appended(n: Int) {
 
   if start > 0 {
     number_reads_back(group, group_digits)
-    decimal_back(start)
-    prove zero_padded(group, group_digits).size == group_digits
     digits_join(decimal(start), zero_padded(group, group_digits))
     one_decimal(decimal(start) + zero_padded(group, group_digits))
   }

@@ -55,6 +55,8 @@ pub proof fn volumes_are_not_negative(basis: Grid, row: Int) {
   claim volume(basis.dot_products(), row + 1) >= 0
 
   row_is_orthogonalized(basis, row)
+
+  // Times the volume before it, it's a sum of squares.
   squares_add_up(orthogonalizer(basis.dot_products()).times(basis), row, basis.width)
 }
 
@@ -85,7 +87,6 @@ pub proof fn no_volume_shows_dependence(basis: Grid, row: Int) {
   weights = orthogonalizer(g).block(row, 0, 1, g.height)
   prove every j in 0..basis.width { weights.times(basis).at(0, j) == 0 } by {
     grid.same_terms(weights, basis, 0, j, orthogonalizer(g), basis, row, j, g.height)
-    prove orthogonalizer(g).times(basis).at(row, j) == 0
   }
 
   prove weights.at(0, row) != 0
@@ -119,11 +120,6 @@ pub spec fn start_alike(g: Grid, h: Grid, count: Int) -> Bool {
 pub proof fn start_stays_reduced(g: Grid, h: Grid, count: Int, delta: Fraction) {
   require starts_reduced(g, count, delta) and start_alike(g, h, count)
   claim starts_reduced(h, count, delta)
-
-  prove every i in 1..count { is_in_order(h, i, delta) } by {
-    prove is_in_order(g, i, delta)
-    prove swapped_volume(g, i) == swapped_volume(h, i)
-  }
 }
 
 spec fn Fraction.stands_for(self, top: Int, bottom: Int) -> Bool {
@@ -143,14 +139,6 @@ proof fn fractions_combine(f: Fraction, p: Int, q: Int, g: Fraction, u: Int, v: 
 proof fn fractions_compare(f: Fraction, p: Int, q: Int, g: Fraction, u: Int, v: Int) {
   require f.stands_for(p, q) and g.stands_for(u, v)
   claim f.is_at_most(g) == (p * v <= u * q)
-
-  prove (g.top * f.bottom - f.top * g.bottom) * (q * v) == (u * q - p * v) * (f.bottom * g.bottom)
-
-  if p * v <= u * q {
-    mul_nonnegative(u * q - p * v, f.bottom * g.bottom)
-  } else {
-    mul_monotonic(u * q - p * v, -1, f.bottom * g.bottom)
-  }
 }
 
 proof fn numbers_give_fractions(basis: Grid, i: Int, j: Int) {
@@ -187,12 +175,6 @@ proof fn lovasz_scales(
   claim delta.times(previous).is_at_most(current.plus(mu_squared.times(previous)))
 
   (along, sum) = (mu_squared.times(previous), a * c + between * between)
-  fractions_combine(mu_squared, between * between, b * b, previous, b, a)
-  fraction_cancels(along, b, between * between, a * b)
-  fractions_combine(current, c, b, along, between * between, a * b)
-  fraction_cancels(current.plus(along), b, sum, a * b)
-  fractions_combine(delta, delta.top, delta.bottom, previous, b, a)
-  mul_monotonic(b * b * delta.top, sum * delta.bottom, a)
   fractions_compare(
     delta.times(previous),
     delta.top * b,
@@ -239,7 +221,6 @@ proof fn coefficient_is_small(basis: Grid, i: Int, j: Int) {
   (scaled, next) = (coefficient(g, i, j), volume(g, j + 1))
   numbers_give_fractions(basis, i, j)
   mul_nonnegative(next - 2 * scaled, next + 2 * scaled)
-  fractions_compare(square, scaled * scaled, next * next, Fraction { top: 1, bottom: 4 }, 1, 4)
 }
 
 pub proof fn numbers_show_reduction(basis: Grid, delta: Fraction) {
@@ -269,9 +250,6 @@ pub proof fn numbers_show_reduction(basis: Grid, delta: Fraction) {
   } by {
     coefficient_is_small(basis, i, j)
   }
-
-  prove meets_conditions(weights, basis, delta)
-  unfold is_lll_reduced(basis, delta)
 }
 
 spec fn has_short_start(g: Grid, delta: Fraction) -> Bool {
@@ -289,7 +267,6 @@ proof fn part_has_products(weights: Grid, basis: Grid, i: Int, j: Int) {
   claim parts.dot_products().at(i, i) == products.at(i, i) * weights.at(i, i)
 
   grid.regroups(weights, basis, basis.transposed())
-  grid.zero_terms(weights, basis.dot_products(), i, j, i + 1, basis.height)
   grid.transposing_reverses(weights, basis)
   grid.regroups(parts, basis.transposed(), weights.transposed())
   grid.only_term(products, weights.transposed(), i, i, basis.height, i)
@@ -309,8 +286,6 @@ proof fn first_fractions(weights: Grid, basis: Grid, i: Int) {
   squares_add_up(basis, 0, basis.width)
   scale = weights.at(0, 0) * weights.at(0, 0)
   mu = Fraction { top: scale * g.at(0, i), bottom: scale * g.at(0, 0) }
-  prove square == mu.times(mu)
-  prove g.at(0, 0) > 0
   fractions_combine(mu, g.at(0, i), g.at(0, 0), mu, g.at(0, i), g.at(0, 0))
 }
 
@@ -346,11 +321,9 @@ proof fn second_is_long(weights: Grid, basis: Grid, delta: Fraction) {
   (previous, current) = (squared_length(weights, basis, 0), squared_length(weights, basis, 1))
   along = squared_coefficient(weights, basis, 1, 0).times(previous)
   fractions_combine(squared_coefficient(weights, basis, 1, 0), square, a * a, previous, a, 1)
-  fraction_cancels(along, a, square, a)
   fractions_combine(current, a * g.at(1, 1) - square, a, along, square, a)
   fraction_cancels(current.plus(along), a * a, g.at(1, 1), 1)
   prove delta.bottom > 0
-  fractions_combine(delta, delta.top, delta.bottom, previous, a, 1)
   fractions_compare(
     delta.times(previous),
     delta.top * a,
@@ -370,7 +343,6 @@ proof fn conditions_give_short_start(weights: Grid, basis: Grid, delta: Fraction
 
   prove every i in 1..basis.height { 2 * absolute(g.at(0, i)) <= g.at(0, 0) } by {
     square = squared_coefficient(weights, basis, i, 0)
-    prove square.is_at_most(Fraction { top: 1, bottom: 4 })
     first_fractions(weights, basis, i)
     fractions_compare(
       square,

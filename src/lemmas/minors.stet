@@ -111,8 +111,6 @@ proof fn entry_is_determinant(g: Grid, k: Int, x: Int, y: Int) {
   claim cleared(g, k).at(x, y) == expansion(g, bordered(k, x), y, k + 1)
 
   weights_expand(g, k, x, y, g.height)
-  prove bordered(k, x).without(k) == range_list(0, k)
-  prove minor(g, range_list(0, k)) == volume(g, k)
 }
 
 // p times a's row i, plus q times b's row j.
@@ -160,5 +158,4 @@ proof fn entry_steps(g: Grid, k: Int, x: Int, y: Int) {
   columns_are_cleared(g, k + 1)
   corner_is_independent(g, k + 1, difference)
   grid.zero_terms(difference, g, 0, y, 0, g.height)
-  prove difference.times(g).at(0, y) == 0
 }

@@ -56,9 +56,7 @@ proof fn division_is_exact(form: Grid, row: Int, weights: Grid, others: Int, piv
   claim is_multiple(weighed(form, row, weights), others * pivot)
   claim is_multiple(weighed(form, row, weights), pivot)
 
-  sum = weighed(form, row, weights)
   grid.multiples_add_up(form, weights.transposed(), row, 0, form.width, others * pivot)
-  integer.product_is_multiple(sum, cofactor(sum, others * pivot) * others, pivot)
 }
 
 // Dividing by one pivot leaves the others as factors.
@@ -69,13 +67,6 @@ proof fn factor_remains(before: Grid, after: Grid, at: Int, sum: Int, others: In
   claim divides_row(others, after)
 
   integer.product_is_multiple(after.at(0, at), -cofactor(sum, others * pivot), others)
-  prove every j in 0..before.width { is_multiple(before.at(0, j), others) } by {
-    integer.product_is_multiple(
-      before.at(0, j),
-      cofactor(before.at(0, j), others * pivot) * pivot,
-      others,
-    )
-  }
 }
 
 // The weights make multiples of the modulus of a's columns and of y * form. They pick out just one
@@ -107,7 +98,6 @@ proof fn rest_gives_evidence(
   grid.transposing_reverses(weights, a)
   prove every j in 0..a.width { is_multiple(weights.times(a).at(0, j), modulus) } by {
     grid.multiples_add_up(inverse, form.times(column), j, 0, form.height, modulus)
-    prove weights.times(a).transposed().at(j, 0) == weights.times(a).at(0, j)
   }
 
   equal_by_entries(rest, b.minus(y.times(form)))
@@ -117,7 +107,6 @@ proof fn rest_gives_evidence(
   grid.only_term(rest, column, 0, 0, form.width, equation)
   grid.same_terms(weights, b.transposed(), 0, 0, b, column, 0, 0, form.width)
   (right_side, met) = (weights.times(b.transposed()).at(0, 0), y.times(form).times(column).at(0, 0))
-  prove rest.times(column).at(0, 0) == right_side - met
   prove right_side - met == rest.at(0, equation) * weights.at(0, equation)
   prove modulus == 0 or 0 < right_side - met < modulus
   integer.multiples_combine(1, right_side, -1, met, modulus)

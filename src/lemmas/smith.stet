@@ -78,7 +78,6 @@ proof fn row_is_mixed(before: Grid, m: Grid, row: Int, partner: Int) {
   claim settled_count(before) <= row and is_mix_of(before, after)
 
   count = settled_count(before)
-  counts_are_greatest(before, row)
   prove count <= row
   prove is_isolated(after, count)
   prove every k in 0..count {
@@ -88,10 +87,6 @@ proof fn row_is_mixed(before: Grid, m: Grid, row: Int, partner: Int) {
   } by {
     integer.multiples_combine(1, m.at(row, j), 1, m.at(partner, j), m.at(k, k))
   }
-
-  if count == row {
-    prove not is_multiple(after.at(row, partner), after.at(row, row))
-  }
 }
 
 proof fn same_origin_same_lattice(a: Elimination, b: Elimination) {
@@ -99,9 +94,7 @@ proof fn same_origin_same_lattice(a: Elimination, b: Elimination) {
   claim have_same_lattice(a.matrix.grid(), b.matrix.grid())
 
   elimination.keeps_lattice(a)
-  elimination.keeps_lattice(b)
   grid.within_is_transitive(a.matrix.grid(), a.origin(), b.matrix.grid())
-  grid.within_is_transitive(b.matrix.grid(), a.origin(), a.matrix.grid())
 }
 
 proof fn pivots_keep_right(h: Grid, pivots: [Size], count: Int) {
@@ -132,7 +125,6 @@ proof fn corner_divides_column(m: Grid, h: Grid, pivots: [Size], to_m: Grid, k: 
   require is_hermite_form(h, pivots) and combines(to_m, h, m) and is_isolated(h, k) and k < h.width
   claim every i in 0..m.height { m.at(i, k) == to_m.at(i, k) * h.at(k, k) }
 
-  form_is_triangular(h, pivots, k)
   prove every i in 0..m.height { m.at(i, k) == to_m.at(i, k) * h.at(k, k) } by {
     grid.only_term(to_m, h, i, k, h.height, k)
   }
@@ -168,7 +160,6 @@ proof fn corner_weights_are_plain(
     grid.zero_terms(to_m, h, k, column, count, h.height)
     prove m.at(k, column)
       == (if k < last { h.at(k, column) } else { 0 }) + weight * h.at(last, column)
-    if k < last { prove hermite_rule.is_in_range(h, k, last, column) }
   }
 }
 
@@ -179,7 +170,6 @@ proof fn corner_is_isolated(m: Grid, h: Grid, pivots: [Size], to_m: Grid, k: Int
     and is_corner_row(m, h, k)
   claim is_isolated(h, k + 1)
 
-  form_is_triangular(h, pivots, k)
   corner_weights_are_plain(m, h, pivots, to_m, k, pivots.size)
   prove every j in 0..h.width { h.at(k, j) == m.at(k, j) } by {
     grid.only_term(to_m, h, k, j, h.height, k)
@@ -193,10 +183,8 @@ proof fn isolation_lasts(m: Grid, h: Grid, pivots: [Size], to_h: Grid, to_m: Gri
   if count > 0 {
     k = count - 1
     isolation_lasts(m, h, pivots, to_h, to_m, k)
-    form_is_triangular(h, pivots, k)
     corner_divides_column(m, h, pivots, to_m, k)
     grid.only_term(to_h, m, k, k, m.height, k)
-    prove h.at(k, k) == m.at(k, k)
     corner_is_isolated(m, h, pivots, to_m, k)
   }
 }
@@ -248,16 +236,9 @@ proof fn mixing_makes_progress(
   claim has_progressed(before, h)
 
   (m, k) = (mixed.transposed(), settled_count(before))
-  transposing_keeps(mixed, k)
   settling_lasts(m, h, pivots, to_h, to_m, k)
-  counts_are_greatest(h, k)
-  form_is_triangular(h, pivots, k)
   corner_divides_column(m, h, pivots, to_m, k)
-  prove m.at(k, k) == to_m.at(k, k) * h.at(k, k)
-  prove 0 < h.at(k, k) <= before.at(k, k)
-  prove every j in 0..mixed.width { is_multiple(mixed.at(k, j), h.at(k, k)) } by {
-    integer.product_is_multiple(m.at(j, k), to_m.at(j, k), h.at(k, k))
-  }
+  prove every j in 0..mixed.width { is_multiple(mixed.at(k, j), h.at(k, k)) }
 }
 
 proof fn transposing_makes_progress(
@@ -273,7 +254,6 @@ proof fn transposing_makes_progress(
   claim has_progressed(before, h)
 
   (m, settled, k) = (before.transposed(), settled_count(before), isolated_count(before))
-  counts_are_greatest(before, settled)
   transposing_keeps(before, settled)
   settling_lasts(m, h, pivots, to_h, to_m, settled)
   counts_are_greatest(h, settled)
@@ -281,16 +261,9 @@ proof fn transposing_makes_progress(
   isolation_lasts(m, h, pivots, to_h, to_m, k)
   counts_are_greatest(h, k)
 
-  prove k < pivots_before.size
   form_is_triangular(before, pivots_before, k)
-  form_is_triangular(h, pivots, k)
   corner_divides_column(m, h, pivots, to_m, k)
   prove m.at(pivots_before[k], k) > 0
-  prove h.at(k, k) > 0
-  if before.at(k, k) != 0 {
-    prove m.at(k, k) == to_m.at(k, k) * h.at(k, k)
-    prove h.at(k, k) <= before.at(k, k)
-  }
 
   if h.at(k, k) == before.at(k, k) {
     corner_is_isolated(m, h, pivots, to_m, k)
