@@ -14,6 +14,8 @@ None. SPEC.md leaves the conventions to the builder, and README.md gives them.
    exactly one choice of whole-number coefficients.
 6. I'm never told that a system has no solution without evidence that rules out every one.
 7. LLL gives me a reduced basis of my lattice if my vectors are independent, and refuses them if not.
+8. Every call ends with an answer or a stated failure, unless I break its `require` or run out of
+   memory.
 
 ## Other rules that a user would notice
 - `Integer.parse` takes ASCII digits with one optional `+` or `-`, and no spaces or separators.

@@ -58,26 +58,39 @@ shape and rank will do, even no rows or no columns. A `Transform` has a `matrix`
 - **Integer.** Make one with `Integer(5)` or `Integer.parse("-123")`, and print it with `"{n}"`. It
   has `to_int`, `plus`, `minus`, `times`, `divide` (which rounds down), `gcd`, `compare` and more.
 
-Multiplying mismatched shapes, or dividing by zero, is a caller's bug and panics.
+Mismatched shapes in a product, an index outside a matrix, dividing by zero, and `exact_quotient` by
+a number that isn't a factor are a caller's bugs, and panic. Each is a `require` on its function.
 
 ## What's proved
-These hold for inputs of every size, whenever a call returns.
-- Adding, subtracting, multiplying, dividing and comparing Integers are exact. So are a matrix's
-  products and its transpose, and `==` on either type compares values.
+These hold for inputs of every size.
+- Every call ends, and none panics, if it meets its `require` and memory doesn't run out.
+- Adding, subtracting, multiplying, dividing and comparing Integers are exact, and `gcd` is the
+  greatest common divisor. A matrix's products and its transpose are exact too, and `==` on either
+  type compares values.
+- `Integer.parse` accepts just digits with an optional sign, and gives their value. An Integer prints
+  as its decimal digits, which read back as the same number.
 - Each result's transformations turn the input into the result, and their inverses turn it back. A
   transformation times its inverse, in either order, is the identity.
 - A Hermite form and a Smith form have the shapes given above.
 - `same_lattice` is true exactly when each matrix's rows are combinations of the other's.
 - When `solve` gives solutions, `at` gives only solutions, and every solution comes from exactly one
   choice of coefficients, which `coefficients_of` finds.
-- Evidence that passes `rules_out` leaves no solution.
+- When there are none, it gives evidence that passes `rules_out`, and any that passes leaves no
+  solution. The modulus isn't negative, and the weights have no common factor.
+- `lll_reduce` succeeds exactly when the rows are independent, and otherwise names the first
+  dependent one. Its basis meets both conditions above for the `delta` that it's given, as
+  src/lll_rule.stet states them on Gram-Schmidt's fractions.
 
-**Checked on every call:** `solve` tests its evidence with `rules_out` before it returns it, and each
-division that should be exact is tested for a remainder. Either would panic if it failed.
+**Where the proofs stop.** They don't limit time or memory. They take the standard library's claims
+as given, such as those on reading and printing an Int. No result is checked as the program runs.
 
-**Only tested:** that LLL's basis is reduced (against plain Gram-Schmidt on fractions), and that it
-refuses just the dependent inputs; `gcd`, and reading and printing decimals; how long the numbers
-grow; and that every call ends without a panic.
+**Only tested:** that the default `delta` is 99/100; how long the numbers grow; how a matrix prints;
+the sizes in a `SizeMismatch`; which way `nearest_quotient` breaks a tie; and that a matrix in Hermite
+form gets the identity as its transformation.
+
+`stet add` still says that 5 loops may not terminate, since that count leaves out proofs that use
+claims. All five are proved to end, and a program that says `must not panic` and `must terminate` can
+import the package. slow/importer.sh proves one.
 
 ## Size and speed
 Numbers have no limit but memory. To keep them from growing, the Hermite form takes in a row at a

@@ -224,7 +224,7 @@ pub fn Integer.exact_quotient(self, factor: Integer) -> Integer {
   @without_factor(factor)
 }
 
-// The same, for a caller that proves it.
+// The same, for a caller that proves it's a factor, and so needn't pay for the test.
 internal fn Integer.without_factor(self, factor: Integer) -> Integer {
   require not factor.is_zero()
   proved require is_multiple(@value(), factor.value())
