@@ -69,6 +69,19 @@ test "a transformation stays within a few times the length of a minor" {
   }
 }
 
+test "it stays that short when relations are added to a finite group" {
+  var orders = Matrix.zero(40, 40)
+  for i in 0..40 { orders.set(i, i, Integer(12 * (i + 1))) }
+  a = Matrix.of_integers(orders.rows + random_matrix(20, 40, :medium, 1).rows)
+  hermite = Hermite.of(a)
+
+  // No row is as long as 10,000, so a minor has at most 160 digits.
+  for matrix in [hermite.transform.matrix, hermite.transform.inverse] {
+    expect matrix.rows.flat_map(row => row.map(entry => "{entry}".size)).max() is some(digits)
+      and digits <= 3 * 160
+  }
+}
+
 test "a matrix that's already in Hermite form is left alone" (sample: Sample) {
   form = Hermite.of(matrix_of(sample)).form
   expect Hermite.of(form).transform.matrix == Matrix.identity(form.rows.size)
