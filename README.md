@@ -94,8 +94,9 @@ import the package. slow/importer.sh proves one.
 
 ## Size and speed
 Numbers have no limit but memory. To keep them from growing, the Hermite form takes in a row at a
-time and reduces after each (Kannan and Bachem), the Smith form alternates Hermite forms, and LLL
-works in whole numbers (de Weger). Matrices are stored densely, and a transformation is square, so
+time and reduces after each (Kannan and Bachem), and it reduces its transformation by the relations
+among redundant rows. The Smith form alternates Hermite forms, and LLL works in whole numbers (de
+Weger). Matrices are stored densely, and a transformation is square, so
 `m` rows need memory for `m * m` entries. Long numbers are multiplied the schoolbook way.
 Each entry takes at least 32 bytes.
 

@@ -106,6 +106,30 @@ pub fn Elimination.negate(edit self, row: Size) {
   @history.backward.negate_row(row)
 }
 
+// Subtracting a row of zeros changes only the history. This subtracts it from each row above, as
+// often as leaves that row's history least in the last column where the zero row's has an entry.
+pub fn Elimination.shorten_history(edit self, zero_row: Size) {
+  proved require zero_row < @matrix.rows.size
+  proved require every j in 0..@matrix.column_count { @matrix.grid().at(zero_row, j) == 0 }
+  claim @matrix.grid() == (old self).matrix.grid() and @origin() == (old self).origin()
+
+  proof grid.invertible_has_no_zero_row(
+    @history.forward.grid(),
+    @history.backward.grid().transposed(),
+    zero_row,
+  )
+
+  column = @history.forward.rows[zero_row].find_last_where(entry => not entry.is_zero())
+    else panic("an invertible matrix has no row of zeros")
+  divisor = @history.forward.rows[zero_row][column]
+  for row in 0..zero_row {
+    invariant @matrix.grid() == (old self).matrix.grid() and @origin() == (old self).origin()
+
+    @subtract(row, @history.forward.rows[row][column].nearest_quotient(divisor), zero_row)
+    proof grid.equal_by_entries(@matrix.grid(), (old self).matrix.grid())
+  }
+}
+
 // Exchanges the rows with the columns, and the rows' history with the columns'.
 pub fn Elimination.transpose(edit self, edit columns: History) {
   require columns.forward.rows.size == @matrix.column_count

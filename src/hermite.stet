@@ -69,17 +69,43 @@ pub fn reduce(edit work: Elimination) -> List<Size> {
   claim work.origin() == (old work).origin()
   claim is_hermite_form(work.matrix.grid(), result)
 
-  var pivots = List<Size>()
+  var pivots = List<Size>(), relation_count: Size = 0
   for row in 0..work.matrix.rows.size {
     // The rows so far are in Hermite form.
     invariant is_echelon(work.matrix.grid(), pivots, row)
       and is_reduced(work.matrix.grid(), pivots, pivots.size)
+    invariant pivots.size + relation_count <= row
 
+    rank = pivots.size
     first_changed = absorb_row(edit work, edit pivots, row)
     reduce_above_pivots(edit work, pivots, first_changed)
+    if pivots.size == rank and first_changed < rank {
+      add_relation(edit work, row, rank, relation_count)
+      relation_count += 1
+    }
   }
 
   pivots
+}
+
+// A row that vanishes after changing a pivot leaves a relation among the input's rows. The form
+// stays short, but the history would grow by about a minor's length with each such row. So these
+// relations are kept just below the pivots' rows, and each shortens the history of the rows above
+// it. The newest is first, since an older one uses only earlier rows, and so can't undo its work.
+fn add_relation(edit work: Elimination, row: Size, rank: Size, earlier_count: Size) {
+  spec before = (old work).matrix.grid()
+
+  proved require rank + earlier_count <= row < before.height
+  proved require every i in rank..row + 1 { is_zero_before(before, i, before.width) }
+  claim work.origin() == (old work).origin() and work.matrix.grid() == before
+
+  move_up(edit work, row, rank)
+  proof grid.equal_by_entries(work.matrix.grid(), before)
+  for relation in rank..rank + earlier_count + 1 {
+    invariant work.matrix.grid() == before
+
+    work.shorten_history(relation)
+  }
 }
 
 // Merges a row into the pivots' rows, so that it either vanishes or moves up with a new pivot.
@@ -90,6 +116,7 @@ fn absorb_row(edit work: Elimination, edit pivots: List<Size>, row: Size) -> Siz
   claim work.origin() == (old work).origin()
   claim is_echelon(work.matrix.grid(), pivots, row + 1)
   claim is_reduced(work.matrix.grid(), pivots, result)
+  claim pivots.size <= old pivots.size + 1
 
   var first_changed = pivots.size, above: Size = 0
   for column in 0..work.matrix.column_count {
