@@ -39,11 +39,24 @@ fn most_digits(transform: Transform) -> Int {
   rows.flat_map(row => row.map(entry => "{entry}".size)).max() else 0
 }
 
-test "no mix of rows makes a transformation long" (blocks: [Block; 3], width: Width) {
-  a = Matrix.of_integers(blocks.flat_map(block => rows_of(block, width)))
-  limit = 3 * most_digits_of_minor(a)
-  expect most_digits(Hermite.of(a).transform) <= limit
+fn expect_short_transforms(a: Matrix) {
+  minor = most_digits_of_minor(a)
+  expect most_digits(Hermite.of(a).transform) <= 3 * minor
+
+  // A Smith form merges its diagonal in pairs, so it takes another round each time that the rank
+  // doubles, and a round can add a minor's length.
+  var rounds = 3
+  while 1 << (rounds - 1) < a.column_count { rounds += 1 }
   for smith in [Smith.of(a), Smith.of(a.transposed())] {
-    expect max(most_digits(smith.left), most_digits(smith.right)) <= limit
+    expect max(most_digits(smith.left), most_digits(smith.right)) <= rounds * minor
   }
+}
+
+test "no mix of rows makes a transformation long" (blocks: [Block; 3], width: Width) {
+  expect_short_transforms(Matrix.of_integers(blocks.flat_map(block => rows_of(block, width))))
+}
+
+test "nor does a diagonal that takes many rounds to sort" {
+  block = Block { pattern: :diagonal, entries: :huge, seed: 19 }
+  expect_short_transforms(Matrix.of_integers(rows_of(block, 14)))
 }
