@@ -1,4 +1,5 @@
 import big
+import random
 import ./hermite { Hermite }
 import ./matrices { Sample, expect_reversible, matrix_of, random_matrix, shuffled }
 
@@ -127,6 +128,20 @@ test "a dependent row is found far down, even if it takes fractions to make it" 
   doubled = independent.rows.map(row => row.map(n => n.times(Integer(2))))
   a = Matrix.of_integers(doubled + [sum, sum])
   expect ReducedBasis.of(a, strong) fails DependentRow { row: 20 }
+}
+
+test "a dependent row is refused at once, though the rows before it are slow to reduce" {
+  // This is a knapsack problem, whose weights have 2,000 digits.
+  size = 20
+  var rng = random.new(1), a = Matrix.zero(size, size + 1)
+  for i in 0..size {
+    digits = List.filled_by(2000, _ => "{rng.below(10)}").join("")
+    a.set(i, i, Integer(1))
+    a.set(i, size, Integer.parse(digits) else panic("they're digits"))
+  }
+
+  repeated = Matrix.of_integers(a.rows + [a.rows[0]])
+  expect ReducedBasis.of(repeated, strong) fails DependentRow { row: 20 }
 }
 
 expect ReducedBasis.of(Matrix.zero(1, 2), strong) fails DependentRow { row: 0 }
