@@ -35,6 +35,11 @@ pub fn ReducedBasis.of(matrix: Matrix, delta: Delta) -> ReducedBasis fails Depen
   claim if succeeds { result.transform.turns(matrix.grid(), result.basis.grid()) }
   claim if succeeds { is_lll_reduced(result.basis.grid(), delta.fraction()) }
 
+  // Reducing can take minutes, so none of it is done for rows that are then refused.
+  claim if fails {
+    Elimination.subtract never called and Elimination.swap never called
+  }
+
   var work = Elimination(matrix), numbers = GramSchmidt(matrix), row: Size = 0
 
   while row < work.matrix.rows.size {
