@@ -41,6 +41,7 @@ pub fn ReducedBasis.of(matrix: Matrix, delta: Delta) -> ReducedBasis fails Depen
   }
 
   var work = Elimination(matrix), numbers = GramSchmidt(matrix), row: Size = 0
+  check_independence(work)
 
   while row < work.matrix.rows.size {
     decreases (
@@ -59,9 +60,27 @@ pub fn ReducedBasis.of(matrix: Matrix, delta: Delta) -> ReducedBasis fails Depen
     row = reduce_row(edit work, edit numbers, row, delta)
   }
 
-  proof lll_rule.volumes_show_independence(matrix.grid(), matrix.rows.size)
   proof lll_rule.numbers_show_reduction(work.matrix.grid(), delta.fraction())
   ReducedBasis { basis: work.matrix, transform: work.transform() }
+}
+
+// Orthogonalizes all of the rows, just to find a dependent one. The reduction then starts afresh,
+// since a swap would have to update the numbers of each row that it hasn't reached.
+fn check_independence(work: Elimination) fails DependentRow {
+  spec input = work.origin()
+
+  proved require input == work.matrix.grid()
+  claim succeeds == are_independent(input, input.height)
+  claim if fails DependentRow { row } { is_first_dependent(input, row) }
+
+  var numbers = GramSchmidt(work.matrix)
+  for count in 0..work.matrix.rows.size {
+    invariant numbers.follows(work) and numbers.scaled.size == count
+
+    add_next_row(work, edit numbers)
+  }
+
+  proof lll_rule.volumes_show_independence(input, input.height)
 }
 
 // Either reduces the row or swaps it with the one before. Returns how many rows are then reduced.
