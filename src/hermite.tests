@@ -1,3 +1,4 @@
+import tasks
 import ./integer { Integer }
 import ./matrices { Sample, expect_reversible, matrix_of, random_matrix, shuffled }
 
@@ -85,4 +86,16 @@ test "it stays that short when relations are added to a finite group" {
 test "a matrix that's already in Hermite form is left alone" (sample: Sample) {
   form = Hermite.of(matrix_of(sample)).form
   expect Hermite.of(form).transform.matrix == Matrix.identity(form.rows.size)
+}
+
+test "comparing long lists of short vectors takes little memory" {
+  a = random_matrix(2000, 3, :even, 1)
+  b = Matrix.of_integers(a.rows + [matrix.vector([0, 0, 1])])
+
+  // The lists take well under a megabyte.
+  answers = tasks.isolated(limits: tasks.Limits { memory: 16 << 20 }, () => {
+    (same_lattice(a, Matrix.of([[2, 0, 0], [0, 2, 0], [0, 0, 2]])), same_lattice(a, b))
+  })
+
+  expect answers == (true, false)
 }
