@@ -43,6 +43,9 @@ pub fn same_lattice(a: Matrix, b: Matrix) -> Bool fails SizeMismatch {
   claim succeeds == (a.column_count == b.column_count)
   claim if succeeds { result == have_same_lattice(a.grid(), b.grid()) }
 
+  // It returns no transformation, so it builds none whose size grows with the number of rows.
+  claim before Matrix.identity(size) { size <= 2 * a.column_count + 1 }
+
   if a.column_count != b.column_count {
     fail SizeMismatch { expected: a.column_count, found: b.column_count }
   }
