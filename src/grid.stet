@@ -64,6 +64,24 @@ pub spec fn Grid.block(self, row: Int, column: Int, height: Int, width: Int) -> 
 
 pub spec fn Grid.top(self, height: Int) -> Grid { @block(0, 0, height, @width) }
 
+// Its rows, and then the other's.
+pub spec fn Grid.stacked(self, other: Grid) -> Grid {
+  opaque
+
+  claim result.is_sized(@height + other.height, @width)
+  claim every i in 0..result.height {
+    every j in 0..@width { result.at(i, j) == @stacked_entry(other, i, j) }
+  }
+
+  height = @height + other.height
+  rows = range_list(0, height).map(i => range_list(0, @width).map(j => @stacked_entry(other, i, j)))
+  Grid { height, width: @width, rows }
+}
+
+pub spec fn Grid.stacked_entry(self, other: Grid, i: Int, j: Int) -> Int {
+  if i < @height { @at(i, j) } else { other.at(i - @height, j) }
+}
+
 pub spec fn Grid.transposed(self) -> Grid {
   opaque
 

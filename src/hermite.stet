@@ -50,7 +50,7 @@ pub fn same_lattice(a: Matrix, b: Matrix) -> Bool fails SizeMismatch {
     fail SizeMismatch { expected: a.column_count, found: b.column_count }
   }
 
-  (h, k) = (Hermite.of(a), Hermite.of(b))
+  (h, k) = (hermite_in_batches(a), hermite_in_batches(b))
   proof hermite_rule.forms_decide(
     a.grid(),
     h.form.grid(),
@@ -61,6 +61,30 @@ pub fn same_lattice(a: Matrix, b: Matrix) -> Bool fails SizeMismatch {
   )
   proof matrix.equal_by_grid(h.basis(), k.basis())
   h.basis() == k.basis()
+}
+
+// Takes in a few rows at a time, along with the basis so far. The result has the matrix's lattice,
+// but its transformation is only that of the last batch.
+fn hermite_in_batches(matrix: Matrix) -> Hermite {
+  claim have_same_lattice(matrix.grid(), result.form.grid())
+  claim before Matrix.identity(size) { size <= 2 * matrix.column_count + 1 }
+
+  var hermite = Hermite.of(matrix.row_range(0, 0)), start: Size = 0
+  while start < matrix.rows.size {
+    invariant start <= matrix.rows.size
+    invariant have_same_lattice(matrix.grid().top(start), hermite.form.grid())
+
+    end = min(start + matrix.column_count + 1, matrix.rows.size)
+    rows = hermite.basis().stacked(matrix.row_range(start, end))
+    proof hermite_rule.rank_fits_width(hermite.form.grid(), hermite.pivot_columns, hermite.rank())
+    proof batch_keeps_lattice(matrix.grid(), start, end, hermite)
+    hermite = Hermite.of(rows)
+    proof grid.same_lattice_is_transitive(matrix.grid().top(end), rows.grid(), hermite.form.grid())
+    start = end
+  }
+
+  proof grid.equal_by_entries(matrix.grid().top(start), matrix.grid())
+  hermite
 }
 
 // Brings the matrix to Hermite form, and returns the columns of its pivots.

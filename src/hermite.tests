@@ -52,6 +52,11 @@ test "doubling a basis vector gives another lattice" (sample: Sample, seed: u32)
   expect not same_lattice(basis, shuffled(Matrix.of_integers(rows), seed))
 }
 
+test "batches give the basis that all of the rows give at once" (sample: Sample, count: u8) {
+  a = random_matrix(count % 32, sample.column_count, sample.entries, sample.seed)
+  expect hermite_in_batches(a).basis() == Hermite.of(a).basis()
+}
+
 expect same_lattice(Matrix.zero(0, 2), Matrix.zero(3, 2))
 expect not same_lattice(Matrix.of([[2, 0], [0, 1]]), Matrix.of([[1, 0], [0, 2]]))
 

@@ -124,6 +124,14 @@ pub fn Matrix.row_range(self, start: Size, end: Size) -> Matrix {
   Matrix { rows: copy @rows[start..end], column_count: @column_count }
 }
 
+// Returns these rows, and then the other's.
+internal fn Matrix.stacked(self, other: Matrix) -> Matrix {
+  require other.column_count == @column_count
+  claim result.grid() == @grid().stacked(other.grid())
+
+  Matrix { rows: @rows + other.rows, column_count: @column_count }
+}
+
 pub fn Matrix.transposed(self) -> Matrix {
   claim result.grid() == @grid().transposed()
 

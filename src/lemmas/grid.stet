@@ -271,3 +271,70 @@ pub proof fn within_is_transitive(a: Grid, b: Grid, c: Grid) {
     regroups(first, second, c)
   }
 }
+
+pub proof fn same_lattice_is_transitive(a: Grid, b: Grid, c: Grid) {
+  require have_same_lattice(a, b) and have_same_lattice(b, c)
+  claim have_same_lattice(a, c)
+
+  within_is_transitive(a, b, c)
+  within_is_transitive(c, b, a)
+}
+
+// The part is the whole's rows from `start` on.
+proof fn part_is_within(part: Grid, whole: Grid, start: Int) {
+  require start >= 0 and start + part.height <= whole.height and part.width == whole.width
+  require every i in 0..part.height {
+    every j in 0..part.width { part.at(i, j) == whole.at(start + i, j) }
+  }
+
+  claim is_within(part, whole)
+
+  weights = identity_grid(whole.height).block(start, 0, part.height, whole.height)
+  prove every i in 0..part.height {
+    every j in 0..part.width { weights.times(whole).at(i, j) == part.at(i, j) }
+  } by {
+    only_term(weights, whole, i, j, whole.height, start + i)
+  }
+
+  equal_by_entries(weights.times(whole), part)
+  prove combines(weights, whole, part)
+}
+
+proof fn products_stack(upper: Grid, lower: Grid, c: Grid) {
+  require upper.width == lower.width
+  claim upper.stacked(lower).times(c) == upper.times(c).stacked(lower.times(c))
+
+  both = upper.stacked(lower)
+  (left, right) = (both.times(c), upper.times(c).stacked(lower.times(c)))
+  prove every i in 0..both.height {
+    every j in 0..c.width { left.at(i, j) == right.at(i, j) }
+  } by {
+    if i < upper.height {
+      same_terms(both, c, i, j, upper, c, i, j, both.width)
+    } else {
+      same_terms(both, c, i, j, lower, c, i - upper.height, j, both.width)
+    }
+  }
+
+  equal_by_entries(left, right)
+}
+
+pub proof fn stacking_keeps_within(a: Grid, b: Grid, more: Grid) {
+  require is_within(a, b) and more.width == b.width
+  claim is_within(a.stacked(more), b.stacked(more))
+
+  whole = b.stacked(more)
+  part_is_within(b, whole, 0)
+  part_is_within(more, whole, b.height)
+  within_is_transitive(a, b, whole)
+  prove every upper: Grid {
+    every lower: Grid {
+      if combines(upper, whole, a) and combines(lower, whole, more) {
+        is_within(a.stacked(more), whole)
+      }
+    }
+  } by {
+    products_stack(upper, lower, whole)
+    prove combines(upper.stacked(lower), whole, a.stacked(more))
+  }
+}

@@ -50,3 +50,21 @@ proof fn pivot_is_inserted(
     and is_zero_before(before, from, more[to])
   claim is_echelon(after, more, from + 1) and is_reduced(after, more, min(count, to))
 }
+
+// The basis so far can stand in for the rows that it came from.
+proof fn batch_keeps_lattice(a: Grid, start: Int, end: Int, so_far: Hermite) {
+  spec (form, pivots) = (so_far.form.grid(), so_far.pivot_columns)
+  spec (basis, batch) = (form.top(pivots.size), a.block(start, 0, end - start, a.width))
+
+  require 0 <= start <= end <= a.height and have_same_lattice(a.top(start), form)
+
+  claim have_same_lattice(a.top(end), basis.stacked(batch))
+
+  grid.equal_by_entries(basis.top(pivots.size), basis)
+  hermite_rule.zero_rows_add_nothing(form, pivots, basis, pivots)
+  hermite_rule.zero_rows_add_nothing(basis, pivots, form, pivots)
+  grid.same_lattice_is_transitive(a.top(start), form, basis)
+  grid.stacking_keeps_within(a.top(start), basis, batch)
+  grid.stacking_keeps_within(basis, a.top(start), batch)
+  grid.equal_by_entries(a.top(start).stacked(batch), a.top(end))
+}

@@ -117,6 +117,13 @@ pub proof fn form_is_unique(
   grid.equal_by_entries(h.top(rank), k.top(rank))
 }
 
+pub proof fn rank_fits_width(h: Grid, pivots: [Size], count: Int) {
+  require is_hermite_form(h, pivots) and 0 <= count <= pivots.size
+  claim count == 0 or count <= pivots[count - 1] + 1 <= h.width
+
+  if count > 0 { rank_fits_width(h, pivots, count - 1) }
+}
+
 pub proof fn zero_rows_add_nothing(h: Grid, h_pivots: [Size], k: Grid, k_pivots: [Size]) {
   require is_hermite_form(h, h_pivots) and is_hermite_form(k, k_pivots)
   require h.top(h_pivots.size) == k.top(k_pivots.size)
