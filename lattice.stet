@@ -39,7 +39,11 @@ pub type Grid = grid.Grid
 pub type Fraction = lll_rule.Fraction
 
 // Makes a vector from ordinary numbers.
-pub fn vector(entries: [Int]) -> List<Integer> { matrix.vector(entries) }
+pub fn vector(entries: [Int]) -> List<Integer> {
+  claim result.size == entries.size and every i, n in entries { result[i].value() == n }
+
+  matrix.vector(entries)
+}
 
 // Returns the Hermite normal form of any matrix: transform.matrix * a = form.
 pub fn hermite_form(a: Matrix) -> Hermite {
@@ -52,6 +56,10 @@ pub fn hermite_form(a: Matrix) -> Hermite {
 // rows, but it fails unless they have the same number of columns.
 pub fn same_lattice(a: Matrix, b: Matrix) -> Bool fails SizeMismatch {
   claim succeeds == (a.column_count == b.column_count)
+  claim if fails SizeMismatch { expected, found } {
+    expected == a.column_count and found == b.column_count
+  }
+
   claim if succeeds { result == grid.have_same_lattice(a.grid(), b.grid()) }
 
   hermite.same_lattice(a, b)
@@ -68,6 +76,7 @@ pub fn smith_form(a: Matrix) -> Smith {
 // an equation, and it fails unless b has an entry for each.
 pub fn solve(a: Matrix, b: [Integer]) -> Answer fails SizeMismatch {
   claim succeeds == (b.size == a.rows.size)
+  claim if fails SizeMismatch { expected, found } { expected == a.rows.size and found == b.size }
   claim if succeeds { result.is_right_for(a.grid(), matrix.as_row(b)) }
 
   systems.solve(a, b)

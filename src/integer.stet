@@ -207,6 +207,9 @@ pub fn Integer.divide(self, divisor: Integer) -> Division {
 pub fn Integer.nearest_quotient(self, divisor: Integer) -> Integer {
   require not divisor.is_zero()
   claim 2 * absolute(@value() - result.value() * divisor.value()) <= absolute(divisor.value())
+  claim if 2 * absolute(@value() - result.value() * divisor.value()) == absolute(divisor.value()) {
+    absolute(result.value() * divisor.value()) < absolute(@value())
+  }
 
   var division = @divide_toward_zero(divisor)
   if division.remainder.times(Integer(2)).compare_magnitude(divisor) > 0 {

@@ -71,6 +71,11 @@ pub fn Matrix.of(rows: [List<Int>]) -> Matrix fails SizeMismatch {
     }
   }
 
+  claim if succeeds and rows.is_empty() { result.column_count == 0 }
+  claim if fails SizeMismatch { expected, found } {
+    expected == rows[0].size and found != expected and rows.any(row => row.size == found)
+  }
+
   Matrix.of_integers(rows.map(row => vector(row)))
 }
 
@@ -78,6 +83,12 @@ pub fn Matrix.of(rows: [List<Int>]) -> Matrix fails SizeMismatch {
 pub fn Matrix.of_integers(take rows: List<List<Integer>>) -> Matrix fails SizeMismatch {
   claim succeeds == every row in old rows { row.size == (old rows)[0].size }
   claim if succeeds { result.rows == old rows }
+  claim if succeeds and (old rows).is_empty() { result.column_count == 0 }
+  claim if fails SizeMismatch { expected, found } {
+    expected == (old rows)[0].size
+      and found != expected
+      and (old rows).any(row => row.size == found)
+  }
 
   column_count = rows.first()?.size else 0
   for row in rows {
@@ -106,7 +117,11 @@ pub fn Matrix.identity(size: Size) -> Matrix {
   matrix
 }
 
-pub fn Matrix.row_count(self) -> Size { @rows.size }
+pub fn Matrix.row_count(self) -> Size {
+  claim result == @grid().height
+
+  @rows.size
+}
 
 pub fn Matrix.set(edit self, row: Size, column: Size, take entry: Integer) {
   require row < @rows.size, column < @column_count

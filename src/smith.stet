@@ -101,7 +101,11 @@ pub fn Smith.of(matrix: Matrix) -> Smith {
   }
 }
 
-pub fn Smith.rank(self) -> Size { @invariant_factors.size }
+pub fn Smith.rank(self) -> Size {
+  claim is_smith_form(@form.grid(), result)
+
+  @invariant_factors.size
+}
 
 fn is_diagonal(matrix: Matrix) -> Bool {
   claim result == is_diagonal_grid(matrix.grid())
