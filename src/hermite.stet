@@ -71,7 +71,6 @@ fn hermite_in_batches(matrix: Matrix) -> Hermite {
 
   var hermite = Hermite.of(matrix.row_range(0, 0)), start: Size = 0
   while start < matrix.rows.size {
-    invariant start <= matrix.rows.size
     invariant have_same_lattice(matrix.grid().top(start), hermite.form.grid())
 
     end = min(start + matrix.column_count + 1, matrix.rows.size)
@@ -101,6 +100,8 @@ pub fn reduce(edit work: Elimination) -> List<Size> {
     // The rows so far are in Hermite form.
     invariant is_echelon(work.matrix.grid(), pivots, row)
       and is_reduced(work.matrix.grid(), pivots, pivots.size)
+
+    // The relations are among the rows of zeros below them.
     invariant pivots.size + relation_count <= row
 
     rank = pivots.size
@@ -128,11 +129,7 @@ fn add_relation(edit work: Elimination, row: Size, rank: Size, earlier_count: Si
 
   move_up(edit work, row, rank)
   proof grid.equal_by_entries(work.matrix.grid(), before)
-  for relation in rank..rank + earlier_count + 1 {
-    invariant work.matrix.grid() == before
-
-    work.shorten_history(relation)
-  }
+  for relation in rank..rank + earlier_count + 1 { work.shorten_history(relation) }
 }
 
 // Merges a row into the pivots' rows, so that it either vanishes or moves up with a new pivot.

@@ -276,6 +276,7 @@ pub proof fn same_lattice_is_transitive(a: Grid, b: Grid, c: Grid) {
   require have_same_lattice(a, b) and have_same_lattice(b, c)
   claim have_same_lattice(a, c)
 
+  // Each is within the other.
   within_is_transitive(a, b, c)
   within_is_transitive(c, b, a)
 }
@@ -295,9 +296,6 @@ proof fn part_is_within(part: Grid, whole: Grid, start: Int) {
   } by {
     only_term(weights, whole, i, j, whole.height, start + i)
   }
-
-  equal_by_entries(weights.times(whole), part)
-  prove combines(weights, whole, part)
 }
 
 proof fn products_stack(upper: Grid, lower: Grid, c: Grid) {
@@ -309,14 +307,13 @@ proof fn products_stack(upper: Grid, lower: Grid, c: Grid) {
   prove every i in 0..both.height {
     every j in 0..c.width { left.at(i, j) == right.at(i, j) }
   } by {
+    // Each row of the product comes from just one of the parts.
     if i < upper.height {
       same_terms(both, c, i, j, upper, c, i, j, both.width)
     } else {
       same_terms(both, c, i, j, lower, c, i - upper.height, j, both.width)
     }
   }
-
-  equal_by_entries(left, right)
 }
 
 pub proof fn stacking_keeps_within(a: Grid, b: Grid, more: Grid) {
@@ -335,6 +332,5 @@ pub proof fn stacking_keeps_within(a: Grid, b: Grid, more: Grid) {
     }
   } by {
     products_stack(upper, lower, whole)
-    prove combines(upper.stacked(lower), whole, a.stacked(more))
   }
 }

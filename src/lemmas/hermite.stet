@@ -60,10 +60,10 @@ proof fn batch_keeps_lattice(a: Grid, start: Int, end: Int, so_far: Hermite) {
 
   claim have_same_lattice(a.top(end), basis.stacked(batch))
 
-  grid.equal_by_entries(basis.top(pivots.size), basis)
   hermite_rule.zero_rows_add_nothing(form, pivots, basis, pivots)
   hermite_rule.zero_rows_add_nothing(basis, pivots, form, pivots)
-  grid.same_lattice_is_transitive(a.top(start), form, basis)
+
+  // With the batch below them, the rows and the basis are still each within the other.
   grid.stacking_keeps_within(a.top(start), basis, batch)
   grid.stacking_keeps_within(basis, a.top(start), batch)
   grid.equal_by_entries(a.top(start).stacked(batch), a.top(end))
