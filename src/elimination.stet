@@ -119,8 +119,7 @@ pub fn Elimination.shorten_history(edit self, zero_row: Size) {
     zero_row,
   )
 
-  column = @history.forward.rows[zero_row].find_last_where(entry => not entry.is_zero())
-    else panic("an invertible matrix has no row of zeros")
+  column = last_nonzero(@history.forward.rows[zero_row])
   divisor = @history.forward.rows[zero_row][column]
   for row in 0..zero_row {
     invariant @matrix.grid() == (old self).matrix.grid() and @origin() == (old self).origin()
@@ -128,6 +127,15 @@ pub fn Elimination.shorten_history(edit self, zero_row: Size) {
     @subtract(row, @history.forward.rows[row][column].nearest_quotient(divisor), zero_row)
     proof grid.equal_by_entries(@matrix.grid(), (old self).matrix.grid())
   }
+}
+
+fn last_nonzero(entries: [Integer]) -> Size {
+  proved require any entry in entries { entry.value() != 0 }
+  claim result < entries.size and entries[result].value() != 0
+
+  var column = entries.size - 1
+  while entries[column].is_zero() { column -= 1 }
+  column
 }
 
 // Exchanges the rows with the columns, and the rows' history with the columns'.
