@@ -13,6 +13,7 @@ must be proved
 import ./src/elimination
 import ./src/grid
 import ./src/hermite
+import ./src/hermite_rule
 import ./src/integer
 import ./src/lll
 import ./src/lll_rule
@@ -61,8 +62,26 @@ pub fn same_lattice(a: Matrix, b: Matrix) -> Bool fails SizeMismatch {
   }
 
   claim if succeeds { result == grid.have_same_lattice(a.grid(), b.grid()) }
+  claim before matrix.Matrix.identity(size) { size <= 2 * a.column_count + 1 }
 
   hermite.same_lattice(a, b)
+}
+
+// A caller can also compare the Hermite forms themselves, without their zero rows.
+pub proof fn forms_agree_for_same_lattice(a: Matrix, b: Matrix) {
+  spec (h, k) = (hermite_form(a), hermite_form(b))
+
+  claim (h.basis() == k.basis()) == grid.have_same_lattice(a.grid(), b.grid())
+
+  hermite_rule.forms_decide(
+    a.grid(),
+    h.form.grid(),
+    h.pivot_columns,
+    b.grid(),
+    k.form.grid(),
+    k.pivot_columns,
+  )
+  matrix.equal_by_grid(h.basis(), k.basis())
 }
 
 // Returns the Smith normal form of any matrix: left.matrix * a * right.matrix = form.
@@ -90,6 +109,10 @@ pub fn lll_reduce(
 ) -> ReducedBasis fails DependentRow {
   claim succeeds == lll_rule.are_independent(a.grid(), a.rows.size)
   claim if fails DependentRow { row } { lll_rule.is_first_dependent(a.grid(), row) }
+  claim if fails {
+    elimination.Elimination.subtract never called and elimination.Elimination.swap never called
+  }
+
   claim if succeeds { result.transform.turns(a.grid(), result.basis.grid()) }
   claim if succeeds {
     lll_rule.is_lll_reduced(result.basis.grid(), delta.fraction())

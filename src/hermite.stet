@@ -30,7 +30,13 @@ pub fn Hermite.of(matrix: Matrix) -> Hermite {
   Hermite { form: work.matrix, transform: work.transform(), pivot_columns }
 }
 
-pub fn Hermite.rank(self) -> Size { @pivot_columns.size }
+pub fn Hermite.rank(self) -> Size {
+  claim result <= @form.rows.size and every i in 0..@form.rows.size {
+    is_zero_before(@form.grid(), i, @form.column_count) == (i >= result)
+  }
+
+  @pivot_columns.size
+}
 
 // Returns the form without its zero rows, which is the same for all matrices with this lattice.
 pub fn Hermite.basis(self) -> Matrix {
