@@ -1,7 +1,11 @@
 # Notes
 
 ## Open questions
-None. SPEC.md leaves the conventions to the builder, and README.md gives them.
+- How large are "modest dimensions"? I took it to mean up to about 200 dense rows, or a few thousand
+  sparse ones. Beyond that, the square transformation that every result carries takes gigabytes, and
+  calls that leave it out would be needed.
+- Should `lll_reduce` work up to its `delta` in stages? It doesn't. That's up to five times faster on
+  long entries, where a call can take minutes, but callers would get a different reduced basis.
 
 ## Rules that must always hold
 1. Arithmetic is exact. No number is ever rounded, wrapped or refused for its size.

@@ -58,12 +58,16 @@ shape and rank will do, even no rows or no columns. A `Transform` has a `matrix`
 - **Integer.** Make one with `Integer(5)` or `Integer.parse("-123")`, and print it with `"{n}"`. It
   has `to_int`, `plus`, `minus`, `times`, `divide` (which rounds down), `gcd`, `compare` and more.
 
-Mismatched shapes in a product, an index outside a matrix, dividing by zero, and `exact_quotient` by
-a number that isn't a factor are a caller's bugs, and panic. Each is a `require` on its function.
+These are a caller's bugs, and panic: mismatched shapes in a product, a vector of the wrong size for
+`at` or `coefficients_of`, an index outside a matrix, dividing by zero, and `exact_quotient` by a
+number that isn't a factor. Each is a `require` on its function. Making a `Delta` that's out of
+range, such as 1/1, panics too.
 
 ## What's proved
 These hold for inputs of every size.
 - Every call ends, and none panics, if it meets its `require` and memory doesn't run out.
+- A vector or a matrix has the entries that it's made from. A `SizeMismatch` comes just when sizes
+  differ, and gives those sizes.
 - Adding, subtracting, multiplying, dividing and comparing Integers are exact, and `gcd` is the
   greatest common divisor. A matrix's products and its transpose are exact too, and `==` on either
   type compares values.
@@ -71,22 +75,24 @@ These hold for inputs of every size.
   as its decimal digits, which read back as the same number.
 - Each result's transformations turn the input into the result, and their inverses turn it back. A
   transformation times its inverse, in either order, is the identity.
-- A Hermite form and a Smith form have the shapes given above.
-- `same_lattice` is true exactly when each matrix's rows are combinations of the other's.
+- A Hermite form and a Smith form have the shapes given above, and `rank()` counts their nonzero
+  rows.
+- Two Hermite forms have the same `basis()`, and `same_lattice` is true, exactly when each matrix's
+  rows are combinations of the other's. `same_lattice` builds no transformation that grows with the
+  number of rows.
 - When `solve` gives solutions, `at` gives only solutions, and every solution comes from exactly one
   choice of coefficients, which `coefficients_of` finds.
 - When there are none, it gives evidence that passes `rules_out`, and any that passes leaves no
   solution. The modulus isn't negative, and the weights have no common factor.
 - `lll_reduce` succeeds exactly when the rows are independent, and otherwise names the first
-  dependent one. Its basis meets both conditions above for the `delta` that it's given, as
-  src/lll_rule.stet states them on Gram-Schmidt's fractions.
+  dependent one, without reducing any. Its basis meets both conditions above for the `delta` that
+  it's given, as src/lll_rule.stet states them on Gram-Schmidt's fractions.
 
 **Where the proofs stop.** They don't limit time or memory. They take the standard library's claims
 as given, such as those on reading and printing an Int. No result is checked as the program runs.
 
 **Only tested:** that the default `delta` is 99/100; how long the numbers grow; how a matrix prints;
-the sizes in a `SizeMismatch`; which way `nearest_quotient` breaks a tie; and that a matrix in Hermite
-form gets the identity as its transformation.
+and that a matrix in Hermite form gets the identity as its transformation.
 
 `stet add` still says that 5 loops may not terminate, since that count leaves out proofs that use
 claims. All five are proved to end, and a program that says `must not panic` and `must terminate` can
@@ -96,9 +102,11 @@ import the package. slow/importer.sh proves one.
 Numbers have no limit but memory. To keep them from growing, the Hermite form takes in a row at a
 time and reduces after each (Kannan and Bachem), and it reduces its transformation by the relations
 among redundant rows. The Smith form alternates Hermite forms, and LLL works in whole numbers (de
-Weger). Matrices are stored densely, and a transformation is square, so
-`m` rows need memory for `m * m` entries. Long numbers are multiplied the schoolbook way.
-Each entry takes at least 32 bytes.
+Weger). Long numbers are multiplied the schoolbook way.
+
+Matrices are stored densely, at 32 bytes or more for an entry, and a transformation is square. So
+`m` rows need memory for a few times `m * m` entries, which is gigabytes at 5,000 rows. The same goes
+for `smith_form`'s columns and `solve`'s unknowns, but not for `same_lattice`.
 
 These times are from test/large.stet, on one core. Dense entries are random, from -100 to 100.
 
@@ -108,5 +116,13 @@ These times are from test/large.stet, on one core. Dense entries are random, fro
 | Dense, 120 by 120 | the same | 0.5 s | 618 digits |
 | Dense, 210 by 210 | the same | 10 s | 1,134 digits |
 | A torus's boundary matrix, 1,800 by 2,700 | Smith | 2 s | 1 digit |
-| Dense, 120 by 120 | LLL | 0.4 s | 1 digit |
+| Dense, 120 by 120 | LLL | 0.6 s | 1 digit |
 | A Hermite form, 60 by 60, of 145 digits | LLL | 2 s | 145 digits |
+
+Two kinds of input take much longer.
+- **LLL on many rows with long entries.** A Vandermonde matrix of 60 by 60, whose entries reach 105
+  digits, takes 7 minutes. Reducing with a `delta` of 3/10, 1/2 and 3/4 first, each time passing on
+  the basis, can be up to five times faster.
+- **Many more rows than the rank, if each enlarges the lattice.** A Hermite form of 800 by 100, in
+  eight blocks whose entries are each half the size of the last, takes 2 minutes. Put the rows with
+  the smallest entries first.
