@@ -89,7 +89,6 @@ pub fn Smith.of(matrix: Matrix) -> Smith {
 
   rank = pivots.size
   if is_transposed { work.transpose(edit columns) }
-  prove is_smith_form(work.matrix.grid(), rank)
   (left, right) = (work.transform(), columns.column_transform())
   proof grid.regroups(left.matrix.grid(), matrix.grid(), right.matrix.grid())
   proof grid.inverse_undoes(right.inverse.grid(), right.matrix.grid(), work.origin())

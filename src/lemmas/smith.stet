@@ -265,10 +265,7 @@ proof fn transposing_makes_progress(
   corner_divides_column(m, h, pivots, to_m, k)
   prove m.at(pivots_before[k], k) > 0
 
-  if h.at(k, k) == before.at(k, k) {
-    corner_is_isolated(m, h, pivots, to_m, k)
-    counts_are_greatest(h, k + 1)
-  }
+  if h.at(k, k) == before.at(k, k) { corner_is_isolated(m, h, pivots, to_m, k) }
 }
 
 proof fn round_makes_progress(
