@@ -1,11 +1,7 @@
 # Notes
 
 ## Open questions
-- How large are "modest dimensions"? I took it to mean up to about 200 dense rows, or a few thousand
-  sparse ones. Beyond that, the square transformation that every result carries takes gigabytes, and
-  calls that leave it out would be needed.
-- Should `lll_reduce` work up to its `delta` in stages? It doesn't. That's up to five times faster on
-  long entries, where a call can take minutes, but callers would get a different reduced basis.
+None.
 
 ## Rules that must always hold
 1. Arithmetic is exact. No number is ever rounded, wrapped or refused for its size.
@@ -20,6 +16,14 @@
 7. LLL gives me a reduced basis of my lattice if my vectors are independent, and refuses them if not.
 8. Every call ends with an answer or a stated failure, unless I break its `require` or run out of
    memory.
+9. Every solution that I'm given meets all of my equations and limits.
+10. Evidence that passes the check is never wrong, whoever made it, and every answer but undecided
+    passes its check. A check does no searching, and misshapen evidence just fails it.
+11. A least or greatest value is reached by a solution, and beaten by none.
+12. Effort is counted in steps, so an input gets the same answer on every run, and more effort never
+    turns a settled answer into undecided.
+13. If every unknown has a lowest and a highest of its own, enough effort settles the question. If
+    the equations alone have no solution, I get their obstruction, even with no effort.
 
 ## Other rules that a user would notice
 - `Integer.parse` takes ASCII digits with one optional `+` or `-`, and no spaces or separators.
@@ -29,3 +33,9 @@
 - An obstruction's modulus is never negative, and its weights have no common factor. A modulus above
   zero doesn't say that there's a fractional solution.
 - `DependentRow` counts rows from 0.
+- "Modest dimensions" are up to about 200 dense rows, or a few thousand sparse ones.
+- `lll_reduce` goes straight to its `delta`, without stages.
+- The default effort settles an ordinary loop nest of up to eight unknowns in well under a second,
+  whether its bounds are open, depend on other unknowns or reach 10^18. Long loops cost about what
+  short ones do.
+- A negative effort is the same as none.
