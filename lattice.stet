@@ -15,6 +15,7 @@ import ./src/grid
 import ./src/hermite
 import ./src/hermite_rule
 import ./src/integer
+import ./src/limits
 import ./src/lll
 import ./src/lll_rule
 import ./src/matrix
@@ -31,6 +32,8 @@ pub type Smith = smith.Smith
 pub type Answer = systems.Answer
 pub type Solutions = systems.Solutions
 pub type Obstruction = systems.Obstruction
+pub type Limit = limits.Limit
+pub type System = limits.System
 pub type ReducedBasis = lll.ReducedBasis
 pub type Delta = lll.Delta
 pub type DependentRow = lll.DependentRow

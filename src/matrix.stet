@@ -52,6 +52,14 @@ pub spec fn as_row(entries: [Integer]) -> Grid {
   Grid.of([entries.map(n => n.value())], entries.size)
 }
 
+pub proof fn equal_by_row(a: [Integer], b: [Integer]) {
+  claim (a == b) == (as_row(a) == as_row(b))
+
+  if as_row(a) == as_row(b) {
+    prove every j in 0..a.size { a[j] == b[j] } by { integer.equal_by_value(a[j], b[j]) }
+  }
+}
+
 pub Matrix is Shown {
   fn text(self) -> Text { "{@rows}" }
 }
