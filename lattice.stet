@@ -11,6 +11,7 @@ must terminate
 must be proved
 
 import ./src/elimination
+import ./src/evidence
 import ./src/grid
 import ./src/hermite
 import ./src/hermite_rule
@@ -34,6 +35,11 @@ pub type Solutions = systems.Solutions
 pub type Obstruction = systems.Obstruction
 pub type Limit = limits.Limit
 pub type System = limits.System
+pub type Evidence = evidence.Evidence
+pub type Line = evidence.Line
+pub type Term = evidence.Term
+pub type Fact = evidence.Fact
+pub type Inequality = evidence.Inequality
 pub type ReducedBasis = lll.ReducedBasis
 pub type Delta = lll.Delta
 pub type DependentRow = lll.DependentRow

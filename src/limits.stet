@@ -1,5 +1,7 @@
 // Equations, with limits on the same unknowns.
 
+part lemmas/limits
+
 import ./grid { Grid, terms }
 import ./integer { Integer }
 import ./matrix { Matrix, SizeMismatch, as_row, dot, vector }
@@ -43,6 +45,10 @@ pub spec fn Limit.admits(self, x: Grid) -> Bool {
 
 pub spec fn System.admits(self, x: Grid) -> Bool {
   solves(@equations.grid(), x, as_row(@right_side)) and every limit in @limits { limit.admits(x) }
+}
+
+pub spec fn System.has_no_solution(self) -> Bool {
+  every x: Grid { not @admits(x) }
 }
 
 // Fails unless b has an entry for each row of a, and each limit has one for each of its columns.

@@ -260,6 +260,12 @@ pub fn add_multiple(edit target: [Integer], factor: Integer, source: [Integer]) 
   for i, entry in source { target[i].add_product(factor, entry) }
 }
 
+pub fn opposite_of(entries: [Integer]) -> List<Integer> {
+  claim result.size == entries.size and every i, n in entries { result[i].value() == -n.value() }
+
+  entries.map(n => n.negated())
+}
+
 fn negate_all(edit entries: [Integer]) {
   claim every i in 0..entries.size { entries[i].value() == -(old entries)[i].value() }
 

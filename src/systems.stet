@@ -76,7 +76,10 @@ pub spec fn Solutions.are_all_of(self, a: Grid, b: Grid) -> Bool {
 }
 
 pub spec fn Obstruction.is_evidence_for(self, a: Grid, b: Grid) -> Bool {
-  (weights, modulus) = (as_row(@weights), @modulus.value())
+  are_evidence(as_row(@weights), @modulus.value(), a, b)
+}
+
+pub spec fn are_evidence(weights: Grid, modulus: Int, a: Grid, b: Grid) -> Bool {
   weights.width == a.height
     and weights.width == b.width
     and (every j in 0..a.width { is_multiple(weights.times(a).at(0, j), modulus) })
@@ -105,7 +108,12 @@ pub fn solve(a: Matrix, b: [Integer]) -> Answer fails SizeMismatch {
   if rest.find_where(entry => not entry.is_zero()) is some(equation) {
     obstruction = Obstruction.at(equation, hermite)
     proof rest_gives_evidence(obstruction, a.grid(), as_row(b), as_row(y), as_row(rest), equation)
-    proof evidence_leaves_no_solution(obstruction, a.grid(), as_row(b))
+    proof evidence_leaves_no_solution(
+      as_row(obstruction.weights),
+      obstruction.modulus.value(),
+      a.grid(),
+      as_row(b),
+    )
     return :unsolvable(obstruction)
   }
 
@@ -205,12 +213,19 @@ pub fn Obstruction.rules_out(self, a: Matrix, b: [Integer]) -> Bool {
 
   claim if result { has_no_solution(a.grid(), as_row(b)) }
 
-  proof evidence_leaves_no_solution(self, a.grid(), as_row(b))
+  weights_rule_out(@weights, @modulus, a, b)
+}
 
-  if @weights.size != a.rows.size or @weights.size != b.size { return false }
-  left_side = a.combine_rows(@weights)
-  if not left_side.all(coefficient => coefficient.is_multiple_of(@modulus)) { return false }
-  not dot(@weights, b).is_multiple_of(@modulus)
+pub fn weights_rule_out(weights: [Integer], modulus: Integer, a: Matrix, b: [Integer]) -> Bool {
+  claim result == are_evidence(as_row(weights), modulus.value(), a.grid(), as_row(b))
+  claim if result { has_no_solution(a.grid(), as_row(b)) }
+
+  proof evidence_leaves_no_solution(as_row(weights), modulus.value(), a.grid(), as_row(b))
+
+  if weights.size != a.rows.size or weights.size != b.size { return false }
+  left_side = a.combine_rows(weights)
+  if not left_side.all(coefficient => coefficient.is_multiple_of(modulus)) { return false }
+  not dot(weights, b).is_multiple_of(modulus)
 }
 
 // Makes the evidence from the first equation that can't be met along with those before it. The

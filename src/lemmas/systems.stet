@@ -107,12 +107,11 @@ proof fn weights_apply(weights: Grid, modulus: Int, a: Grid, x: Grid, b: Grid) {
   grid.multiples_add_up(weights.times(a), x.transposed(), 0, 0, a.width, modulus)
 }
 
-proof fn evidence_leaves_no_solution(obstruction: Obstruction, a: Grid, b: Grid) {
-  claim if obstruction.is_evidence_for(a, b) { has_no_solution(a, b) }
+proof fn evidence_leaves_no_solution(weights: Grid, modulus: Int, a: Grid, b: Grid) {
+  require weights.height == 1
+  claim if are_evidence(weights, modulus, a, b) { has_no_solution(a, b) }
 
-  if obstruction.is_evidence_for(a, b) {
-    prove every x: Grid { not solves(a, x, b) } by {
-      weights_apply(as_row(obstruction.weights), obstruction.modulus.value(), a, x, b)
-    }
+  if are_evidence(weights, modulus, a, b) {
+    prove every x: Grid { not solves(a, x, b) } by { weights_apply(weights, modulus, a, x, b) }
   }
 }
