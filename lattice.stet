@@ -12,6 +12,7 @@ must be proved
 
 import ./src/elimination
 import ./src/evidence
+import ./src/goals
 import ./src/grid
 import ./src/hermite
 import ./src/hermite_rule
@@ -40,6 +41,9 @@ pub type Line = evidence.Line
 pub type Term = evidence.Term
 pub type Fact = evidence.Fact
 pub type Inequality = evidence.Inequality
+pub type Goal = goals.Goal
+pub type Optimum = goals.Optimum
+pub type Endless = goals.Endless
 pub type ReducedBasis = lll.ReducedBasis
 pub type Delta = lll.Delta
 pub type DependentRow = lll.DependentRow

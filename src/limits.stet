@@ -80,6 +80,14 @@ pub fn System.new(a: Matrix, b: [Integer], limits: [Limit]) -> System fails Size
   System { equations: a, right_side: b, limits }
 }
 
+internal fn System.with_limit(self, take limit: Limit) -> System {
+  proved require limit.coefficients.size == @equations.column_count
+  claim result.equations == @equations
+  claim every x: Grid { result.admits(x) == (@admits(x) and (old limit).admits(x)) }
+
+  System { ..self, limits: @limits + [limit] }
+}
+
 pub fn System.unknown_count(self) -> Size {
   claim result == @equations.column_count
 

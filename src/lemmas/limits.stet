@@ -24,3 +24,20 @@ pub proof fn equation_holds(system: System, i: Int, x: Grid) {
   (a, row) = (system.equations.grid(), as_row(system.equations.rows[i]))
   grid.same_terms(row, x.transposed(), 0, 0, x, a.transposed(), 0, i, a.width)
 }
+
+pub proof fn rows_solve(system: System, x: Grid) {
+  spec a = system.equations.grid()
+
+  require x.is_sized(1, a.width)
+  require every i, row in system.equations.rows { value_at(row, x) == system.right_side[i].value() }
+
+  claim solves(a, x, as_row(system.right_side))
+
+  prove every i, row in system.equations.rows {
+    x.times(a.transposed()).at(0, i) == value_at(row, x)
+  } by {
+    grid.same_terms(as_row(row), x.transposed(), 0, 0, x, a.transposed(), 0, i, a.width)
+  }
+
+  grid.equal_by_entries(x.times(a.transposed()), as_row(system.right_side))
+}
