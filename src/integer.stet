@@ -78,6 +78,9 @@ pub fn Integer.to_int(self) -> Int? {
 
 inline fn Integer.is_small(self) -> Bool { @limbs.is_empty() }
 
+// A small number has none.
+internal fn Integer.limb_count(self) -> Size { @limbs.size }
+
 pub inline fn Integer.is_zero(self) -> Bool {
   claim result == (@value() == 0)
 

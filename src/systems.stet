@@ -320,6 +320,14 @@ fn weigh(form: Matrix, row: Size, weights: [Integer]) -> Integer {
   dot(form.rows[row], weights)
 }
 
+// Returns the entries without their common factor.
+pub fn in_lowest_terms(take entries: List<Integer>) -> List<Integer> {
+  claim result.size == (old entries).size
+
+  if entries.any(entry => not entry.is_zero()) { _ = remove_common_factor(edit entries) }
+  entries
+}
+
 // Divides the entries by their greatest common divisor, and returns it.
 fn remove_common_factor(edit entries: [Integer]) -> Integer {
   proved require any entry in entries { entry.value() != 0 }
