@@ -21,6 +21,7 @@ import ./src/limits
 import ./src/lll
 import ./src/lll_rule
 import ./src/matrix
+import ./src/questions
 import ./src/smith
 import ./src/systems
 
@@ -44,6 +45,7 @@ pub type Inequality = evidence.Inequality
 pub type Goal = goals.Goal
 pub type Optimum = goals.Optimum
 pub type Endless = goals.Endless
+pub type Feasibility = questions.Feasibility
 pub type ReducedBasis = lll.ReducedBasis
 pub type Delta = lll.Delta
 pub type DependentRow = lll.DependentRow
@@ -112,6 +114,18 @@ pub fn solve(a: Matrix, b: [Integer]) -> Answer fails SizeMismatch {
   claim if succeeds { result.is_right_for(a.grid(), matrix.as_row(b)) }
 
   systems.solve(a, b)
+}
+
+// The steps that a question about a system with limits may take, unless it's given another number.
+pub const default_effort = 100_000_000
+
+// Finds one whole-number solution that's within the system's limits, or evidence that there's none.
+// It's undecided if that takes more steps than `effort`.
+pub fn solve_within(system: System, effort: Int = default_effort) -> Feasibility {
+  claim if result is :solvable(x) { system.admits(matrix.as_row(x)) }
+  claim if result is :unsolvable(why) { why.rules_out(system) and system.has_no_solution() }
+
+  questions.solve_within(system, effort)
 }
 
 // Returns an LLL-reduced basis of the same lattice: transform.matrix * a = basis. Its vectors are

@@ -83,6 +83,15 @@ pub fn Region.corner(self) -> List<Integer> {
   }))
 }
 
+// Returns the corner itself, or none if it has a fraction.
+pub fn Region.whole_corner(self) -> List<Integer>? {
+  claim if result is some(point) { point.size == @width() }
+
+  divisions = @corner().map(entry => entry.divide(@denominator))
+  if divisions.any(division => not division.remainder.is_zero()) { return none }
+  divisions.map(division => division.quotient)
+}
+
 // Returns how far the corner is inside the wall, times the denominator.
 pub fn Region.slack(self, inequality: Inequality, corner: [Integer]) -> Integer {
   proved require inequality.coefficients.size == corner.size

@@ -1,0 +1,108 @@
+// The search for a whole-number point of a region, which writes its argument as it goes.
+//
+// It picks a coordinate, and sweeps through its values, outward from the region's corner. Each
+// value leaves a slice with one dimension less, and a sweep ends where the rest of the region is
+// empty.
+//
+// Nothing here is trusted. questions.stet checks each answer before a caller gets it.
+
+import ./effort { Effort, OutOfEffort }
+import ./evidence { Evidence, Inequality, Line, at_most }
+import ./integer { Integer }
+import ./limits { System }
+import ./matrix { dot }
+import ./region { Region, Wall }
+import ./slice { Slice }
+import ./systems { Solutions }
+
+// If there's no solution, the evidence says why.
+pub data Findings { solution: List<Integer>?, evidence: Evidence }
+
+// The part of the search that some assumptions leave.
+type Case {
+  region: Region,
+  slice: Slice,
+  // During a sweep, the assumption whose edge is the next slice.
+  front: Inequality? = none,
+  assumption_count: Size = 0,
+}
+
+spec fn Case.has_width(self, width: Int) -> Bool {
+  @region.width() == width
+    and @slice.width() == width
+    and if @front is some(front) { front.coefficients.size == width }
+}
+
+// The solutions are those of the equations alone.
+pub fn search(system: System, solutions: Solutions, edit effort: Effort) -> Findings
+    fails OutOfEffort {
+  spec width = system.equations.column_count
+
+  proved require solutions.particular.size == width
+
+  var solution: List<Integer>? = none, lines = List<Line>(), postponed = List<Case>()
+  var case = Case { region: Region.of(system), slice: Slice.of(solutions) }
+  loop {
+    decreases effort.remaining()
+    invariant case.has_width(width) and every other in postponed { other.has_width(width) }
+    invariant case.assumption_count <= lines.size
+      and every other in postponed { other.assumption_count <= lines.size }
+
+    if case.region.enter(edit effort) is some(terms) {
+      lines.push(:contradiction(terms))
+      case = postponed.pop() else break
+      continue
+    }
+
+    solution = case.region.whole_corner()
+    if solution is not none { break }
+    assumption = case.next_assumption() else break
+    lines.push(:assume(assumption))
+    postponed.push(case.split(assumption))
+  }
+
+  Findings { solution, evidence: :argument(lines) }
+}
+
+// In a sweep, that's to stay in the front's slice. Otherwise it's to start a sweep, at the value
+// that's nearest to the corner, and heading away from it.
+fn Case.next_assumption(self) -> Inequality? {
+  proved require @has_width(@region.width())
+  claim if result is some(assumption) { assumption.coefficients.size == @region.width() }
+
+  if @front is some(front) { return at_most(front.coefficients, front.lowest) }
+  coordinate = try @slice.last_coordinate()
+  value = dot(coordinate, @region.corner())
+  nearest = value.nearest_quotient(@region.denominator)
+  if nearest.times(@region.denominator).compare(value) < 0 { return at_most(coordinate, nearest) }
+  Inequality { coefficients: coordinate, lowest: nearest }
+}
+
+// Makes the assumption, and returns the case in which it's false.
+fn Case.split(edit self, assumption: Inequality) -> Case {
+  spec width = assumption.coefficients.size
+
+  proved require @has_width(width) and @assumption_count < Size.largest()
+  claim @has_width(width) and result.has_width(width)
+  claim result.assumption_count == @assumption_count == old @assumption_count + 1
+
+  was_sweeping = @front is not none
+  var other = copy self
+  other.assume(assumption.reversed())
+  @assume(assumption)
+  if was_sweeping {
+    @front = none
+    @slice.fix_last_coordinate()
+  }
+
+  other
+}
+
+fn Case.assume(edit self, inequality: Inequality) {
+  proved require @has_width(inequality.coefficients.size) and @assumption_count < Size.largest()
+  claim @has_width(inequality.coefficients.size) and @assumption_count == old @assumption_count + 1
+
+  @region.add(Wall(inequality, :assumption(@assumption_count)))
+  @assumption_count += 1
+  @front = inequality
+}
