@@ -1,5 +1,6 @@
 // LLL reduction, in de Weger's form, which scales the Gram-Schmidt fractions into whole numbers.
 
+import ./effort { Effort, OutOfEffort, longest }
 import ./elimination { Elimination, Transform }
 import ./gram { agree_from, coefficient, is_exchanged, swapped_volume }
 import ./grid { Grid }
@@ -62,6 +63,33 @@ pub fn ReducedBasis.of(matrix: Matrix, delta: Delta) -> ReducedBasis fails Depen
 
   proof lll_rule.numbers_show_reduction(work.matrix.grid(), delta.fraction())
   ReducedBasis { basis: work.matrix, transform: work.transform() }
+}
+
+// Returns just the transformation, for a search that has to pay for each step.
+pub fn reduce_with_effort(matrix: Matrix, delta: Delta, edit effort: Effort) -> Transform
+    fails DependentRow | OutOfEffort {
+  claim if succeeds { result.matrix.rows.size == matrix.rows.size }
+  claim effort.remaining() <= (old effort).remaining()
+
+  var work = Elimination(matrix), numbers = GramSchmidt(matrix), row: Size = 0
+  while row < work.matrix.rows.size {
+    decreases effort.remaining()
+    invariant work.origin() == matrix.grid()
+      and numbers.follows(work)
+      and row <= numbers.scaled.size
+    invariant starts_reduced(numbers.basis.dot_products(), row, delta.fraction())
+
+    length = max(longest(numbers.volumes), longest(work.matrix.rows[row]))
+    if row == numbers.scaled.size {
+      effort.spend(row, matrix.column_count, length)
+      add_next_row(work, edit numbers)
+    }
+
+    effort.spend(3, matrix.column_count, length)
+    row = reduce_row(edit work, edit numbers, row, delta)
+  }
+
+  work.transform()
 }
 
 // Orthogonalizes all of the rows, just to find a dependent one. The reduction then starts afresh,

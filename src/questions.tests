@@ -44,6 +44,35 @@ test "it agrees with trying each point of a box" (sketch: Sketch) {
   }
 }
 
+test "open systems are settled too" (sketch: Sketch) {
+  plain = plain_system_of(sketch)
+  match solve_within(plain.exact(), plenty) {
+    :solvable(x) => expect plain.exact().is_solved_by(x)
+    :unsolvable(why) => expect solutions_in_box(plain).is_empty() and why.rules_out(plain.exact())
+    :undecided => panic("it should be settled")
+  }
+}
+
+test "a long thin region is cut across, whichever way it lies" {
+  // 27 <= 11u + 13v <= 45 and -10 <= 7u - 9v <= 4, for u = 89x + 55y + 7z and v = 144x + 89y - 5z.
+  length = each(
+    Limit.of([0, 0, 1], 0, 1_000_000_000_000_000_000),
+    Limit.of([0, 0, 1], 0),
+    Limit.of([0, 0, 1]),
+  )
+  limits = [Limit.of([2851, 1762, 12], 27, 45), Limit.of([-673, -416, 94], -10, 4), length]
+
+  :unsolvable(:argument(lines)) =
+    solve_within(System(Matrix.zero(0, 3), [], limits), 100_000) else panic("it has none")
+  expect lines.size < 20
+}
+
+test "a narrow wedge has a solution, far from its tip" {
+  n = 1_000_000_000
+  limits = [Limit.of([3 * n + 1, -3 * n], lowest: 1), Limit.of([3 * n, 3 - 3 * n], highest: -n)]
+  expect solve_within(System(Matrix.zero(0, 2), [], limits), 10_000) is :solvable(_)
+}
+
 test "more effort never changes a settled answer" (sketch: Sketch) {
   system = boxed(sketch).exact()
   settled = solve_within(system, Int.max_value())

@@ -1,8 +1,8 @@
 // The search for a whole-number point of a region, which writes its argument as it goes.
 //
-// It picks a coordinate, and sweeps through its values, outward from the region's corner. Each
-// value leaves a slice with one dimension less, and a sweep ends where the rest of the region is
-// empty.
+// It picks a coordinate in which the region is thin, and sweeps through its values, outward from
+// the region's corner. Each value leaves a slice with one dimension less, and a sweep ends where
+// the rest of the region is empty.
 //
 // Nothing here is trusted. questions.stet checks each answer before a caller gets it.
 
@@ -12,6 +12,7 @@ import ./integer { Integer }
 import ./limits { System }
 import ./matrix { dot }
 import ./region { Region, Wall }
+import ./shape { Shape }
 import ./slice { Slice }
 import ./systems { Solutions }
 
@@ -54,7 +55,7 @@ pub fn search(system: System, solutions: Solutions, edit effort: Effort) -> Find
       continue
     }
 
-    solution = case.region.whole_corner()
+    solution = case.find_point(edit effort)
     if solution is not none { break }
     assumption = case.next_assumption() else break
     lines.push(:assume(assumption))
@@ -62,6 +63,24 @@ pub fn search(system: System, solutions: Solutions, edit effort: Effort) -> Find
   }
 
   Findings { solution, evidence: :argument(lines) }
+}
+
+// Returns a whole-number point if one is at hand. Otherwise it leaves the case ready for a split.
+fn Case.find_point(edit self, edit effort: Effort) -> List<Integer>? fails OutOfEffort {
+  spec width = (old @region).width()
+
+  proved require @has_width(width)
+  claim @has_width(width) and @assumption_count == old @assumption_count
+  claim if succeeds and result is some(point) { point.size == width }
+  claim effort.remaining() <= (old effort).remaining()
+
+  if @region.whole_corner() is some(point) { return point }
+  if @front is not none or @slice.basis.rows.size == 1 { return none }
+
+  shape = Shape.of(@region, @slice.basis, edit effort)
+  if shape.gauges.rows.is_empty() { return @slice.point_in_open(@region, shape.outward) }
+  @slice.fit(shape, edit effort)
+  none
 }
 
 // In a sweep, that's to stay in the front's slice. Otherwise it's to start a sweep, at the value
