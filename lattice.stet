@@ -46,6 +46,7 @@ pub type Goal = goals.Goal
 pub type Optimum = goals.Optimum
 pub type Endless = goals.Endless
 pub type Feasibility = questions.Feasibility
+pub type Extreme = questions.Extreme
 pub type ReducedBasis = lll.ReducedBasis
 pub type Delta = lll.Delta
 pub type DependentRow = lll.DependentRow
@@ -124,8 +125,35 @@ pub const default_effort = 100_000_000
 pub fn solve_within(system: System, effort: Int = default_effort) -> Feasibility {
   claim if result is :solvable(x) { system.admits(matrix.as_row(x)) }
   claim if result is :unsolvable(why) { why.rules_out(system) and system.has_no_solution() }
+  claim if questions.obstruction_to(system) is some(why) { result == :unsolvable(why) }
 
   questions.solve_within(system, effort)
+}
+
+// Finds the least or the greatest value of a row over those solutions. It fails unless the row has
+// a coefficient for each unknown.
+pub fn optimize(system: System, goal: Goal, effort: Int = default_effort) -> Extreme
+    fails SizeMismatch {
+  claim succeeds == (goal.row().size == system.equations.column_count)
+  claim if fails SizeMismatch { expected, found } {
+    expected == system.equations.column_count and found == goal.row().size
+  }
+
+  claim if succeeds and result is :optimum(best) {
+    best.settles(system, goal) and best.is_right_for(system, goal)
+  }
+
+  claim if succeeds and result is :endless(way) {
+    way.settles(system, goal) and way.is_right_for(system, goal)
+  }
+
+  claim if succeeds and result is :unsolvable(why) {
+    why.rules_out(system) and system.has_no_solution()
+  }
+
+  claim if succeeds and questions.obstruction_to(system) is some(why) { result == :unsolvable(why) }
+
+  questions.optimize(system, goal, effort)
 }
 
 // Returns an LLL-reduced basis of the same lattice: transform.matrix * a = basis. Its vectors are

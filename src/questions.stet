@@ -3,25 +3,66 @@
 
 import ./effort { Effort, OutOfEffort }
 import ./evidence { Evidence }
+import ./goals { Endless, Goal, Optimum }
 import ./integer { Integer }
 import ./limits { System }
-import ./matrix { as_row }
+import ./matrix { SizeMismatch, as_row, dot }
 import ./search { Findings, search }
 import ./systems
 
 pub type Feasibility = solvable(List<Integer>) | unsolvable(Evidence) | undecided
+pub type Extreme = optimum(Optimum) | endless(Endless) | unsolvable(Evidence) | undecided
 
 pub fn solve_within(system: System, effort: Int) -> Feasibility {
   claim if result is :solvable(x) { system.admits(as_row(x)) }
   claim if result is :unsolvable(why) { why.rules_out(system) and system.has_no_solution() }
   claim if obstruction_to(system) is some(why) { result == :unsolvable(why) }
 
-  findings = investigate(system, effort) else return :undecided
+  findings = investigate(system, none, effort) else return :undecided
   if findings.solution is some(x) {
     return if system.is_solved_by(x) { :solvable(x) } else { :undecided }
   }
 
   if findings.evidence.rules_out(system) { :unsolvable(findings.evidence) } else { :undecided }
+}
+
+pub fn optimize(system: System, goal: Goal, effort: Int) -> Extreme fails SizeMismatch {
+  claim succeeds == (goal.row().size == system.equations.column_count)
+  claim if fails SizeMismatch { expected, found } {
+    expected == system.equations.column_count and found == goal.row().size
+  }
+
+  claim if succeeds and result is :optimum(best) {
+    best.settles(system, goal) and best.is_right_for(system, goal)
+  }
+
+  claim if succeeds and result is :endless(way) {
+    way.settles(system, goal) and way.is_right_for(system, goal)
+  }
+
+  claim if succeeds and result is :unsolvable(why) {
+    why.rules_out(system) and system.has_no_solution()
+  }
+
+  claim if succeeds and obstruction_to(system) is some(why) { result == :unsolvable(why) }
+
+  if goal.row().size != system.unknown_count() {
+    fail SizeMismatch { expected: system.unknown_count(), found: goal.row().size }
+  }
+
+  findings = investigate(system, goal, effort) else return :undecided
+  evidence = findings.evidence
+  solution = findings.solution else {
+    return if evidence.rules_out(system) { :unsolvable(evidence) } else { :undecided }
+  }
+
+  if findings.step is some(step) {
+    way = Endless { solution, step }
+    return if way.settles(system, goal) { :endless(way) } else { :undecided }
+  }
+
+  best = Optimum { value: dot(goal.row(), solution), solution, evidence }
+  if best.settles(system, goal) { :optimum(best) } else { :undecided }
 }
 
 // What `solve` says of the equations alone, if they have no solution.
@@ -31,7 +72,12 @@ pub spec fn obstruction_to(system: System) -> Evidence? {
 }
 
 // Solving the equations takes no effort. Returns none if the effort runs out after that.
-fn investigate(system: System, steps: Int) -> Findings? {
+fn investigate(system: System, goal: Goal?, steps: Int) -> Findings? {
+  proved require if goal is some(wanted) { wanted.row().size == system.equations.column_count }
+  claim if result is some(findings) and findings.solution is some(x) {
+    x.size == system.equations.column_count
+  }
+
   claim if obstruction_to(system) is some(why) {
     result is some(findings)
       and findings.solution is none
@@ -46,7 +92,7 @@ fn investigate(system: System, steps: Int) -> Findings? {
     }
     :solvable(solutions) => {
       var effort = Effort(steps)
-      search(system, solutions, edit effort) catch OutOfEffort {} { none }
+      search(system, solutions, goal, edit effort) catch OutOfEffort {} { none }
     }
   }
 }

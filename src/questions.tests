@@ -1,4 +1,5 @@
-import ./drawn_systems { PlainLimit, PlainSystem, Sketch, plain_system_of }
+import random
+import ./drawn_systems { PlainLimit, PlainSystem, Sketch, draw_row, plain_system_of }
 import ./limits { Limit }
 import ./matrix { Matrix, vector }
 
@@ -44,6 +45,46 @@ test "it agrees with trying each point of a box" (sketch: Sketch) {
   }
 }
 
+fn drawn_row(sketch: Sketch) -> List<Int> {
+  var rng = random.new(u64(sketch.seed) + 1)
+  draw_row(edit rng, sketch.unknown_count, 9)
+}
+
+test "the least and the greatest agree with trying each point of a box" (sketch: Sketch) {
+  (plain, row) = (boxed(sketch), drawn_row(sketch))
+  all = solutions_in_box(plain)
+  values = all.map(x => value_of(row, x))
+  for (goal, expected) in [
+    (Goal.least(vector(row)), values.min()),
+    (Goal.greatest(vector(row)), values.max()),
+  ] {
+    match optimize(plain.exact(), goal, plenty) {
+      :optimum(best) => {
+        expect best.value.to_int() == expected
+        expect all.any(x => vector(x) == best.solution and value_of(row, x) == expected)
+      }
+      :unsolvable(why) => expect all.is_empty() and why.rules_out(plain.exact())
+      :endless(_) | :undecided => panic("a box is always settled, and has no endless step")
+    }
+  }
+}
+
+test "an open system's least is no more than any value in a box" (sketch: Sketch) {
+  (plain, row) = (plain_system_of(sketch), drawn_row(sketch))
+  system = plain.exact()
+  values = solutions_in_box(plain).map(x => value_of(row, x))
+  match optimize(system, :least(vector(row)), plenty) {
+    :optimum(best) => expect values.all(value => best.value.compare(Integer(value)) <= 0)
+    :endless(way) => {
+      var far = copy way.solution
+      matrix.add_multiple(edit far, Integer(1 << 62), way.step)
+      expect system.is_solved_by(far) and dot(vector(row), way.step).sign() < 0
+    }
+    :unsolvable(_) => expect values.is_empty() and solve_within(system, plenty) is :unsolvable(_)
+    :undecided => panic("it should be settled")
+  }
+}
+
 test "open systems are settled too" (sketch: Sketch) {
   plain = plain_system_of(sketch)
   match solve_within(plain.exact(), plenty) {
@@ -75,12 +116,17 @@ test "a narrow wedge has a solution, far from its tip" {
 
 test "more effort never changes a settled answer" (sketch: Sketch) {
   system = boxed(sketch).exact()
-  settled = solve_within(system, Int.max_value())
-  var was_settled = false
+  goal = Goal.greatest(vector(drawn_row(sketch)))
+  (settled, best) = (solve_within(system, Int.max_value()), optimize(system, goal, Int.max_value()))
+  var was_settled = false, was_optimized = false
   for power in 0..20 {
     answer = solve_within(system, (1 << power) - 1)
     was_settled = was_settled or answer is not :undecided
     expect answer == if was_settled { settled } else { :undecided }
+
+    extreme = optimize(system, goal, (1 << power) - 1)
+    was_optimized = was_optimized or extreme is not :undecided
+    expect extreme == if was_optimized { best } else { :undecided }
   }
 }
 
@@ -95,6 +141,8 @@ test "equations without a solution get their obstruction for no effort" (sketch:
 
 test "there may be no unknowns" {
   expect solve_within(System(Matrix.of([]), [], []), plenty) == :solvable([])
+  expect optimize(System(Matrix.of([]), [], []), :least([]), plenty) is :optimum(best)
+    and best.value.is_zero()
   expect solve_within(System(Matrix.of([]), [], [Limit.of([], lowest: 1)]), plenty)
     is :unsolvable(_)
 }

@@ -61,17 +61,20 @@ pub fn Region.of(system: System) -> Region {
   Region { walls, tight, edges: Matrix.identity(width), denominator: Integer(1) }
 }
 
-// Of two walls with the same coefficients, only the stricter is kept.
-pub fn Region.add(edit self, take wall: Wall) {
+// Of two walls with the same coefficients, only the stricter is kept. Returns whether this one is.
+pub fn Region.add(edit self, take wall: Wall) -> Bool {
   proved require wall.inequality.coefficients.size == @width()
   claim @width() == (old self).width()
 
   same = @walls.find_where(other => other.inequality.coefficients == wall.inequality.coefficients)
   if same is some(i) {
-    if wall.inequality.lowest.compare(@walls[i].inequality.lowest) > 0 { @walls[i] = wall }
+    if wall.inequality.lowest.compare(@walls[i].inequality.lowest) <= 0 { return false }
+    @walls[i] = wall
   } else {
     @walls.push(wall)
   }
+
+  true
 }
 
 // Returns the corner, times the denominator.

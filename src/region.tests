@@ -43,6 +43,6 @@ test "an empty region has evidence, and any other has a top or a way up" (sketch
     lowest: dot(row, region.corner()).times(Integer(100)).plus(Integer(1)),
   }
 
-  region.add(Wall(higher, :assumption(0)))
+  expect region.add(Wall(higher, :assumption(0)))
   expect region.enter(edit effort) is not none
 }

@@ -4,20 +4,26 @@
 // the region's corner. Each value leaves a slice with one dimension less, and a sweep ends where
 // the rest of the region is empty.
 //
+// With a goal, the corner is always the region's best. Each solution that's found adds a wall that
+// shuts out all but better ones, and the search goes on until it has ruled those out too. That wall
+// only ever gets stricter, so the contradictions that have cited it stay true.
+//
 // Nothing here is trusted. questions.stet checks each answer before a caller gets it.
 
 import ./effort { Effort, OutOfEffort }
-import ./evidence { Evidence, Inequality, Line, at_most }
+import ./evidence { Evidence, Fact, Inequality, Line, at_most }
+import ./goals { Goal }
 import ./integer { Integer }
 import ./limits { System }
-import ./matrix { dot }
+import ./matrix { dot, opposite_of }
 import ./region { Region, Wall }
 import ./shape { Shape }
 import ./slice { Slice }
 import ./systems { Solutions }
 
-// If there's no solution, the evidence says why.
-pub data Findings { solution: List<Integer>?, evidence: Evidence }
+// If there's no solution, the evidence says why. If there is one, the evidence shows that it's the
+// best for the goal, unless there's a step that improves on it without end.
+pub data Findings { solution: List<Integer>?, evidence: Evidence, step: List<Integer>? = none }
 
 // The part of the search that some assumptions leave.
 type Case {
@@ -35,19 +41,28 @@ spec fn Case.has_width(self, width: Int) -> Bool {
 }
 
 // The solutions are those of the equations alone.
-pub fn search(system: System, solutions: Solutions, edit effort: Effort) -> Findings
+pub fn search(system: System, solutions: Solutions, goal: Goal?, edit effort: Effort) -> Findings
     fails OutOfEffort {
   spec width = system.equations.column_count
 
   proved require solutions.particular.size == width
+  proved require if goal is some(wanted) { wanted.row().size == width }
+  claim if succeeds and result.solution is some(x) { x.size == width }
 
-  var solution: List<Integer>? = none, lines = List<Line>(), postponed = List<Case>()
+  var solution: List<Integer>? = none, step: List<Integer>? = none
+  var lines = List<Line>(), postponed = List<Case>()
   var case = Case { region: Region.of(system), slice: Slice.of(solutions) }
   loop {
     decreases effort.remaining()
     invariant case.has_width(width) and every other in postponed { other.has_width(width) }
     invariant case.assumption_count <= lines.size
       and every other in postponed { other.assumption_count <= lines.size }
+    invariant if solution is some(x) { x.size == width }
+
+    // A smaller region may be thin in another direction, so its sweep starts again.
+    if goal is some(wanted) and solution is some(best) {
+      if case.region.add(wall_to_beat(best, wanted, system)) { case.front = none }
+    }
 
     if case.region.enter(edit effort) is some(terms) {
       lines.push(:contradiction(terms))
@@ -55,14 +70,47 @@ pub fn search(system: System, solutions: Solutions, edit effort: Effort) -> Find
       continue
     }
 
-    solution = case.find_point(edit effort)
-    if solution is not none { break }
+    if goal is some(wanted) and step is none {
+      step = case.region.climb(gain_of(wanted), edit effort)
+    }
+
+    if case.find_point(edit effort) is some(point) {
+      solution = point
+      if goal is none or step is not none { break }
+      continue
+    }
+
     assumption = case.next_assumption() else break
     lines.push(:assume(assumption))
     postponed.push(case.split(assumption))
   }
 
-  Findings { solution, evidence: :argument(lines) }
+  Findings { solution, evidence: :argument(lines), step }
+}
+
+// Returns the row that's greatest where the goal is best met.
+fn gain_of(goal: Goal) -> List<Integer> {
+  claim result.size == goal.row().size
+
+  match goal {
+    :least(row) => opposite_of(row)
+    :greatest(row) => row
+  }
+}
+
+// Evidence cites it as the limit that follows the system's own.
+fn wall_to_beat(best: [Integer], goal: Goal, system: System) -> Wall {
+  proved require best.size == goal.row().size
+  claim result.inequality.coefficients.size == best.size
+
+  gain = gain_of(goal)
+  fact: Fact = if goal is :least(_) {
+    :highest(system.limits.size)
+  } else {
+    :lowest(system.limits.size)
+  }
+
+  Wall(Inequality { coefficients: gain, lowest: dot(gain, best).plus(Integer(1)) }, fact)
 }
 
 // Returns a whole-number point if one is at hand. Otherwise it leaves the case ready for a split.
@@ -121,7 +169,7 @@ fn Case.assume(edit self, inequality: Inequality) {
   proved require @has_width(inequality.coefficients.size) and @assumption_count < Size.largest()
   claim @has_width(inequality.coefficients.size) and @assumption_count == old @assumption_count + 1
 
-  @region.add(Wall(inequality, :assumption(@assumption_count)))
+  _ = @region.add(Wall(inequality, :assumption(@assumption_count)))
   @assumption_count += 1
   @front = inequality
 }
