@@ -114,6 +114,19 @@ test "a narrow wedge has a solution, far from its tip" {
   expect solve_within(System(Matrix.zero(0, 2), [], limits), 10_000) is :solvable(_)
 }
 
+test "unknowns that no limit mentions take little effort" {
+  limit = Limit.of(List.filled_by(300, i => if i < 2 { 3 } else { 0 }), 1, 2)
+  expect solve_within(System(Matrix.zero(0, 300), [], [limit]), 5_000_000) is :unsolvable(_)
+}
+
+test "a long number takes effort, even in a limit that's never reached" {
+  long = Integer.parse("9".repeat(5000)) else panic("those are digits")
+  limits: List<Limit> = [Limit.of([3, -3], 1, 2)]
+  far = Limit { coefficients: [long, long], lowest: long.negated() }
+  expect solve_within(System(Matrix.zero(0, 2), [], limits), 5000) is :unsolvable(_)
+  expect solve_within(System(Matrix.zero(0, 2), [], limits + [far]), 5000) is :undecided
+}
+
 test "more effort never changes a settled answer" (sketch: Sketch) {
   system = boxed(sketch).exact()
   goal = Goal.greatest(vector(drawn_row(sketch)))

@@ -11,13 +11,15 @@ import ./limits { System }
 import ./matrix { Matrix, dot, opposite_of }
 import ./systems { in_lowest_terms }
 
-// The source is how evidence cites the inequality, and has a weight of 1 or -1.
-pub data Wall { inequality: Inequality, source: Term }
+// The source is how evidence cites the inequality, and has a weight of 1 or -1. The length is
+// that of its longest number.
+pub data Wall { inequality: Inequality, source: Term, length: Size }
 
 pub fn Wall.new(take inequality: Inequality, fact: Fact, sign: Int = 1) -> Wall {
   claim result.inequality == old inequality
 
-  Wall { inequality, source: Term { weight: Integer(sign), fact } }
+  length = max(longest(inequality.coefficients), inequality.lowest.limb_count())
+  Wall { inequality, source: Term { weight: Integer(sign), fact }, length }
 }
 
 pub type Region {
@@ -148,7 +150,11 @@ pub fn Region.climb(edit self, row: [Integer], edit effort: Effort) -> List<Inte
 fn Region.pay_for_pass(self, corner: [Integer], edit effort: Effort) fails OutOfEffort {
   claim if succeeds { effort.remaining() < (old effort).remaining() }
 
-  effort.spend(@walls.size, @tight.size, max(longest(corner), @denominator.limb_count()))
+  length = max(longest(corner), @denominator.limb_count())
+  effort.spend(@walls.size, @tight.size, length)
+  for wall in @walls {
+    if wall.length > length { effort.spend(0, @tight.size, wall.length) }
+  }
 }
 
 // Returns how fast the row's value grows along each edge.

@@ -85,16 +85,21 @@ fn Slice.put_open_steps_last(edit self, gauges: Matrix, edit effort: Effort) -> 
 
   steps = @basis.times(gauges)
 
-  // A Hermite form can't be stopped partway, so it's paid for first, by the length of a minor.
-  var length: Size = 0
-  for row in steps.rows { length = length.plus_capped(longest(row)) }
-  for _ in steps.rows {
-    effort.spend(steps.rows.size, steps.column_count, length.plus_capped(steps.rows.size / 8))
-  }
+  // A Hermite form can't be stopped partway, so it's paid for first.
+  length = minor_length(steps)
+  for _ in steps.rows { effort.spend(steps.rows.size, steps.column_count, length) }
 
   hermite = Hermite.of(steps)
   if hermite.rank() < steps.rows.size { @change_first_rows(hermite.transform) }
   hermite.rank()
+}
+
+// About the most limbs that a minor can have, by Hadamard's bound.
+fn minor_length(matrix: Matrix) -> Size {
+  wide = if matrix.rows.size <= matrix.column_count { matrix } else { matrix.transposed() }
+  var square = Integer(1)
+  for row in wide.rows { square = square.times(dot(row, row).plus(Integer(1))) }
+  square.limb_count() / 2
 }
 
 fn Slice.change_first_rows(edit self, transform: Transform) {
