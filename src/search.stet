@@ -80,6 +80,7 @@ pub fn search(system: System, solutions: Solutions, goal: Goal?, edit effort: Ef
       continue
     }
 
+    // A slice of one point would have been a whole corner, so there's a coordinate to split.
     assumption = case.next_assumption() else break
     lines.push(:assume(assumption))
     postponed.push(case.split(assumption))

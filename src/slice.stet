@@ -66,6 +66,7 @@ pub fn Slice.fit(edit self, shape: Shape, edit effort: Effort) fails OutOfEffort
   @is_bounded = count == @basis.rows.size
   if count == 0 { return }
 
+  // These rows are independent, since the open steps are left out.
   steps = @basis.row_range(0, count).times(gauges)
   delta = Delta { numerator: 9, denominator: 10 }
   transform = lll.reduce_with_effort(steps, delta, edit effort) catch DependentRow { .. } { return }
