@@ -1,0 +1,139 @@
+// Asks a compiler's questions about drawn loop nests, short and long, and prints what they cost.
+// Then it times some questions that are too hard for the default effort.
+import lattice { Goal, Integer, Limit, Matrix, System }
+import random
+
+// Two iterations of a nest of four loops.
+const depth = 4
+const unknown_count = 2 * depth
+const nest_count = 150
+
+type Subscripts = separate | flattened | transposed
+
+fn main() {
+  for subscripts in Subscripts.all {
+    short = try_nests(subscripts, 100)
+    long = try_nests(subscripts, 1_000_000_000_000_000_000)
+
+    // A flattened array's strides grow with its loops, to three times their digits.
+    if long > short * (if subscripts is :separate { 3 } else { 10 }) {
+      panic("long loops cost far more")
+    }
+  }
+
+  try_hard("30 unknowns of 0 or 1, in 4 equations", dense_system(30, 4, 1))
+  try_hard("24 unknowns up to 1,000, in 4 equations", dense_system(24, 4, 1000))
+  try_hard("200 unknowns up to 1,000, in 20 equations", dense_system(200, 20, 1000))
+}
+
+// Returns the effort that the questions need in all.
+fn try_nests(subscripts: Subscripts, length: Int) -> Int {
+  var total = 0, slowest = 0s
+  for seed in 0..nest_count {
+    var rng = random.new(u64(seed))
+    distance = difference(depth + seed % depth, seed % depth)
+    limits = draw_loops(edit rng, length) + [Limit.of(distance, lowest: 1)]
+    (a, b) = draw_accesses(edit rng, subscripts, length)
+    system = System(a, b, limits)
+    for goal in [Goal.least(lattice.vector(distance)), Goal.greatest(lattice.vector(distance))] {
+      start = Clock.monotonic()
+      answer = lattice.optimize(system, goal)
+      slowest = max(slowest, Clock.monotonic() - start)
+      if answer is :undecided { panic("nest {seed} is undecided") }
+      total += effort_needed(system, goal)
+      if (answer is :unsolvable(_)) == (lattice.solve_within(system) is :solvable(_)) {
+        panic("the answers for nest {seed} disagree")
+      }
+    }
+  }
+
+  Console.print(
+    "{subscripts}, loops of {length}: {total / (2 * nest_count)} steps on average, and at most {slowest.ms()} ms"
+  )
+  total
+}
+
+// It's rounded up to a power of two.
+fn effort_needed(system: System, goal: Goal) -> Int {
+  var effort = 1
+  while lattice.optimize(system, goal, effort) is :undecided { effort *= 2 }
+  effort
+}
+
+// Each end of a loop is a number, follows the loop around it, or is open.
+fn draw_loops(edit rng: random.Rng, length: Int) -> List<Limit> {
+  var limits = List<Limit>()
+  for level in 0..depth {
+    (start, end) = (rng.below(4), rng.below(5))
+    for i in [level, depth + level] {
+      own = List.filled_by(unknown_count, j => if j == i { 1 } else { 0 })
+      relative = if level == 0 { copy own } else { difference(i, i - 1) }
+      limits.push(Limit.of(if start == 0 { relative } else { own }, lowest: 0))
+      if end > 0 {
+        limits.push(Limit.of(if end == 1 { relative } else { own }, highest: length - 1))
+      }
+    }
+  }
+
+  limits
+}
+
+fn draw_accesses(
+  edit rng: random.Rng,
+  subscripts: Subscripts,
+  length: Int,
+) -> (Matrix, List<Integer>) {
+  if subscripts is :separate {
+    a = draw_matrix(edit rng, 1 + rng.below(3), unknown_count, -5, 5)
+    return (a, draw_matrix(edit rng, 1, a.row_count(), -100, 100).rows[0])
+  }
+
+  var a = Matrix.zero(1, unknown_count), stride = Integer(1), offset = Integer(0)
+  for level in reverse 0..depth {
+    other = if subscripts is :transposed { depth - 1 - level } else { level }
+    a.set(0, level, stride.times(Integer(1 + rng.below(3))))
+    a.set(0, depth + other, stride.times(Integer(-1 - rng.below(3))))
+    offset.add_product(stride, Integer(rng.below(21) - 10))
+    stride = stride.times(Integer(length + rng.below(2)))
+  }
+
+  (a, [offset])
+}
+
+fn difference(plus: Int, minus: Int) -> List<Int> {
+  List.filled_by(unknown_count, j => if j == plus { 1 } else if j == minus { -1 } else { 0 })
+}
+
+fn try_hard(name: Str, system: System) {
+  start = Clock.monotonic()
+  answer = lattice.optimize(system, :least(List.filled(system.unknown_count(), Integer(1))))
+  if answer is not :undecided { panic("README.md says that {name} stay undecided") }
+  Console.print("{name}: undecided after {(Clock.monotonic() - start).ms()} ms")
+}
+
+// Each equation asks for half of the most that its left side can be.
+fn dense_system(size: Size, equation_count: Size, highest: Int) -> System {
+  var rng = random.new(1)
+  a = draw_matrix(edit rng, equation_count, size, 0, 99)
+  most = a.times_vector(List.filled(size, Integer(highest)))
+  limits = Matrix.identity(size).rows
+    .map(coefficients => Limit { coefficients, lowest: Integer(0), highest: Integer(highest) })
+  System(a, most.map(n => n.divide(Integer(2)).quotient), limits)
+}
+
+fn draw_matrix(
+  edit rng: random.Rng,
+  rows: Size,
+  columns: Size,
+  lowest: Int,
+  highest: Int,
+) -> Matrix {
+  var matrix = Matrix.zero(rows, columns)
+  for i in 0..rows {
+    for j in 0..columns {
+      matrix.set(i, j, Integer(lowest + rng.below(highest - lowest + 1)))
+    }
+  }
+
+  matrix
+}
