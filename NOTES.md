@@ -38,4 +38,6 @@ None.
 - The default effort settles an ordinary loop nest of up to eight unknowns in well under a second,
   whether its bounds are open, depend on other unknowns or reach 10^18. Long loops cost about what
   short ones do.
+- Evidence gives an obstruction as its weights and modulus, without the Hermite form that `solve` adds,
+  so that anyone can build it.
 - A negative effort is the same as none.

@@ -1,12 +1,13 @@
 # lattice
 Exact answers about whole-number combinations of vectors: Hermite and Smith normal forms, LLL
-reduction, and all whole-number solutions of a linear system. Every result carries its
-transformations and their inverses, so you can check it by multiplying.
+reduction, and all whole-number solutions of a linear system. Every such result carries its
+transformations and their inverses, so you can check it by multiplying. It also solves a system
+within limits, and finds a least or greatest value there, with evidence that you can check.
 
 Add it to a Stet project with `stet add PATH/TO/THIS/FOLDER local/lattice`.
 
 ```stet
-import local/lattice { Matrix, vector }
+import local/lattice { Limit, Matrix, System, vector }
 
 fn main() {
   a = Matrix.of([[4, 6], [2, 8], [6, 14]])
@@ -19,6 +20,21 @@ fn main() {
   match lattice.solve(Matrix.of([[6, 10]]), vector([2])) {
     :solvable(all) => Console.print("{all.particular} {all.differences}")  // [2, -1] [[-5, 3]]
     :unsolvable(why) => Console.print("{why.weights} modulo {why.modulus}")
+  }
+
+  // Can x[i + 100] and x[j] collide, for i and j from 0 to 99?
+  loops = [Limit.of([1, 0], 0, 99), Limit.of([0, 1], 0, 99)]
+  short = System(Matrix.of([[1, -1]]), vector([-100]), loops)
+  match lattice.solve_within(short) {
+    :solvable(x) => Console.print("they collide at {x}")
+    :unsolvable(why) => Console.print("never: {why.rules_out(short)}")  // never: true
+    :undecided => Console.print("they may collide")
+  }
+
+  // What's the least j - i, if the loops have no end?
+  open = System(short.equations, short.right_side, [Limit.of([1, 0], 0), Limit.of([0, 1], 0)])
+  if lattice.optimize(open, :least(vector([-1, 1]))) is :optimum(best) {
+    Console.print("{best.value} at {best.solution}")  // 100 at [0, 100]
   }
 }
 ```
@@ -37,6 +53,8 @@ shape and rank will do, even no rows or no columns. A `Transform` has a `matrix`
 | `smith_form(a)` | `form`, which is `left.matrix * a * right.matrix`, with `invariant_factors` and `rank()`. |
 | `lll_reduce(a, delta)` | `basis`, which is `transform.matrix * a`. It fails with the first `DependentRow`, if there is one. For any generators, pass `hermite_form(a).basis()`. |
 | `solve(a, b)` | `:solvable(Solutions)` or `:unsolvable(Obstruction)` for `a * x = b`, where each row is an equation. It fails with `SizeMismatch` unless `b` has an entry for each. |
+| `solve_within(system, effort)` | `:solvable(x)`, `:unsolvable(Evidence)` or `:undecided`, for equations with limits. |
+| `optimize(system, goal, effort)` | `:optimum(Optimum)`, `:endless(Endless)`, `:unsolvable(Evidence)` or `:undecided`, for the goal `:least(row)` or `:greatest(row)`. It fails with `SizeMismatch` unless the row has an entry for each unknown. |
 
 - **Hermite form.** Each row's first nonzero entry, its pivot, is positive and to the right of the
   one before. The entries above a pivot are at least 0 and less than it. Zero rows come last.
@@ -63,6 +81,78 @@ These are a caller's bugs, and panic: mismatched shapes in a product, a vector o
 number that isn't a factor. Each is a `require` on its function. Making a `Delta` that's out of
 range, such as 1/1, panics too.
 
+## Systems within limits
+`System(a, b, limits)` is `a * x = b` with limits on the same unknowns, which are the columns of
+`a`. With no equations, pass `Matrix.zero(0, n)` and `[]`. It fails with `SizeMismatch` unless `b`
+has an entry for each row, and each limit has a coefficient for each column.
+
+A `Limit { coefficients, lowest, highest }` says `lowest <= coefficients * x <= highest`, and either
+end may be none. `Limit.of` makes one from Ints: j - i >= 1 is `Limit.of([-1, 1], lowest: 1)`.
+
+Each answer is plain data, which you can build yourself and check against any system. A check only
+does arithmetic, and is false for anything that's wrong or misshapen.
+
+| Answer | Its check | What that tests |
+|-|-|-|
+| A solution `x` | `system.is_solved_by(x)` | It has the right size, and meets each equation and limit. |
+| `Evidence` | `rules_out(system)` | See below. |
+| `Optimum { value, solution, evidence }` | `settles(system, goal)` | It's a solution, and `row * solution` is the value. The evidence rules out the system with one more limit after its own, on the goal's row. That has a highest of `value - 1` for a least, or a lowest of `value + 1` for a greatest. |
+| `Endless { solution, step }` | `settles(system, goal)` | It's a solution. Each equation's row times the step is 0. A limit's row times the step isn't negative if it has a lowest, and isn't positive if it has a highest. `row * step` is negative for a least, or positive for a greatest. |
+
+### Evidence
+`:obstruction(weights, modulus)` has the numbers of the `Obstruction` that `solve` gives, and is
+checked in the same way. It's what you get whenever the equations alone have no solution.
+
+`:argument(lines)` goes through cases. To check it, start with an empty list of assumptions, and
+take each `Line` in turn.
+- `:assume(Inequality { coefficients, lowest })` adds `coefficients * x >= lowest` to the end of the
+  list. It needs a coefficient for each unknown.
+- `:contradiction(terms)` closes a case. For each `Term { weight, fact }`, multiply both sides of
+  the fact by the weight, and add them all up. Each coefficient has to come to 0, and the right side
+  to more than 0. Then drop any assumptions at the end of the list that are marked as reversed. If
+  one is left, reverse the last, so that `c * x >= k` becomes `-c * x >= 1 - k`, and mark it.
+
+It passes if a contradiction leaves the list empty, and that's the last line. A `Fact` counts from
+0, and the check fails if there's no such equation, end or assumption.
+
+| Fact | What it says | Its weight |
+|-|-|-|
+| `:equation(i)` | `a[i] * x = b[i]` | any |
+| `:lowest(i)` | `coefficients * x >= lowest`, of limit i | 0 or more |
+| `:highest(i)` | `-coefficients * x >= -highest`, of limit i | 0 or more |
+| `:assumption(i)` | What's now at position i of the list | 0 or more |
+
+For example, three lines rule out the one limit 1 <= 3x - 3y <= 2.
+1. Assume x - y >= 1.
+2. 3 times `:assumption(0)`, plus `:highest(0)`, is 0 >= 1. The assumption becomes -x + y >= 0.
+3. 3 times `:assumption(0)`, plus `:lowest(0)`, is 0 >= 1. No assumption is left.
+
+### Effort
+`effort` is the most steps that the search may take, and is `default_effort`, 100 million, unless
+you pass it. A step is about one multiplication of numbers that fit in a word, and longer numbers
+count for more. Solving the equations alone is free, and takes as long as `solve` does. Checking the
+answer is free too. The search takes the same path whatever its effort, so more never changes a
+settled answer. If each unknown has a lowest and a highest, enough effort always settles the
+question.
+
+The search cuts the region into slices in a direction where it's thin, as Lenstra's does, so its
+cost follows the numbers' digits, and not the loops' lengths. These times are from
+test/loop_nests.stet, for the least or the greatest distance between two iterations of four loops,
+which is eight unknowns.
+
+| Subscripts | The slowest, with loops of 100 | With loops of 10^18 |
+|-|-|-|
+| One for each dimension | 4 ms | 7 ms |
+| Flattened, with strides up to a loop's length cubed | 5 ms | 13 ms |
+
+**What stays undecided** at the default is input with many unknowns that are tied together, or with
+very long numbers. Giving up takes from 0.1 s to 1.5 s, and that time grows with the effort.
+- 30 unknowns of 0 or 1, in 4 dense equations.
+- The least value over 16 or more bounded unknowns, with several dense equations or narrow limits.
+  From about 30 unknowns, even finding one solution can be too much.
+- 8 unknowns whose dense limits have 100-digit coefficients, or a least value under thousands of
+  limits.
+
 ## What's proved
 These hold for inputs of every size.
 - Every call ends, and none panics, if it meets its `require` and memory doesn't run out.
@@ -87,16 +177,30 @@ These hold for inputs of every size.
 - `lll_reduce` succeeds exactly when the rows are independent, and otherwise names the first
   dependent one, without reducing any. Its basis meets both conditions above for the `delta` that
   it's given, as src/lll_rule.stet states them on Gram-Schmidt's fractions.
+- `is_solved_by` is true just for the vectors that meet each equation and limit. Evidence that
+  passes `rules_out` leaves no solution, whoever made it. An `Optimum` that passes `settles` is
+  reached by its solution, and beaten by none. An `Endless` that passes gives a solution after any
+  number of steps, each better than the last.
+- If a system's equations alone have no solution, `solve_within` and `optimize` give the weights and
+  the modulus that `solve` does, whatever the effort.
+
+**Checked on every call.** The search behind `solve_within` and `optimize` isn't proved to be right.
+They run its answer through the checks above, and say `:undecided` if it fails, which no test has
+seen. So it's proved that each other answer passes its check, and is right.
 
 **Where the proofs stop.** They don't limit time or memory. They take the standard library's claims
-as given, such as those on reading and printing an Int. No result is checked as the program runs.
+as given, such as those on reading and printing an Int. No other result is checked as the program
+runs.
 
 **Only tested:** that the default `delta` is 99/100; how long the numbers grow; how a matrix prints;
-and that a matrix in Hermite form gets the identity as its transformation.
+and that a matrix in Hermite form gets the identity as its transformation. For systems within
+limits: that questions get settled, by enough effort or by the default; that more effort never
+changes a settled answer; and that the checks accept all of the arguments and steps that are
+described above.
 
-`stet add` still says that 5 loops may not terminate, since that count leaves out proofs that use
-claims. All five are proved to end, and a program that says `must not panic` and `must terminate` can
-import the package. slow/importer.sh proves one.
+`stet add` still says that 1 guard could panic and 9 loops may not terminate, since those counts
+leave out proofs that use claims. All are proved, and a program that says `must not panic` and
+`must terminate` can import the package. slow/importer.sh proves one.
 
 ## Size and speed
 Numbers have no limit but memory. To keep them from growing, the Hermite form takes in a row at a

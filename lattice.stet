@@ -125,7 +125,9 @@ pub const default_effort = 100_000_000
 pub fn solve_within(system: System, effort: Int = default_effort) -> Feasibility {
   claim if result is :solvable(x) { system.admits(matrix.as_row(x)) }
   claim if result is :unsolvable(why) { why.rules_out(system) and system.has_no_solution() }
-  claim if questions.obstruction_to(system) is some(why) { result == :unsolvable(why) }
+  claim if systems.solve(system.equations, system.right_side) returns :unsolvable(why) {
+    result is :unsolvable(evidence) and evidence.is_taken_from(why)
+  }
 
   questions.solve_within(system, effort)
 }
@@ -151,7 +153,10 @@ pub fn optimize(system: System, goal: Goal, effort: Int = default_effort) -> Ext
     why.rules_out(system) and system.has_no_solution()
   }
 
-  claim if succeeds and questions.obstruction_to(system) is some(why) { result == :unsolvable(why) }
+  claim if succeeds
+      and systems.solve(system.equations, system.right_side) returns :unsolvable(why) {
+    result is :unsolvable(evidence) and evidence.is_taken_from(why)
+  }
 
   questions.optimize(system, goal, effort)
 }

@@ -1,9 +1,12 @@
-// Three questions that come down to whole-number combinations.
-import lattice { Matrix, vector }
+// Four questions that come down to whole-number combinations.
+import lattice { Limit, Matrix, System, vector }
 
 fn main() {
   // Can a write to x[4i + 6j] and a read of x[10k + offset] touch the same item?
   for offset in [2, 3] { print_collisions(offset) }
+
+  // How many iterations may run at once, if one writes x[i + 100] and a later one reads x[j]?
+  for last in [99, 199] { print_distance(last) }
 
   // A Klein bottle is one square whose sides a and b are glued as a + b - a + b.
   print_homology("Klein bottle", Matrix.of([[0, 2]]))
@@ -22,6 +25,18 @@ fn print_collisions(offset: Int) {
       Console.print("{equation} never holds, as it fails modulo {evidence.modulus}")
     }
   }
+}
+
+fn print_distance(last: Int) {
+  loops = [Limit.of([1, 0], 0, last), Limit.of([0, 1], 0, last), Limit.of([-1, 1], lowest: 1)]
+  system = System(Matrix.of([[1, -1]]), vector([-100]), loops)
+  verdict = match lattice.optimize(system, :least(vector([-1, 1]))) {
+    :optimum(nearest) => "collide {nearest.value} iterations apart, as at {nearest.solution}"
+    :unsolvable(_) => "never collide"
+    :endless(_) | :undecided => "may collide"
+  }
+
+  Console.print("From 0 to {last}, x[i + 100] and x[j] {verdict}")
 }
 
 // Each row gives a face's boundary. The edges all have to be loops.

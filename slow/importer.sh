@@ -10,7 +10,7 @@ stet new . tool empty --name importer > /dev/null
 stet add "$package" local/lattice
 
 cat > src/main.stet <<'END'
-import local/lattice { Integer, Matrix }
+import local/lattice { Integer, Limit, Matrix, System }
 
 must not panic
 must terminate
@@ -21,6 +21,9 @@ fn main() {
   Console.print("{lattice.same_lattice(a, lattice.hermite_form(a).basis())}")
   Console.print("{lattice.smith_form(a).invariant_factors} {lattice.lll_reduce(a).basis}")
   if lattice.solve(a, [n, n]) is :unsolvable(why) { Console.print("{why.weights}") }
+  system = System(a, [n, n], [Limit.of([1, 0], 0, 99)])
+  if lattice.solve_within(system) is :unsolvable(why) { Console.print("{why.rules_out(system)}") }
+  if lattice.optimize(system, :least([n, n])) is :optimum(best) { Console.print("{best.value}") }
 }
 END
 

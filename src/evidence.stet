@@ -34,6 +34,12 @@ pub spec fn Inequality.admits(self, x: Grid) -> Bool {
   value_at(@coefficients, x) >= @lowest.value()
 }
 
+pub spec fn Evidence.is_taken_from(self, obstruction: systems.Obstruction) -> Bool {
+  self is :obstruction(weights, modulus)
+    and weights == obstruction.weights
+    and modulus == obstruction.modulus
+}
+
 // Whether the evidence shows that the system has no solution.
 pub fn Evidence.rules_out(self, system: System) -> Bool {
   claim if result { system.has_no_solution() }

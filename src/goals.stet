@@ -25,6 +25,12 @@ pub fn Goal.row(self) -> read List<Integer> {
   }
 }
 
+pub spec fn Goal.width(self) -> Int {
+  match self {
+    :least(row) | :greatest(row) => row.size
+  }
+}
+
 pub spec fn Goal.prefers(self, x: Grid, other: Grid) -> Bool {
   match self {
     :least(row) => value_at(row, x) < value_at(row, other)

@@ -94,13 +94,6 @@ pub fn System.unknown_count(self) -> Size {
   @equations.column_count
 }
 
-// Leaves out the limits.
-internal fn System.solve_equations(self) -> systems.Answer {
-  claim result.is_right_for(@equations.grid(), as_row(@right_side))
-
-  systems.solve_matching(@equations, @right_side)
-}
-
 // Whether x meets every equation and limit. A vector of the wrong size doesn't.
 pub fn System.is_solved_by(self, x: [Integer]) -> Bool {
   claim result == @admits(as_row(x))

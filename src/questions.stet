@@ -16,7 +16,9 @@ pub type Extreme = optimum(Optimum) | endless(Endless) | unsolvable(Evidence) | 
 pub fn solve_within(system: System, effort: Int) -> Feasibility {
   claim if result is :solvable(x) { system.admits(as_row(x)) }
   claim if result is :unsolvable(why) { why.rules_out(system) and system.has_no_solution() }
-  claim if obstruction_to(system) is some(why) { result == :unsolvable(why) }
+  claim if systems.solve(system.equations, system.right_side) returns :unsolvable(why) {
+    result is :unsolvable(evidence) and evidence.is_taken_from(why)
+  }
 
   findings = investigate(system, none, effort) else return :undecided
   if findings.solution is some(x) {
@@ -44,7 +46,10 @@ pub fn optimize(system: System, goal: Goal, effort: Int) -> Extreme fails SizeMi
     why.rules_out(system) and system.has_no_solution()
   }
 
-  claim if succeeds and obstruction_to(system) is some(why) { result == :unsolvable(why) }
+  claim if succeeds
+      and systems.solve(system.equations, system.right_side) returns :unsolvable(why) {
+    result is :unsolvable(evidence) and evidence.is_taken_from(why)
+  }
 
   if goal.row().size != system.unknown_count() {
     fail SizeMismatch { expected: system.unknown_count(), found: goal.row().size }
@@ -65,27 +70,26 @@ pub fn optimize(system: System, goal: Goal, effort: Int) -> Extreme fails SizeMi
   if best.settles(system, goal) { :optimum(best) } else { :undecided }
 }
 
-// What `solve` says of the equations alone, if they have no solution.
-pub spec fn obstruction_to(system: System) -> Evidence? {
-  :unsolvable(why) = system.solve_equations() else return none
-  :obstruction(why.weights, why.modulus)
-}
-
 // Solving the equations takes no effort. Returns none if the effort runs out after that.
 fn investigate(system: System, goal: Goal?, steps: Int) -> Findings? {
-  proved require if goal is some(wanted) { wanted.row().size == system.equations.column_count }
+  proved require if goal is some(wanted) { wanted.width() == system.equations.column_count }
   claim if result is some(findings) and findings.solution is some(x) {
     x.size == system.equations.column_count
   }
 
-  claim if obstruction_to(system) is some(why) {
+  claim if systems.solve(system.equations, system.right_side) returns :unsolvable(why) {
     result is some(findings)
       and findings.solution is none
-      and findings.evidence == why
-      and why.rules_out(system)
+      and findings.evidence.is_taken_from(why)
+      and findings.evidence.rules_out(system)
   }
 
-  match system.solve_equations() {
+  // A System's sizes match, so this doesn't fail.
+  answer = systems.solve(system.equations, system.right_side) catch SizeMismatch { .. } {
+    return none
+  }
+
+  match answer {
     :unsolvable(why) => Findings {
       solution: none,
       evidence: :obstruction(why.weights, why.modulus),

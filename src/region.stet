@@ -7,8 +7,8 @@
 import ./effort { Effort, OutOfEffort, longest }
 import ./evidence { Fact, Inequality, Term, at_most }
 import ./integer { Integer }
-import ./limits { System }
-import ./matrix { Matrix, dot, opposite_of }
+import ./limits { System, value_at }
+import ./matrix { Matrix, as_row, dot, opposite_of }
 import ./systems { in_lowest_terms }
 
 // The source is how evidence cites the inequality, and has a weight of 1 or -1. The length is
@@ -130,7 +130,7 @@ pub fn Region.climb(edit self, row: [Integer], edit effort: Effort) -> List<Inte
     fails OutOfEffort {
   proved require row.size == @width()
   claim @width() == (old self).width() and @walls == old @walls
-  claim if succeeds { effort.remaining() < (old effort).remaining() }
+  claim effort.remaining() <= (old effort).remaining()
   claim if succeeds and result is some(direction) { direction.size == @width() }
 
   loop {
@@ -161,7 +161,7 @@ fn Region.pay_for_pass(self, corner: [Integer], edit effort: Effort) fails OutOf
 fn Region.rates_of(self, row: [Integer]) -> List<Integer> {
   proved require row.size == @tight.size
   claim result.size == @tight.size
-  claim every i, rate in result { rate.value() == dot(row, @edges.rows[i]).value() }
+  claim every i, rate in result { rate.value() == value_at(row, as_row(@edges.rows[i])) }
 
   @edges.rows.map(edge => dot(row, edge))
 }
@@ -183,7 +183,7 @@ fn Region.edge_that_raises(self, rates: [Integer]) -> Size? {
 fn Region.first_wall_ahead(self, corner: [Integer], direction: [Integer]) -> Size? {
   proved require corner.size == @tight.size and direction.size == @tight.size
   claim if result is some(wall) {
-    wall < @walls.size and dot(@walls[wall].inequality.coefficients, direction).value() < 0
+    wall < @walls.size and value_at(@walls[wall].inequality.coefficients, as_row(direction)) < 0
   }
 
   // A wall is slack / speed away, and the nearest starts as 1 / 0.

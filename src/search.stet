@@ -9,6 +9,9 @@
 // only ever gets stricter, so the contradictions that have cited it stay true.
 //
 // Nothing here is trusted. questions.stet checks each answer before a caller gets it.
+//
+// A `proved require` here has to call only spec functions, or an importer can't prove that the
+// search never panics, which slow/importer.sh shows.
 
 import ./effort { Effort, OutOfEffort }
 import ./evidence { Evidence, Fact, Inequality, Line, at_most }
@@ -46,7 +49,7 @@ pub fn search(system: System, solutions: Solutions, goal: Goal?, edit effort: Ef
   spec width = system.equations.column_count
 
   proved require solutions.particular.size == width
-  proved require if goal is some(wanted) { wanted.row().size == width }
+  proved require if goal is some(wanted) { wanted.width() == width }
   claim if succeeds and result.solution is some(x) { x.size == width }
 
   var solution: List<Integer>? = none, step: List<Integer>? = none
@@ -91,7 +94,7 @@ pub fn search(system: System, solutions: Solutions, goal: Goal?, edit effort: Ef
 
 // Returns the row that's greatest where the goal is best met.
 fn gain_of(goal: Goal) -> List<Integer> {
-  claim result.size == goal.row().size
+  claim result.size == goal.width()
 
   match goal {
     :least(row) => opposite_of(row)
@@ -101,7 +104,7 @@ fn gain_of(goal: Goal) -> List<Integer> {
 
 // Evidence cites it as the limit that follows the system's own.
 fn wall_to_beat(best: [Integer], goal: Goal, system: System) -> Wall {
-  proved require best.size == goal.row().size
+  proved require best.size == goal.width()
   claim result.inequality.coefficients.size == best.size
 
   gain = gain_of(goal)
@@ -150,7 +153,7 @@ fn Case.next_assumption(self) -> Inequality? {
 fn Case.split(edit self, assumption: Inequality) -> Case {
   spec width = assumption.coefficients.size
 
-  proved require @has_width(width) and @assumption_count < Size.largest()
+  proved require @has_width(width) and @assumption_count < 1 << 56
   claim @has_width(width) and result.has_width(width)
   claim result.assumption_count == @assumption_count == old @assumption_count + 1
 
@@ -167,7 +170,7 @@ fn Case.split(edit self, assumption: Inequality) -> Case {
 }
 
 fn Case.assume(edit self, inequality: Inequality) {
-  proved require @has_width(inequality.coefficients.size) and @assumption_count < Size.largest()
+  proved require @has_width(inequality.coefficients.size) and @assumption_count < 1 << 56
   claim @has_width(inequality.coefficients.size) and @assumption_count == old @assumption_count + 1
 
   _ = @region.add(Wall(inequality, :assumption(@assumption_count)))

@@ -23,41 +23,58 @@ type Depth { row: List<Integer>, parts: Integer }
 
 const parts_per_unit = 16
 
+// What the walls so far have shown.
+type Survey { depths: List<Depth>, outward: List<Integer> }
+  claim every depth in @depths { depth.row.size == @outward.size }
+
 // The region has to stand within its walls. It lies along the basis, so a wall that none of the
 // basis's rows approaches is left out.
-pub fn Shape.of(take region: Region, basis: Matrix, edit effort: Effort) -> Shape
-    fails OutOfEffort {
+pub fn Shape.of(region: Region, basis: Matrix, edit effort: Effort) -> Shape fails OutOfEffort {
   proved require region.width() == basis.column_count
   claim if succeeds { result.outward.size == basis.column_count }
   claim effort.remaining() <= (old effort).remaining()
 
-  var outward = List.filled(basis.column_count, Integer(0))
-  var depths = List<Depth>()
-  for wall in copy region.walls {
+  var probe = copy region
+  var survey = Survey { depths: [], outward: List.filled(basis.column_count, Integer(0)) }
+  for wall in region.walls {
     invariant effort.remaining() <= (old effort).remaining()
-    invariant region.width() == basis.column_count and outward.size == basis.column_count
-    invariant every depth in depths { depth.row.size == basis.column_count }
+    invariant probe.width() == basis.column_count and survey.outward.size == basis.column_count
 
-    row = wall.inequality.coefficients
-    if basis.rows.all(step => dot(row, step).is_zero()) { continue }
-    if region.climb(row, edit effort) is some(direction) {
-      add_multiple(edit outward, Integer(1), direction)
-    } else {
-      depths.push(Depth.of(region, wall.inequality))
+    if changes_along(basis, wall.inequality.coefficients) {
+      survey.measure(wall.inequality, edit probe, edit effort)
     }
   }
 
-  Shape { gauges: gauges_of(depths, basis.column_count), outward }
+  Shape { gauges: gauges_of(survey.depths, basis.column_count), outward: survey.outward }
 }
 
-// The region has to stand as far from the wall as it can.
-fn Depth.of(region: Region, wall: Inequality) -> Depth {
-  proved require wall.coefficients.size == region.width()
-  claim result.row.size == region.width()
+fn changes_along(basis: Matrix, row: [Integer]) -> Bool {
+  proved require row.size == basis.column_count
 
-  slack = region.slack(wall, region.corner()).times(Integer(parts_per_unit))
-  parts = slack.divide(region.denominator).quotient
-  Depth { row: wall.coefficients, parts: if parts.sign() > 0 { parts } else { Integer(1) } }
+  basis.rows.any(step => not dot(row, step).is_zero())
+}
+
+// Moves the probe as far from the wall as it can go.
+fn Survey.measure(edit self, wall: Inequality, edit probe: Region, edit effort: Effort)
+    fails OutOfEffort {
+  proved require wall.coefficients.size == @outward.size and probe.width() == @outward.size
+  claim @outward.size == (old @outward).size and probe.width() == @outward.size
+  claim effort.remaining() <= (old effort).remaining()
+
+  if probe.climb(wall.coefficients, edit effort) is some(direction) {
+    add_multiple(edit @outward, Integer(1), direction)
+  } else {
+    @depths.push(Depth.of(wall.coefficients, probe.slack(wall, probe.corner()), probe.denominator))
+  }
+}
+
+// The distance is slack / denominator.
+fn Depth.of(row: [Integer], slack: Integer, denominator: Integer) -> Depth {
+  require not denominator.is_zero()
+  claim result.row == row
+
+  parts = slack.times(Integer(parts_per_unit)).divide(denominator).quotient
+  Depth { row, parts: if parts.sign() > 0 { parts } else { Integer(1) } }
 }
 
 fn gauges_of(depths: [Depth], width: Size) -> Matrix {

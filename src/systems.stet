@@ -102,13 +102,6 @@ pub fn solve(a: Matrix, b: [Integer]) -> Answer fails SizeMismatch {
   claim if succeeds { result.is_right_for(a.grid(), as_row(b)) }
 
   if b.size != a.rows.size { fail SizeMismatch { expected: a.rows.size, found: b.size } }
-  solve_matching(a, b)
-}
-
-// The same, for a caller that knows that the sizes match.
-pub fn solve_matching(a: Matrix, b: [Integer]) -> Answer {
-  proved require b.size == a.rows.size
-  claim result.is_right_for(a.grid(), as_row(b))
 
   hermite = Hermite.of(a.transposed())
   (y, rest) = divide_by_form(b, hermite)
