@@ -146,7 +146,7 @@ which is eight unknowns.
 | Flattened, with strides up to a loop's length cubed | 5 ms | 13 ms |
 
 **What stays undecided** at the default is input with many unknowns that are tied together, or with
-very long numbers. Giving up takes from 0.1 s to 1.5 s, and that time grows with the effort.
+very long numbers. Giving up takes up to about 1.5 s, and longer if you give it more effort.
 - 30 unknowns of 0 or 1, in 4 dense equations.
 - The least value over 16 or more bounded unknowns, with several dense equations or narrow limits.
   From about 30 unknowns, even finding one solution can be too much.

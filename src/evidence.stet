@@ -64,6 +64,7 @@ fn is_refutation(lines: [Line], system: System) -> Bool {
 
   var assumptions = List<Assumption>()
   for i, line in lines {
+    // A case is only left behind once it's ruled out.
     invariant are_in_order(assumptions, system)
 
     match line {
@@ -106,7 +107,6 @@ fn is_contradiction(terms: [Term], system: System, assumptions: [Assumption]) ->
   }
 
   for term in terms {
-    invariant sum.coefficients.size == system.equations.column_count
     invariant every x: Grid {
       if system.admits(x) and all_admit(assumptions, assumptions.size, x) { sum.admits(x) }
     }

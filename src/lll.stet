@@ -77,6 +77,8 @@ pub fn reduce_with_effort(matrix: Matrix, delta: Delta, edit effort: Effort) -> 
     invariant work.origin() == matrix.grid()
       and numbers.follows(work)
       and row <= numbers.scaled.size
+
+    // The rows before `row` are reduced.
     invariant starts_reduced(numbers.basis.dot_products(), row, delta.fraction())
 
     length = max(longest(numbers.volumes), longest(work.matrix.rows[row]))

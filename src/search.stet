@@ -60,7 +60,6 @@ pub fn search(system: System, solutions: Solutions, goal: Goal?, edit effort: Ef
     invariant case.has_width(width) and every other in postponed { other.has_width(width) }
     invariant case.assumption_count <= lines.size
       and every other in postponed { other.assumption_count <= lines.size }
-    invariant if solution is some(x) { x.size == width }
 
     // A smaller region may be thin in another direction, so its sweep starts again.
     if goal is some(wanted) and solution is some(best) {

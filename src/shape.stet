@@ -37,8 +37,10 @@ pub fn Shape.of(region: Region, basis: Matrix, edit effort: Effort) -> Shape fai
   var probe = copy region
   var survey = Survey { depths: [], outward: List.filled(basis.column_count, Integer(0)) }
   for wall in region.walls {
+    // The prover can find these itself, but an importer's proof of this loop has been slow.
     invariant effort.remaining() <= (old effort).remaining()
-    invariant probe.width() == basis.column_count and survey.outward.size == basis.column_count
+      and probe.width() == basis.column_count
+      and survey.outward.size == basis.column_count
 
     if changes_along(basis, wall.inequality.coefficients) {
       survey.measure(wall.inequality, edit probe, edit effort)

@@ -35,9 +35,5 @@ pub proof fn rows_solve(system: System, x: Grid) {
 
   prove every i, row in system.equations.rows {
     x.times(a.transposed()).at(0, i) == value_at(row, x)
-  } by {
-    grid.same_terms(as_row(row), x.transposed(), 0, 0, x, a.transposed(), 0, i, a.width)
   }
-
-  grid.equal_by_entries(x.times(a.transposed()), as_row(system.right_side))
 }
