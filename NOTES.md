@@ -24,6 +24,11 @@ None.
     turns a settled answer into undecided.
 13. If every unknown has a lowest and a highest of its own, enough effort settles the question. If
     the equations alone have no solution, I get their obstruction, even with no effort.
+14. A vector is in a cut-down set exactly when some solution of my system has those values for the
+    kept unknowns, in the order that I listed them. It too comes from exactly one choice of
+    coefficients, and the set that I started from stays as it was.
+15. If I list a position to keep that doesn't exist, or that I've already listed, I get a stated
+    failure with the first such position, and never a panic.
 
 ## Other rules that a user would notice
 - `Integer.parse` takes ASCII digits with one optional `+` or `-`, and no spaces or separators.
@@ -41,3 +46,4 @@ None.
 - Evidence gives an obstruction as its weights and modulus, without the Hermite form that `solve` adds,
   so that anyone can build it.
 - A negative effort is the same as none.
+- A negative position doesn't exist. The failure gives the position itself, not its place in my list.
