@@ -64,6 +64,19 @@ pub spec fn Grid.block(self, row: Int, column: Int, height: Int, width: Int) -> 
 
 pub spec fn Grid.top(self, height: Int) -> Grid { @block(0, 0, height, @width) }
 
+// The columns at these positions, in this order.
+pub spec fn Grid.columns(self, positions: [Int]) -> Grid {
+  opaque
+
+  claim result.is_sized(@height, positions.size)
+  claim every i in 0..@height {
+    every j in 0..positions.size { result.at(i, j) == @at(i, positions[j]) }
+  }
+
+  rows = range_list(0, @height).map(i => positions.map(position => @at(i, position)))
+  Grid { height: @height, width: positions.size, rows }
+}
+
 // Its rows, and then the other's.
 pub spec fn Grid.stacked(self, other: Grid) -> Grid {
   opaque

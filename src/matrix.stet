@@ -147,6 +147,14 @@ pub fn Matrix.row_range(self, start: Size, end: Size) -> Matrix {
   Matrix { rows: copy @rows[start..end], column_count: @column_count }
 }
 
+// Returns the columns at these positions, in this order.
+internal fn Matrix.columns(self, positions: [Int]) -> Matrix {
+  proved require every position in positions { 0 <= position < @column_count }
+  claim result.grid() == @grid().columns(positions)
+
+  Matrix { rows: @rows.map(row => entries_at(row, positions)), column_count: positions.size }
+}
+
 // Returns these rows, and then the other's.
 internal fn Matrix.stacked(self, other: Matrix) -> Matrix {
   require other.column_count == @column_count
@@ -258,6 +266,13 @@ pub fn add_multiple(edit target: [Integer], factor: Integer, source: [Integer]) 
 
   if factor.is_zero() { return }
   for i, entry in source { target[i].add_product(factor, entry) }
+}
+
+pub fn entries_at(entries: [Integer], positions: [Int]) -> List<Integer> {
+  proved require every position in positions { 0 <= position < entries.size }
+  claim as_row(result) == as_row(entries).columns(positions)
+
+  positions.map(position => entries[position])
 }
 
 pub fn opposite_of(entries: [Integer]) -> List<Integer> {

@@ -15,6 +15,13 @@ test "products worked by hand" {
   expect a.row_range(1, 2) == Matrix.of([[4, 5, 6]])
 }
 
+test "columns come in the order that's asked for, and the shape holds with none" {
+  a = Matrix.of([[1, 2, 3], [4, 5, 6]])
+  expect a.columns([2, 0]) == Matrix.of([[3, 1], [6, 4]])
+  expect a.columns([]) == Matrix.zero(2, 0)
+  expect Matrix.zero(0, 3).columns([2, 0]) == Matrix.zero(0, 2)
+}
+
 test "a product through no columns is zero" {
   expect Matrix.zero(2, 0).times(Matrix.zero(0, 3)) == Matrix.zero(2, 3)
 }
