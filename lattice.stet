@@ -34,6 +34,7 @@ pub type Hermite = hermite.Hermite
 pub type Smith = smith.Smith
 pub type Answer = systems.Answer
 pub type Solutions = systems.Solutions
+pub type InvalidPosition = systems.InvalidPosition
 pub type Obstruction = systems.Obstruction
 pub type Limit = limits.Limit
 pub type System = limits.System

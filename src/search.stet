@@ -48,7 +48,7 @@ pub fn search(system: System, solutions: Solutions, goal: Goal?, edit effort: Ef
     fails OutOfEffort {
   spec width = system.equations.column_count
 
-  proved require solutions.particular.size == width
+  proved require solutions.particular.size == width and solutions.comes_from_transform()
   proved require if goal is some(wanted) { wanted.width() == width }
   claim if succeeds and result.solution is some(x) { x.size == width }
 

@@ -24,6 +24,7 @@ pub type Slice {
 pub spec fn Slice.width(self) -> Int { @basis.column_count }
 
 pub fn Slice.of(solutions: Solutions) -> Slice {
+  proved require solutions.comes_from_transform()
   claim result.width() == solutions.particular.size
 
   all_coordinates = solutions.hermite.transform.inverse.transposed()

@@ -9,26 +9,40 @@ import ./grid { Grid, equal_by_entries, terms }
 import ./hermite { Hermite }
 import ./hermite_rule { is_zero_before }
 import ./integer { Integer, Whole, cofactor, is_multiple }
-import ./matrix { Matrix, SizeMismatch, add_multiple, as_row, dot }
+import ./matrix { Matrix, SizeMismatch, add_multiple, as_row, dot, entries_at }
 
 pub type Answer = solvable(Solutions) | unsolvable(Obstruction)
 
 // Each solution is `particular` plus exactly one whole-number combination of the rows of
-// `differences`. Those are the last rows of the transformation in `hermite`, which is the Hermite
-// form of the transposed matrix.
+// `differences`. From `solve`, `hermite` is the Hermite form of the transposed matrix, and the
+// differences are the last rows of its transformation. From `keep`, it's the Hermite form of the
+// earlier differences' kept columns, and the differences are its basis.
 pub type Solutions {
   pub readonly particular: List<Integer>,
   pub readonly differences: Matrix,
   pub readonly hermite: Hermite,
 }
-  claim @hermite.transform.matrix.rows.size == @particular.size
-    and @hermite.pivot_columns.size <= @particular.size
-  claim @differences.grid() == @hermite.transform.matrix.grid().block(
-    @hermite.pivot_columns.size,
-    0,
-    @particular.size - @hermite.pivot_columns.size,
-    @particular.size,
-  )
+  claim @differences.column_count == @particular.size
+  claim @comes_from_transform() or @comes_from_form()
+
+pub spec fn Solutions.comes_from_transform(self) -> Bool {
+  (u, rank) = (@hermite.transform.matrix.grid(), @hermite.pivot_columns.size)
+  size = @particular.size
+  u.height == size and rank <= size and @differences.grid() == u.block(rank, 0, size - rank, size)
+}
+
+pub spec fn Solutions.comes_from_form(self) -> Bool {
+  @differences.grid() == @hermite.form.grid().top(@hermite.pivot_columns.size)
+}
+
+// No unknown has this position, or it was listed twice.
+pub data InvalidPosition { position: Int }
+
+pub InvalidPosition is Shown {
+  fn text(self) -> Text {
+    "position {@position}, counting from 0, doesn't exist or was already listed"
+  }
+}
 
 // Evidence that there's no solution. Multiply each equation by its weight, and add them up. Each
 // coefficient on the left is then a multiple of the modulus, but the right side isn't. If the
@@ -90,6 +104,7 @@ pub spec fn Answer.is_right_for(self, a: Grid, b: Grid) -> Bool {
   match self {
     :solvable(solutions) => solves(a, as_row(solutions.particular), b)
       and solutions.are_all_of(a, b)
+      and solutions.comes_from_transform()
       and solutions.hermite.transform.turns(a.transposed(), solutions.hermite.form.grid())
     :unsolvable(obstruction) => has_no_solution(a, b)
       and obstruction.is_evidence_for(a, b)
@@ -192,10 +207,15 @@ pub fn Solutions.coefficients_of(self, x: [Integer]) -> List<Integer>? {
 
   var difference = copy x
   add_multiple(edit difference, Integer(-1), @particular)
+  proof equal_by_entries(as_row(difference), as_row(x).minus(as_row(@particular)))
+
+  // A cut-down set's differences, such as (4), needn't be rows of any reversible transformation.
+  // No field marks those sets, since a new one would break callers' patterns that list them all.
+  if @hermite.has_basis(@differences) { return coefficients_in_basis(difference, @hermite) }
+
   y = @hermite.transform.inverse.combine_rows(difference)
   rank = @hermite.rank()
 
-  proof equal_by_entries(as_row(difference), as_row(x).minus(as_row(@particular)))
   proof equal_by_entries(as_row(y[rank..]), @free_part(as_row(x)))
   prove every coefficients: Grid {
     @gives(coefficients, as_row(x))
@@ -205,6 +225,40 @@ pub fn Solutions.coefficients_of(self, x: [Integer]) -> List<Integer>? {
   }
 
   if y[..rank].all(entry => entry.is_zero()) { copy y[rank..] } else { none }
+}
+
+// Returns the combination of the form's basis that gives b, if there is one.
+fn coefficients_in_basis(b: [Integer], hermite: Hermite) -> List<Integer>? {
+  proved require b.size == hermite.form.column_count
+
+  (y, rest) = divide_by_form(b, hermite)
+  if rest.all(entry => entry.is_zero()) { copy y[..hermite.rank()] } else { none }
+}
+
+// Returns the same solutions with only the unknowns at these positions, in this order. It fails
+// with the first position that doesn't exist or was already listed.
+pub fn Solutions.keep(self, positions: [Int]) -> Solutions fails InvalidPosition {
+  check_positions(positions, @particular.size)
+
+  // Without the other columns, the differences may depend on each other. A basis of their lattice
+  // gives each solution just one choice of coefficients again.
+  hermite = Hermite.of(@differences.columns(positions))
+  Solutions {
+    particular: entries_at(@particular, positions),
+    differences: hermite.basis(),
+    hermite,
+  }
+}
+
+fn check_positions(positions: [Int], unknown_count: Size) fails InvalidPosition {
+  var is_listed = List.filled(unknown_count, false)
+  for position in positions {
+    if not (0 <= position < unknown_count) or is_listed[position] {
+      fail InvalidPosition { position }
+    }
+
+    is_listed[position] = true
+  }
 }
 
 // Whether the weights and the modulus show that a * x = b has no solution.
