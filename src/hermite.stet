@@ -47,6 +47,10 @@ pub fn Hermite.basis(self) -> Matrix {
 
 // Whether `basis` would return this matrix. It copies nothing, and stops at the first difference.
 internal fn Hermite.has_basis(self, basis: Matrix) -> Bool {
+  claim result == (basis.grid() == @form.grid().top(@pivot_columns.size))
+
+  proof matrix.equal_by_grid(basis, @basis())
+
   basis.column_count == @form.column_count and basis.rows[..] == @form.rows[..@rank()]
 }
 

@@ -3,9 +3,9 @@
 // If u * transposed(a) = h is a Hermite form, then substituting x = y * u turns the system into
 // y * h = b. The pivots settle y's first entries one at a time, and the rest are free.
 
-part lemmas/systems, lemmas/obstruction
+part lemmas/systems, lemmas/obstruction, lemmas/cutting
 
-import ./grid { Grid, equal_by_entries, terms }
+import ./grid { Grid, combines, equal_by_entries, terms }
 import ./hermite { Hermite }
 import ./hermite_rule { is_zero_before }
 import ./integer { Integer, Whole, cofactor, is_multiple }
@@ -229,9 +229,31 @@ pub fn Solutions.coefficients_of(self, x: [Integer]) -> List<Integer>? {
 
 // Returns the combination of the form's basis that gives b, if there is one.
 fn coefficients_in_basis(b: [Integer], hermite: Hermite) -> List<Integer>? {
-  proved require b.size == hermite.form.column_count
+  spec form = hermite.form.grid()
+  spec pivots = hermite.pivot_columns
+  spec basis = form.top(pivots.size)
+
+  proved require b.size == form.width
+  claim if result is some(found) { combines(as_row(found), basis, as_row(b)) }
+  claim every weights: Grid {
+    if combines(weights, basis, as_row(b)) { result is some(found) and as_row(found) == weights }
+  }
 
   (y, rest) = divide_by_form(b, hermite)
+  proof zero_rows_need_no_weights(as_row(y), as_row(y[..pivots.size]), form, pivots)
+  prove if is_zero_before(as_row(rest), 0, b.size) { as_row(y).times(form) == as_row(b) } by {
+    equal_by_entries(as_row(y).times(form), as_row(b))
+  }
+
+  prove every weights: Grid {
+    if combines(weights, basis, as_row(b)) {
+      is_zero_before(as_row(rest), 0, b.size) and as_row(y[..pivots.size]) == weights
+    }
+  } by {
+    division_finds_weights(weights, as_row(y), as_row(rest), form, pivots)
+    equal_by_entries(as_row(y[..pivots.size]), weights)
+  }
+
   if rest.all(entry => entry.is_zero()) { copy y[..hermite.rank()] } else { none }
 }
 

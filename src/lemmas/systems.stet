@@ -20,6 +20,7 @@ spec fn Solutions.free_part(self, x: Grid) -> Grid {
 proof fn padding_skips_rows(solutions: Solutions, coefficients: Grid) {
   spec u = solutions.hermite.transform.matrix.grid()
 
+  require solutions.comes_from_transform()
   require coefficients.is_sized(1, solutions.differences.rows.size)
 
   claim solutions.padded(coefficients).times(u) == coefficients.times(solutions.differences.grid())
@@ -37,6 +38,7 @@ proof fn padding_skips_rows(solutions: Solutions, coefficients: Grid) {
 }
 
 proof fn coordinates_are_coefficients(solutions: Solutions, coefficients: Grid, x: Grid) {
+  require solutions.comes_from_transform()
   require x.is_sized(1, solutions.particular.size)
   claim solutions.gives(coefficients, x)
     == (is_zero_before(solutions.coordinates(x), 0, solutions.hermite.pivot_columns.size)
@@ -57,6 +59,7 @@ proof fn coordinates_are_coefficients(solutions: Solutions, coefficients: Grid, 
 }
 
 proof fn solutions_have_free_coordinates(solutions: Solutions, a: Grid, b: Grid, x: Grid) {
+  require solutions.comes_from_transform()
   require solutions.hermite.transform.turns(a.transposed(), solutions.hermite.form.grid())
   require solves(a, as_row(solutions.particular), b) and x.is_sized(1, a.width)
   claim solves(a, x, b)
@@ -73,6 +76,7 @@ proof fn solutions_have_free_coordinates(solutions: Solutions, a: Grid, b: Grid,
 }
 
 proof fn solutions_are_complete(solutions: Solutions, a: Grid, b: Grid) {
+  require solutions.comes_from_transform()
   require solutions.hermite.transform.turns(a.transposed(), solutions.hermite.form.grid())
   require solves(a, as_row(solutions.particular), b)
   claim solutions.are_all_of(a, b)
