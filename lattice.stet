@@ -118,6 +118,23 @@ pub fn solve(a: Matrix, b: [Integer]) -> Answer fails SizeMismatch {
   systems.solve(a, b)
 }
 
+// A cut-down set has a vector exactly when some solution of the system has those values for the
+// kept unknowns.
+pub proof fn keep_gives_values_that_occur(
+  a: Matrix,
+  b: [Integer],
+  positions: [Int],
+  values: [Integer],
+) {
+  require values.size == positions.size
+  claim if solve(a, b) returns :solvable(all) and all.keep(positions) returns kept {
+    (kept.coefficients_of(values) is not none) == (any x: Grid {
+      systems.solves(a.grid(), x, matrix.as_row(b))
+        and x.columns(positions) == matrix.as_row(values)
+    })
+  }
+}
+
 // The steps that a question about a system with limits may take, unless it's given another number.
 pub const default_effort = 100_000_000
 

@@ -21,6 +21,10 @@ fn main() {
   Console.print("{lattice.same_lattice(a, lattice.hermite_form(a).basis())}")
   Console.print("{lattice.smith_form(a).invariant_factors} {lattice.lll_reduce(a).basis}")
   if lattice.solve(a, [n, n]) is :unsolvable(why) { Console.print("{why.weights}") }
+  if lattice.solve(a, [n, n]) is :solvable(all) {
+    Console.print("{all.keep([1, 0]).keep([1]).coefficients_of([n]) is none}")
+  }
+
   system = System(a, [n, n], [Limit.of([1, 0], 0, 99)])
   if lattice.solve_within(system) is :unsolvable(why) { Console.print("{why.rules_out(system)}") }
   if lattice.optimize(system, :least([n, n])) is :optimum(best) { Console.print("{best.value}") }

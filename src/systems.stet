@@ -89,6 +89,42 @@ pub spec fn Solutions.are_all_of(self, a: Grid, b: Grid) -> Bool {
   }
 }
 
+pub spec fn Solutions.includes(self, x: Grid) -> Bool {
+  any coefficients: Grid { @gives(coefficients, x) }
+}
+
+// These are just the whole set's vectors, each with only its entries at the positions.
+pub spec fn Solutions.are_cut_from(self, whole: Solutions, positions: [Int]) -> Bool {
+  every kept: Grid {
+    @includes(kept) == (any x: Grid { whole.includes(x) and x.columns(positions) == kept })
+  }
+}
+
+pub spec fn Solutions.have_unique_coefficients(self) -> Bool {
+  every x: Grid {
+    every first: Grid {
+      every second: Grid {
+        if @gives(first, x) and @gives(second, x) { first == second }
+      }
+    }
+  }
+}
+
+// The first `count` positions exist, and none of them is repeated.
+pub spec fn are_valid(positions: [Int], count: Int, unknown_count: Int) -> Bool {
+  count <= positions.size and every k in 0..count {
+    0 <= positions[k] < unknown_count and every i in 0..k { positions[i] != positions[k] }
+  }
+}
+
+pub spec fn is_first_invalid(position: Int, positions: [Int], unknown_count: Int) -> Bool {
+  any k in 0..positions.size {
+    positions[k] == position
+      and are_valid(positions, k, unknown_count)
+      and not are_valid(positions, k + 1, unknown_count)
+  }
+}
+
 pub spec fn Obstruction.is_evidence_for(self, a: Grid, b: Grid) -> Bool {
   are_evidence(as_row(@weights), @modulus.value(), a, b)
 }
@@ -260,21 +296,50 @@ fn coefficients_in_basis(b: [Integer], hermite: Hermite) -> List<Integer>? {
 // Returns the same solutions with only the unknowns at these positions, in this order. It fails
 // with the first position that doesn't exist or was already listed.
 pub fn Solutions.keep(self, positions: [Int]) -> Solutions fails InvalidPosition {
+  spec columns = @differences.grid().columns(positions)
+
+  claim succeeds == are_valid(positions, positions.size, @particular.size)
+  claim if fails InvalidPosition { position } {
+    is_first_invalid(position, positions, @particular.size)
+  }
+
+  claim if succeeds {
+    result.are_cut_from(self, positions) and result.have_unique_coefficients()
+  }
+
+  claim if succeeds {
+    as_row(result.particular) == as_row(@particular).columns(positions)
+  }
+
+  claim if succeeds {
+    result.comes_from_form() and result.hermite.transform.turns(columns, result.hermite.form.grid())
+  }
+
   check_positions(positions, @particular.size)
 
   // Without the other columns, the differences may depend on each other. A basis of their lattice
   // gives each solution just one choice of coefficients again.
   hermite = Hermite.of(@differences.columns(positions))
-  Solutions {
-    particular: entries_at(@particular, positions),
-    differences: hermite.basis(),
-    hermite,
-  }
+  particular = entries_at(@particular, positions)
+  cut = Solutions { particular, differences: hermite.basis(), hermite }
+  proof cut_is_exact(cut, self, positions)
+  proof basis_gives_each_once(cut)
+  cut
 }
 
 fn check_positions(positions: [Int], unknown_count: Size) fails InvalidPosition {
+  claim succeeds == are_valid(positions, positions.size, unknown_count)
+  claim if fails InvalidPosition { position } {
+    is_first_invalid(position, positions, unknown_count)
+  }
+
   var is_listed = List.filled(unknown_count, false)
-  for position in positions {
+  for k, position in positions {
+    invariant are_valid(positions, k, unknown_count)
+    invariant every j in 0..unknown_count {
+      is_listed[j] == (any i in 0..k { positions[i] == j })
+    }
+
     if not (0 <= position < unknown_count) or is_listed[position] {
       fail InvalidPosition { position }
     }

@@ -102,6 +102,18 @@ pub proof fn distributes(a: Grid, b: Grid, c: Grid) {
   }
 }
 
+pub proof fn columns_pass_through(a: Grid, b: Grid, positions: [Int]) {
+  require b.height == a.width and every position in positions { 0 <= position < b.width }
+  claim a.times(b).columns(positions) == a.times(b.columns(positions))
+
+  (left, right) = (a.times(b).columns(positions), a.times(b.columns(positions)))
+  prove every i in 0..a.height {
+    every j in 0..positions.size { left.at(i, j) == right.at(i, j) }
+  } by {
+    same_terms(a, b, i, positions[j], a, b.columns(positions), i, j, a.width)
+  }
+}
+
 pub proof fn identity_changes_nothing(a: Grid) {
   claim identity_grid(a.height).times(a) == a and a.times(identity_grid(a.width)) == a
 
