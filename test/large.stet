@@ -22,6 +22,9 @@ fn main() {
   }
 
   try_unsolvable("square", square)
+  try_keep("wide", random_matrix(n, 2 * n))
+  try_keep("one equation", random_matrix(1, 5 * n))
+  try_keep("torus", torus_boundary(n / 4))
   try_lll("square", square)
   try_lll("skewed", lattice.hermite_form(random_matrix(n / 2, n / 2)).form)
 }
@@ -55,6 +58,19 @@ fn try_unsolvable(name: Str, a: Matrix) {
   :unsolvable(evidence) = lattice.solve(a, b) else panic("the solution has fractions")
   report("refute", name, a, start, [evidence.hermite.transform])
   confirm(evidence.rules_out(a, b))
+}
+
+// Keeps the first unknown, the first half of them, and all of them.
+fn try_keep(name: Str, a: Matrix) {
+  x = random_matrix(1, a.column_count).rows[0]
+  :solvable(solutions) = lattice.solve(a, a.times_vector(x)) else panic("x is a solution")
+  for count in [1, x.size / 2, x.size] {
+    values = x.first_items(count)
+    start = Clock.monotonic()
+    kept = solutions.keep(List.filled_by(values.size, i => Int(i)))
+    report("keep {values.size}", name, a, start, [kept.hermite.transform])
+    confirm(kept.coefficients_of(values) is some(found) and kept.at(found) == values)
+  }
 }
 
 fn try_lll(name: Str, a: Matrix) {
