@@ -277,9 +277,7 @@ fn coefficients_in_basis(b: [Integer], hermite: Hermite) -> List<Integer>? {
 
   (y, rest) = divide_by_form(b, hermite)
   proof zero_rows_need_no_weights(as_row(y), as_row(y[..pivots.size]), form, pivots)
-  prove if is_zero_before(as_row(rest), 0, b.size) { as_row(y).times(form) == as_row(b) } by {
-    equal_by_entries(as_row(y).times(form), as_row(b))
-  }
+  prove if is_zero_before(as_row(rest), 0, b.size) { as_row(y).times(form) == as_row(b) }
 
   prove every weights: Grid {
     if combines(weights, basis, as_row(b)) {
@@ -335,7 +333,6 @@ fn check_positions(positions: [Int], unknown_count: Size) fails InvalidPosition 
 
   var is_listed = List.filled(unknown_count, false)
   for k, position in positions {
-    invariant are_valid(positions, k, unknown_count)
     invariant every j in 0..unknown_count {
       is_listed[j] == (any i in 0..k { positions[i] == j })
     }

@@ -17,8 +17,6 @@ proof fn zero_rows_need_no_weights(y: Grid, weights: Grid, form: Grid, pivots: [
     grid.zero_terms(y, form, 0, j, pivots.size, form.height)
     grid.same_terms(y, form, 0, j, weights, basis, 0, j, pivots.size)
   }
-
-  equal_by_entries(y.times(form), weights.times(basis))
 }
 
 // At the first weight that y got wrong, the rest would be a nonzero multiple of the pivot.
@@ -37,9 +35,10 @@ proof fn division_finds_weights(weights: Grid, y: Grid, rest: Grid, form: Grid, 
   error = padded.minus(y)
   zero_rows_need_no_weights(padded, weights, form, pivots)
   grid.distributes(padded, y, form)
+
+  // The rest is itself a combination of the form's rows.
   prove every j in 0..form.width { rest.at(0, j) == error.times(form).at(0, j) }
   hermite_rule.combination_starts(error, 0, form, pivots)
-  prove hermite_rule.first_nonzero(error, 0, pivots.size) == pivots.size
 }
 
 proof fn basis_gives_each_once(solutions: Solutions) {
@@ -47,7 +46,6 @@ proof fn basis_gives_each_once(solutions: Solutions) {
   claim solutions.have_unique_coefficients()
 
   (basis, pivots) = (solutions.differences.grid(), solutions.hermite.pivot_columns)
-  prove hermite_rule.is_echelon(basis, pivots, basis.height)
   prove every x: Grid {
     every first: Grid {
       every second: Grid {
@@ -120,12 +118,12 @@ proof fn cut_gains_nothing(cut: Solutions, whole: Solutions, positions: [Int], k
       any x: Grid { whole.includes(x) and x.columns(positions) == kept }
     }
   } by {
+    // The solution is particular + coefficients * differences, written with a Grid's `minus`.
     opposite = particular.minus(particular).minus(particular)
     solution = coefficients.times(differences).minus(opposite)
     equal_by_entries(solution.minus(particular), coefficients.times(differences))
     kept_entries_combine(cut, whole, positions, coefficients, solution)
     equal_by_entries(solution.columns(positions), kept)
-    prove whole.includes(solution)
   }
 }
 
