@@ -22,6 +22,13 @@ fn main() {
     :unsolvable(why) => Console.print("{why.weights} modulo {why.modulus}")
   }
 
+  // i - 4t = 1, where only i matters.
+  if lattice.solve(Matrix.of([[1, -4]]), vector([1])) is :solvable(both) {
+    i = both.keep([0])
+    Console.print("{i.particular} {i.differences}")  // [1] [[4]]
+    Console.print("{i.coefficients_of(vector([9])) is not none}")  // true
+  }
+
   // Can x[i + 100] and x[j] collide, for i and j from 0 to 99?
   loops = [Limit.of([1, 0], 0, 99), Limit.of([0, 1], 0, 99)]
   short = System(Matrix.of([[1, -1]]), vector([-100]), loops)
@@ -53,6 +60,7 @@ shape and rank will do, even no rows or no columns. A `Transform` has a `matrix`
 | `smith_form(a)` | `form`, which is `left.matrix * a * right.matrix`, with `invariant_factors` and `rank()`. |
 | `lll_reduce(a, delta)` | `basis`, which is `transform.matrix * a`. It fails with the first `DependentRow`, if there is one. For any generators, pass `hermite_form(a).basis()`. |
 | `solve(a, b)` | `:solvable(Solutions)` or `:unsolvable(Obstruction)` for `a * x = b`, where each row is an equation. It fails with `SizeMismatch` unless `b` has an entry for each. |
+| `solutions.keep(positions)` | `Solutions` with only the unknowns at those positions, counted from 0, in the order listed. It fails with `InvalidPosition { position }` for the first that doesn't exist or was already listed. |
 | `solve_within(system, effort)` | `:solvable(x)`, `:unsolvable(Evidence)` or `:undecided`, for equations with limits. |
 | `optimize(system, goal, effort)` | `:optimum(Optimum)`, `:endless(Endless)`, `:unsolvable(Evidence)` or `:undecided`, for the goal `:least(row)` or `:greatest(row)`. It fails with `SizeMismatch` unless the row has an entry for each unknown. |
 
@@ -66,7 +74,12 @@ shape and rank will do, even no rows or no columns. A `Transform` has a `matrix`
 - **Solutions.** Each is `particular` plus exactly one combination of the rows of `differences`.
   `at(coefficients)` gives that solution, and `coefficients_of(x)` goes back, or gives none if `x`
   isn't one. They needn't be small: `lll_reduce(differences)` gives shorter differences.
-- **Obstruction.** Add up the equations, each times its entry of `weights`. Every coefficient is then
+- **Cut-down solutions.** `keep` takes all, some or none of the unknowns, and leaves the original set
+  as it was. Use the result like any `Solutions`, or cut it down again by its new positions. Its
+  `particular` is the kept entries of the original's. Its `hermite` is the Hermite form of the kept
+  columns of the original's `differences`, with the transformation, and its own `differences` are
+  that form's `basis()`. So it may have fewer, and its coefficients aren't the original's.
+ up the equations, each times its entry of `weights`. Every coefficient is then
   a multiple of `modulus`, and the right side isn't, which `rules_out(a, b)` checks. A modulus of 0
   means that the sum reads "0 = something else". Both answers carry `hermite`, the Hermite form of
   the transposed matrix, with its transformation.
@@ -174,6 +187,10 @@ These hold for inputs of every size.
   choice of coefficients, which `coefficients_of` finds.
 - When there are none, it gives evidence that passes `rules_out`, and any that passes leaves no
   solution. The modulus isn't negative, and the weights have no common factor.
+- A vector is in the set that `keep` gives exactly when some vector of the original set has those
+  values at the kept positions, however often it's cut down. It comes from exactly one choice of
+  coefficients, which `coefficients_of` finds. `keep` fails just when a position doesn't exist or is
+  repeated, and gives the first such one.
 - `lll_reduce` succeeds exactly when the rows are independent, and otherwise names the first
   dependent one, without reducing any. Its basis meets both conditions above for the `delta` that
   it's given, as src/lll_rule.stet states them on Gram-Schmidt's fractions.
@@ -210,7 +227,8 @@ Weger). Long numbers are multiplied the schoolbook way.
 
 Matrices are stored densely, at 32 bytes or more for an entry, and a transformation is square. So
 `m` rows need memory for a few times `m * m` entries, which is gigabytes at 5,000 rows. The same goes
-for `smith_form`'s columns and `solve`'s unknowns, but not for `same_lattice`.
+for `smith_form`'s columns, `solve`'s unknowns and the differences that `keep` starts from, but not
+for `same_lattice`.
 
 These times are from test/large.stet, on one core. Dense entries are random, from -100 to 100.
 
@@ -220,6 +238,9 @@ These times are from test/large.stet, on one core. Dense entries are random, fro
 | Dense, 120 by 120 | the same | 0.5 s | 618 digits |
 | Dense, 210 by 210 | the same | 10 s | 1,134 digits |
 | A torus's boundary matrix, 1,800 by 2,700 | Smith | 2 s | 1 digit |
+| The solutions of a dense 120 by 240 | keep 1 unknown | 0.001 s | 623 digits |
+| The same | keep 120, or all 240 | 4 to 5 s | 315 digits |
+| The solutions of one equation in 600 unknowns | keep all 600 | 0.9 s | 4 digits |
 | Dense, 120 by 120 | LLL | 0.6 s | 1 digit |
 | A Hermite form, 60 by 60, of 145 digits | LLL | 2 s | 145 digits |
 
