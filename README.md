@@ -244,10 +244,12 @@ These times are from test/large.stet, on one core. Dense entries are random, fro
 | Dense, 120 by 120 | LLL | 0.6 s | 1 digit |
 | A Hermite form, 60 by 60, of 145 digits | LLL | 2 s | 145 digits |
 
-Two kinds of input take much longer.
+Three kinds of input take much longer.
 - **LLL on many rows with long entries.** A Vandermonde matrix of 60 by 60, whose entries reach 105
   digits, takes 7 minutes. Reducing with a `delta` of 3/10, 1/2 and 3/4 first, each time passing on
   the basis, can be up to five times faster.
 - **Many more rows than the rank, if each enlarges the lattice.** A Hermite form of 800 by 100, in
   eight blocks whose entries are each half the size of the last, takes 2 minutes. Put the rows with
   the smallest entries first.
+- **Keeping thousands of unknowns that are tied together.** `keep` costs a Hermite form of the kept
+  columns. For one dense equation in 2,000 unknowns, keeping one takes 0.2 s, and all of them 40 s.
