@@ -79,7 +79,7 @@ shape and rank will do, even no rows or no columns. A `Transform` has a `matrix`
   `particular` is the kept entries of the original's. Its `hermite` is the Hermite form of the kept
   columns of the original's `differences`, with the transformation, and its own `differences` are
   that form's `basis()`. So it may have fewer, and its coefficients aren't the original's.
- up the equations, each times its entry of `weights`. Every coefficient is then
+- **Obstruction.** Add up the equations, each times its entry of `weights`. Every coefficient is then
   a multiple of `modulus`, and the right side isn't, which `rules_out(a, b)` checks. A modulus of 0
   means that the sum reads "0 = something else". Both answers carry `hermite`, the Hermite form of
   the transposed matrix, with its transformation.
@@ -185,8 +185,9 @@ These hold for inputs of every size.
   number of rows.
 - When `solve` gives solutions, `at` gives only solutions, and every solution comes from exactly one
   choice of coefficients, which `coefficients_of` finds.
-- When there are none, it gives evidence that passes `rules_out`, and any that passes leaves no
-  solution. The modulus isn't negative, and the weights have no common factor.
+- When there's no solution, `solve` gives an obstruction that passes `rules_out`. No obstruction
+  passes for a system that has a solution. The modulus isn't negative, and the weights have no common
+  factor.
 - A vector is in the set that `keep` gives exactly when some vector of the original set has those
   values at the kept positions, however often it's cut down. It comes from exactly one choice of
   coefficients, which `coefficients_of` finds. `keep` fails just when a position doesn't exist or is
@@ -194,16 +195,16 @@ These hold for inputs of every size.
 - `lll_reduce` succeeds exactly when the rows are independent, and otherwise names the first
   dependent one, without reducing any. Its basis meets both conditions above for the `delta` that
   it's given, as src/lll_rule.stet states them on Gram-Schmidt's fractions.
-- `is_solved_by` is true just for the vectors that meet each equation and limit. Evidence that
-  passes `rules_out` leaves no solution, whoever made it. An `Optimum` that passes `settles` is
-  reached by its solution, and beaten by none. An `Endless` that passes gives a solution after any
-  number of steps, each better than the last.
+- `is_solved_by` is true just for the vectors that meet each equation and limit.
+- The other checks never pass a wrong answer, whoever made it. If `Evidence` passes, the system has
+  no solution. If an `Optimum` passes, its solution reaches its value, and no solution beats it. If
+  an `Endless` passes, each step gives another solution, better than the last.
 - If a system's equations alone have no solution, `solve_within` and `optimize` give the weights and
   the modulus that `solve` does, whatever the effort.
 
 **Checked on every call.** The search behind `solve_within` and `optimize` isn't proved to be right.
-They run its answer through the checks above, and say `:undecided` if it fails, which no test has
-seen. So it's proved that each other answer passes its check, and is right.
+They run its answer through the checks above, and say `:undecided` if the check fails, which no test
+has seen. So any answer but `:undecided` is proved to be right, but getting one is only tested.
 
 **Where the proofs stop.** They don't limit time or memory. They take the standard library's claims
 as given, such as those on reading and printing an Int. No other result is checked as the program
@@ -212,8 +213,8 @@ runs.
 **Only tested:** that the default `delta` is 99/100; how long the numbers grow; how a matrix prints;
 and that a matrix in Hermite form gets the identity as its transformation. For systems within
 limits: that questions get settled, by enough effort or by the default; that more effort never
-changes a settled answer; and that the checks accept all of the arguments and steps that are
-described above.
+changes a settled answer; and that the checks of an argument, an `Optimum` and an `Endless` accept
+just what "Systems within limits" describes, so that a checker of your own would agree with them.
 
 `stet add` still says that 1 guard could panic and 9 loops may not terminate, since those counts
 leave out proofs that use claims. All are proved, and a program that says `must not panic` and
