@@ -1,0 +1,66 @@
+// Runs large sparse inputs, each with a limit on its processor time. Multiplying whole
+// transformations would take far longer than finding them, so they're tried on a drawn vector.
+import lattice { Hermite, Integer, Matrix, Transform }
+import random
+import tasks
+import ./sparse_matrices { circle }
+
+fn main() { try_circle() }
+
+fn try_circle() {
+  run("Hermite, a circle of 3,000 edges", 10s, () => {
+    var expected = Matrix.zero(3000, 3000)
+    for i in 0..2999 {
+      expected.set(i, i, Integer(1))
+      expected.set(i, 2999, Integer(-1))
+    }
+
+    checked_hermite(circle(3000)).form == expected
+  })
+
+  run("Smith, the same", 10s, () => checked_factors(circle(3000)) == List.filled(2999, Integer(1)))
+}
+
+fn run(name: Str, limit: Duration, is_right: fn() -> Bool) {
+  start = Clock.monotonic()
+  limits = tasks.Limits { cpu: :total(limit) }
+  was_right = tasks.isolated(limits: limits, () => is_right()) catch tasks.StopReport(report) {
+    Log.line("{name}: stopped, with a limit of {limit}")
+    fail report
+  }
+
+  confirm(was_right)
+  Console.print("{name}: {(Clock.monotonic() - start).ms()} ms")
+}
+
+fn checked_hermite(a: Matrix) -> Hermite {
+  hermite = lattice.hermite_form(a)
+  v = drawn_vector(a.row_count())
+  confirm(a.combine_rows(transformed(v, hermite.transform)) == hermite.form.combine_rows(v))
+  hermite
+}
+
+fn checked_factors(a: Matrix) -> List<Integer> {
+  smith = lattice.smith_form(a)
+  v = drawn_vector(a.row_count())
+  product = transformed(a.combine_rows(transformed(v, smith.left)), smith.right)
+  confirm(product == smith.form.combine_rows(v))
+  smith.invariant_factors
+}
+
+// It also confirms that the inverse gives the vector back.
+fn transformed(v: [Integer], transform: Transform) -> List<Integer> {
+  product = transform.matrix.combine_rows(v)
+  confirm(transform.inverse.combine_rows(product) == v)
+  product
+}
+
+fn drawn_vector(size: Size) -> List<Integer> {
+  var rng = random.new(1), entries = List<Integer>()
+  for _ in 0..size { entries.push(Integer(rng.below(1_000_000))) }
+  entries
+}
+
+fn confirm(is_right: Bool) {
+  if not is_right { panic("a result is wrong") }
+}
