@@ -5,7 +5,13 @@ import random
 import tasks
 import ./sparse_matrices { circle }
 
-fn main() { try_circle() }
+// How rows or columns are listed. `alternating` takes from each end in turn.
+type Order = given | reversed | first_last | alternating | shuffled
+
+fn main() {
+  try_circle()
+  try_orders("a circle of 1,200 edges", circle(1200), 2s)
+}
 
 fn try_circle() {
   run("Hermite, a circle of 3,000 edges", 10s, () => {
@@ -19,6 +25,34 @@ fn try_circle() {
   })
 
   run("Smith, the same", 10s, () => checked_factors(circle(3000)) == List.filled(2999, Integer(1)))
+}
+
+// Whichever way the rows and the columns are listed, the Smith form is the same, and is in time. It
+// starts with a Hermite form, as `solve` does, so this times those too.
+fn try_orders(name: Str, a: Matrix, limit: Duration) {
+  var rng = random.new(1)
+  expected = checked_factors(a)
+  for rows in Order.all {
+    for columns in Order.all {
+      listed = reordered(reordered(a.transposed(), columns, edit rng).transposed(), rows, edit rng)
+      run("Smith, {name}, rows {rows}, columns {columns}", limit, () => {
+        checked_factors(listed) == expected
+      })
+    }
+  }
+}
+
+fn reordered(a: Matrix, order: Order, edit rng: random.Rng) -> Matrix {
+  var rows = copy a.rows
+  match order {
+    :given => {}
+    :reversed => rows.reverse()
+    :first_last => rows = a.rows[1..] + a.rows[..1]
+    :alternating => for i, row in a.rows { rows[min(2 * i, 2 * (rows.size - i) - 1)] = row }
+    :shuffled => rng.shuffle(edit rows)
+  }
+
+  Matrix.of_integers(rows)
 }
 
 fn run(name: Str, limit: Duration, is_right: fn() -> Bool) {
