@@ -106,36 +106,17 @@ pub fn Elimination.negate(edit self, row: Size) {
   @history.backward.negate_row(row)
 }
 
-// Subtracting a row of zeros changes only the history. This subtracts it from each row above, as
-// often as leaves that row's history least in the last column where the zero row's has an entry.
-pub fn Elimination.shorten_history(edit self, zero_row: Size) {
-  proved require zero_row < @matrix.rows.size
+// Subtracting a row of zeros changes only the history. This subtracts it as often as makes the row
+// use one of the input's rows the least. That takes a zero row that uses it too.
+pub fn Elimination.shorten_history(edit self, row: Size, zero_row: Size, input_row: Size) {
+  proved require row < zero_row < @matrix.rows.size and input_row < @matrix.rows.size
   proved require every j in 0..@matrix.column_count { @matrix.grid().at(zero_row, j) == 0 }
   claim @matrix.grid() == (old self).matrix.grid() and @origin() == (old self).origin()
 
-  proof grid.invertible_has_no_zero_row(
-    @history.forward.grid(),
-    @history.backward.grid().transposed(),
-    zero_row,
-  )
-
-  column = last_nonzero(@history.forward.rows[zero_row])
-  divisor = @history.forward.rows[zero_row][column]
-  for row in 0..zero_row {
-    invariant @matrix.grid() == (old self).matrix.grid() and @origin() == (old self).origin()
-
-    @subtract(row, @history.forward.rows[row][column].nearest_quotient(divisor), zero_row)
-    proof grid.equal_by_entries(@matrix.grid(), (old self).matrix.grid())
-  }
-}
-
-fn last_nonzero(entries: [Integer]) -> Size {
-  proved require any entry in entries { entry.value() != 0 }
-  claim result < entries.size and entries[result].value() != 0
-
-  var column = entries.size - 1
-  while entries[column].is_zero() { column -= 1 }
-  column
+  divisor = @history.forward.rows[zero_row][input_row]
+  if divisor.is_zero() { return }
+  @subtract(row, @history.forward.rows[row][input_row].nearest_quotient(divisor), zero_row)
+  proof grid.equal_by_entries(@matrix.grid(), (old self).matrix.grid())
 }
 
 // Exchanges the rows with the columns, and the rows' history with the columns'.

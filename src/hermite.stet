@@ -4,7 +4,7 @@ part lemmas/hermite
 
 import ./elimination { Elimination, Transform }
 import ./grid { Grid, have_same_lattice }
-import ./hermite_rule { is_echelon, is_hermite_form, is_in_range, is_reduced, is_zero_before }
+import ./hermite_rule { is_echelon, is_hermite_form, is_in_range, is_zero_before }
 import ./integer { absolute }
 import ./matrix { Matrix, SizeMismatch }
 
@@ -104,63 +104,92 @@ fn hermite_in_batches(matrix: Matrix) -> Hermite {
 // Brings the matrix to Hermite form, and returns the columns of its pivots.
 //
 // Clearing a column at a time can double the entries' lengths with each column. So, as Kannan and
-// Bachem do, this takes in a row at a time, and keeps the rows so far in Hermite form, whose
-// entries are bounded by the input's minors.
+// Bachem do, this takes in a row at a time, and clears it with rows of the Hermite form so far,
+// whose entries are bounded by the input's minors. A sparse row needs few of those, so the others
+// aren't reduced until the end.
 pub fn reduce(edit work: Elimination) -> List<Size> {
   claim work.origin() == (old work).origin()
   claim is_hermite_form(work.matrix.grid(), result)
 
-  var pivots = List<Size>(), relation_count: Size = 0
+  var pivots = List<Size>(), relations = List<Size>()
   for row in 0..work.matrix.rows.size {
-    // The rows so far are in Hermite form.
     invariant is_echelon(work.matrix.grid(), pivots, row)
-      and is_reduced(work.matrix.grid(), pivots, pivots.size)
 
-    // The relations are among the rows of zeros below them.
-    invariant pivots.size + relation_count <= row
+    // The relations are among the rows of zeros below the pivots.
+    invariant pivots.size + relations.size <= row
 
-    rank = pivots.size
-    first_changed = absorb_row(edit work, edit pivots, row)
-    reduce_above_pivots(edit work, pivots, first_changed)
-    if pivots.size == rank and first_changed < rank {
-      add_relation(edit work, row, rank, relation_count)
-      relation_count += 1
+    reduce_rows(edit work, pivots, relations, pivots_in_reach(work.matrix, pivots, row))
+    if absorb_row(edit work, edit pivots, row) {
+      add_relation(edit work, row, pivots.size, relations)
+      relations.insert(0, row)
     }
   }
 
+  reduce_rows(edit work, pivots, relations, List.filled(pivots.size, true))
   pivots
+}
+
+// Returns, for each pivot, whether clearing the row may need that pivot's row.
+fn pivots_in_reach(matrix: Matrix, pivots: [Size], row: Size) -> List<Bool> {
+  proved require pivots.size <= row < matrix.rows.size
+  proved require every column in pivots { column < matrix.column_count }
+  claim result.size == pivots.size
+
+  var is_reached = pivots.map(column => not matrix.rows[row][column].is_zero())
+  for k in 0..pivots.size {
+    if not is_reached[k] { continue }
+    for below in k + 1..pivots.size {
+      if not matrix.rows[k][pivots[below]].is_zero() { is_reached[below] = true }
+    }
+  }
+
+  is_reached
 }
 
 // A row that vanishes after changing a pivot leaves a relation among the input's rows. The form
 // stays short, but the history would grow by about a minor's length with each such row. So these
-// relations are kept just below the pivots' rows, and each shortens the history of the rows above
-// it. The newest is first, since an older one uses only earlier rows, and so can't undo its work.
-fn add_relation(edit work: Elimination, row: Size, rank: Size, earlier_count: Size) {
+// relations are kept just below the pivots' rows, and shorten the history of the rows above them.
+// The newest is first, since an older one uses only earlier rows, and so can't undo its work.
+fn add_relation(edit work: Elimination, row: Size, rank: Size, earlier: [Size]) {
   spec before = (old work).matrix.grid()
 
-  proved require rank + earlier_count <= row < before.height
+  proved require rank + earlier.size <= row < before.height
+  proved require every input_row in earlier { input_row < before.height }
   proved require every i in rank..row + 1 { is_zero_before(before, i, before.width) }
   claim work.origin() == (old work).origin() and work.matrix.grid() == before
 
   move_up(edit work, row, rank)
   proof grid.equal_by_entries(work.matrix.grid(), before)
-  for relation in rank..rank + earlier_count + 1 { work.shorten_history(relation) }
+  apply_relations(edit work, rank, rank + 1, earlier)
+}
+
+// Shortens a row's history by the relations whose rows start at `first`. The list says which row of
+// the input left each.
+fn apply_relations(edit work: Elimination, row: Size, first: Size, relations: [Size]) {
+  spec before = (old work).matrix.grid()
+
+  proved require row < first and first + relations.size <= before.height
+  proved require every input_row in relations { input_row < before.height }
+  proved require every i in first..first + relations.size {
+    is_zero_before(before, i, before.width)
+  }
+
+  claim work.origin() == (old work).origin() and work.matrix.grid() == before
+
+  for i, input_row in relations { work.shorten_history(row, first + i, input_row) }
 }
 
 // Merges a row into the pivots' rows, so that it either vanishes or moves up with a new pivot.
-// Returns the number of rows at the top that it left alone.
-fn absorb_row(edit work: Elimination, edit pivots: List<Size>, row: Size) -> Size {
+// Returns whether it vanished after changing a pivot.
+fn absorb_row(edit work: Elimination, edit pivots: List<Size>, row: Size) -> Bool {
   proved require row < work.matrix.rows.size and is_echelon(work.matrix.grid(), pivots, row)
-  proved require is_reduced(work.matrix.grid(), pivots, pivots.size)
   claim work.origin() == (old work).origin()
   claim is_echelon(work.matrix.grid(), pivots, row + 1)
-  claim is_reduced(work.matrix.grid(), pivots, result)
-  claim pivots.size <= old pivots.size + 1
+  claim pivots.size <= old pivots.size + (if result { 0 } else { 1 })
 
-  var first_changed = pivots.size, above: Size = 0
+  var has_changed = false, above: Size = 0
   for column in 0..work.matrix.column_count {
     invariant is_echelon(work.matrix.grid(), pivots, row)
-    invariant is_reduced(work.matrix.grid(), pivots, first_changed)
 
     // The row is cleared from left to right.
     invariant is_zero_before(work.matrix.grid(), row, column)
@@ -174,22 +203,14 @@ fn absorb_row(edit work: Elimination, edit pivots: List<Size>, row: Size) -> Siz
       spec before = work.matrix.grid()
       move_up(edit work, row, above)
       pivots.insert(above, column)
-      proof pivot_is_inserted(
-        before,
-        work.matrix.grid(),
-        old pivots,
-        pivots,
-        row,
-        above,
-        first_changed,
-      )
-      return min(first_changed, above)
+      proof pivot_is_inserted(before, work.matrix.grid(), old pivots, pivots, row, above)
+      return false
     }
 
-    if clear_entry(edit work, row, column, above) { first_changed = min(first_changed, above) }
+    if clear_entry(edit work, row, column, above) { has_changed = true }
   }
 
-  first_changed
+  has_changed
 }
 
 // Moves a row up, and keeps the others in order.
@@ -246,24 +267,25 @@ fn clear_entry(edit work: Elimination, row: Size, column: Size, pivot_row: Size)
   has_changed
 }
 
-// Brings the entries above each pivot into range, from the first pivot whose row has changed. It
-// works upward, so that it only subtracts rows that are already reduced.
-fn reduce_above_pivots(edit work: Elimination, pivots: [Size], first_changed: Size) {
-  proved require is_echelon(work.matrix.grid(), pivots, pivots.size)
-  proved require is_reduced(work.matrix.grid(), pivots, first_changed)
+// Brings the wanted pivots' rows into range, and shortens their history. It works upward, so that
+// it only subtracts rows that are already reduced.
+fn reduce_rows(edit work: Elimination, pivots: [Size], relations: [Size], is_wanted: [Bool]) {
+  proved require is_echelon(work.matrix.grid(), pivots, pivots.size + relations.size)
+  proved require every input_row in relations { input_row < work.matrix.rows.size }
+  proved require is_wanted.size == pivots.size
   claim work.origin() == (old work).origin()
   claim is_echelon(work.matrix.grid(), pivots, pivots.size)
-  claim is_reduced(work.matrix.grid(), pivots, pivots.size)
+  claim are_reduced_from(work.matrix.grid(), pivots, is_wanted, 0)
   claim are_same_from((old work).matrix.grid(), work.matrix.grid(), pivots.size)
 
   for row in reverse 0..pivots.size {
-    invariant every k in 0..pivots.size {
-      every i in 0..k {
-        if i >= row or k < first_changed { is_in_range(work.matrix.grid(), i, k, pivots[k]) }
-      }
-    }
+    invariant is_echelon(work.matrix.grid(), pivots, pivots.size)
+    invariant are_same_from((old work).matrix.grid(), work.matrix.grid(), pivots.size)
+    invariant are_reduced_from(work.matrix.grid(), pivots, is_wanted, row)
 
-    reduce_row(edit work, pivots, row, max(row + 1, first_changed))
+    if not is_wanted[row] { continue }
+    reduce_row(edit work, pivots, row, row + 1)
+    apply_relations(edit work, row, pivots.size, relations)
   }
 }
 

@@ -177,13 +177,6 @@ pub proof fn inverse_undoes(a: Grid, inverse: Grid, other: Grid) {
   if other.height == a.height { regroups(inverse, a, other) }
 }
 
-pub proof fn invertible_has_no_zero_row(a: Grid, inverse: Grid, row: Int) {
-  require are_inverses(a, inverse) and 0 <= row < a.height
-  claim any j in 0..a.width { a.at(row, j) != 0 }
-
-  if every j in 0..a.width { a.at(row, j) == 0 } { zero_terms(a, inverse, row, row, 0, a.width) }
-}
-
 pub proof fn inverses_transpose(a: Grid, inverse: Grid) {
   require are_inverses(a, inverse)
   claim are_inverses(a.transposed(), inverse.transposed())

@@ -16,6 +16,14 @@ spec fn are_same_from(before: Grid, after: Grid, row: Int) -> Bool {
   }
 }
 
+spec fn are_reduced_from(form: Grid, pivots: [Size], is_wanted: [Bool], row: Int) -> Bool {
+  is_wanted.size == pivots.size and every k in 0..pivots.size {
+    every i in 0..k {
+      if i >= row and is_wanted[i] { is_in_range(form, i, k, pivots[k]) }
+    }
+  }
+}
+
 spec fn has_moved_up(before: Grid, after: Grid, from: Int, to: Int) -> Bool {
   after.is_sized(before.height, before.width) and every i in 0..before.height {
     every j in 0..before.width {
@@ -32,10 +40,9 @@ proof fn pivot_is_inserted(
   more: [Size],
   from: Int,
   to: Int,
-  count: Int,
 ) {
   require 0 <= to <= pivots.size and from < before.height and has_moved_up(before, after, from, to)
-  require is_echelon(before, pivots, from) and is_reduced(before, pivots, count)
+  require is_echelon(before, pivots, from)
   require more.size == pivots.size + 1
   require every k in 0..more.size {
     k == to or more[k] == pivots[if k < to { k } else { k - 1 }]
@@ -48,7 +55,7 @@ proof fn pivot_is_inserted(
   require more[to] < before.width
     and before.at(from, more[to]) > 0
     and is_zero_before(before, from, more[to])
-  claim is_echelon(after, more, from + 1) and is_reduced(after, more, min(count, to))
+  claim is_echelon(after, more, from + 1)
 }
 
 // The basis so far can stand in for the rows that it came from.
