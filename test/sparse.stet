@@ -3,7 +3,7 @@
 import lattice { Hermite, Integer, Matrix, Transform }
 import random
 import tasks
-import ./sparse_matrices { circle }
+import ./sparse_matrices { circle, laplacian }
 
 // How rows or columns are listed. `alternating` takes from each end in turn.
 type Order = given | reversed | first_last | alternating | shuffled
@@ -11,6 +11,7 @@ type Order = given | reversed | first_last | alternating | shuffled
 fn main() {
   try_circle()
   try_orders("a circle of 1,200 edges", circle(1200), 2s)
+  try_laplacian()
 }
 
 fn try_circle() {
@@ -25,6 +26,11 @@ fn try_circle() {
   })
 
   run("Smith, the same", 10s, () => checked_factors(circle(3000)) == List.filled(2999, Integer(1)))
+}
+
+fn try_laplacian() {
+  run("Hermite, a 30 by 30 grid", 60s, () => checked_hermite(laplacian(30)).rank() == 899)
+  run("Smith, the same", 60s, () => checked_factors(laplacian(30)).size == 899)
 }
 
 // Whichever way the rows and the columns are listed, the Smith form is the same, and is in time. It

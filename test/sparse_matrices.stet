@@ -11,3 +11,18 @@ pub fn circle(size: Size) -> Matrix {
 
   matrix
 }
+
+// The Laplacian of a square grid that wraps around. Its side is at least 3.
+pub fn laplacian(side: Size) -> Matrix {
+  var matrix = Matrix.zero(side * side, side * side)
+  for cell in 0..side * side {
+    (i, j) = (cell / side, cell % side)
+    matrix.set(cell, cell, Integer(4))
+    for step in [1, side - 1] {
+      matrix.set(cell, side * ((i + step) % side) + j, Integer(-1))
+      matrix.set(cell, side * i + (j + step) % side, Integer(-1))
+    }
+  }
+
+  matrix
+}
