@@ -12,6 +12,7 @@ fn main() {
   try_circle()
   try_orders("a circle of 1,200 edges", circle(1200), 2s)
   try_laplacian()
+  try_orders("a 20 by 20 grid", laplacian(20), 6s)
 }
 
 fn try_circle() {
