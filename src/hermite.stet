@@ -111,8 +111,9 @@ pub fn reduce(edit work: Elimination) -> List<Size> {
   claim work.origin() == (old work).origin()
   claim is_hermite_form(work.matrix.grid(), result)
 
+  input_rows = sort_rows(edit work)
   var pivots = List<Size>(), relations = List<Size>()
-  for row in 0..work.matrix.rows.size {
+  for row, input_row in input_rows {
     invariant is_echelon(work.matrix.grid(), pivots, row)
 
     // The relations are among the rows of zeros below the pivots.
@@ -121,12 +122,37 @@ pub fn reduce(edit work: Elimination) -> List<Size> {
     reduce_rows(edit work, pivots, relations, pivots_in_reach(work.matrix, pivots, row))
     if absorb_row(edit work, edit pivots, row) {
       add_relation(edit work, row, pivots.size, relations)
-      relations.insert(0, row)
+      relations.insert(0, input_row)
     }
   }
 
   reduce_rows(edit work, pivots, relations, List.filled(pivots.size, true))
   pivots
+}
+
+// Puts the rows that start farthest to the right first, and returns where each came from. A row
+// that starts to the left of all those before it needs no clearing, so a sparse matrix's numbers
+// stay short for longer.
+//
+// Rows move only within batches that are just large enough for a basis. Those in later batches
+// often add nothing to the lattice, and are cheap only if they still come later.
+fn sort_rows(edit work: Elimination) -> List<Size> {
+  claim work.origin() == (old work).origin()
+  claim result.size == work.matrix.rows.size and every row in result { row < result.size }
+
+  width = work.matrix.column_count
+  starts = work.matrix.rows.map(row => row.find_where(entry => not entry.is_zero()) else width)
+  var input_rows = List<Size>()
+  for row, start in starts {
+    invariant input_rows.size == row and every earlier in input_rows { earlier < row }
+
+    var place = row
+    while place % (width + 1) > 0 and starts[input_rows[place - 1]] < start { place -= 1 }
+    move_up(edit work, row, place)
+    input_rows.insert(place, row)
+  }
+
+  input_rows
 }
 
 // Returns, for each pivot, whether clearing the row may need that pivot's row.
