@@ -1,9 +1,11 @@
 // Runs large sparse inputs, each with a limit on its processor time. Multiplying whole
 // transformations would take far longer than finding them, so they're tried on a drawn vector.
-import lattice { Hermite, Integer, Matrix, Transform }
+import lattice { Hermite, Integer, Matrix, SizeMismatch, Transform }
 import random
 import tasks
-import ./sparse_matrices { circle, laplacian }
+import ./sparse_matrices {
+  circle, congruences, laplacian, primes, remainders, with_first_column_last,
+}
 
 // How rows or columns are listed. `alternating` takes from each end in turn.
 type Order = given | reversed | first_last | alternating | shuffled
@@ -13,6 +15,8 @@ fn main() {
   try_orders("a circle of 1,200 edges", circle(1200), 2s)
   try_laplacian()
   try_orders("a 20 by 20 grid", laplacian(20), 6s)
+  try_congruences(200, 10s)
+  try_congruences(400, 40s)
 }
 
 fn try_circle() {
@@ -32,6 +36,21 @@ fn try_circle() {
 fn try_laplacian() {
   run("Hermite, a 30 by 30 grid", 60s, () => checked_hermite(laplacian(30)).rank() == 899)
   run("Smith, the same", 60s, () => checked_factors(laplacian(30)).size == 899)
+}
+
+fn try_congruences(count: Size, limit: Duration) {
+  var product = Integer(1)
+  for prime in primes(count) { product = product.times(Integer(prime)) }
+  for (a, x) in [
+    (congruences(count), 0),
+    (with_first_column_last(congruences(count)), Int(count)),
+  ] {
+    run("solve, {count} congruences, with x at {x}", limit, () => {
+      :solvable(all) = lattice.solve(a, remainders(count)) else return false
+      [step] = all.differences.rows else return false
+      a.times_vector(all.particular) == remainders(count) and step[x].abs() == product
+    })
+  }
 }
 
 // Whichever way the rows and the columns are listed, the Smith form is the same, and is in time. It
@@ -62,7 +81,7 @@ fn reordered(a: Matrix, order: Order, edit rng: random.Rng) -> Matrix {
   Matrix.of_integers(rows)
 }
 
-fn run(name: Str, limit: Duration, is_right: fn() -> Bool) {
+fn run(name: Str, limit: Duration, is_right: fn() -> Bool fails SizeMismatch) {
   start = Clock.monotonic()
   limits = tasks.Limits { cpu: :total(limit) }
   was_right = tasks.isolated(limits: limits, () => is_right()) catch tasks.StopReport(report) {

@@ -26,3 +26,31 @@ pub fn laplacian(side: Size) -> Matrix {
 
   matrix
 }
+
+// The left sides of x - p[i] * t[i] = i, where p is the primes, and x is the first unknown.
+pub fn congruences(count: Size) -> Matrix {
+  var matrix = Matrix.zero(count, count + 1)
+  for i, prime in primes(count) {
+    matrix.set(i, 0, Integer(1))
+    matrix.set(i, i + 1, Integer(-prime))
+  }
+
+  matrix
+}
+
+// Their right sides.
+pub fn remainders(count: Size) -> List<Integer> { List.filled_by(count, i => Integer(i)) }
+
+pub fn primes(count: Size) -> List<Int> {
+  var found = List<Int>(), n = 2
+  while found.size < count {
+    if found.all(prime => n % prime != 0) { found.push(n) }
+    n += 1
+  }
+
+  found
+}
+
+pub fn with_first_column_last(a: Matrix) -> Matrix {
+  Matrix.of_integers(a.rows.map(row => row[1..] + row[..1]))
+}
