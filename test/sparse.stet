@@ -17,6 +17,8 @@ fn main() {
   try_orders("a 20 by 20 grid", laplacian(20), 6s)
   try_congruences(200, 10s)
   try_congruences(400, 40s)
+  try_orders("150 congruences", congruences(150), 2s)
+  try_orders("150 congruences, transposed", congruences(150).transposed(), 2s)
 }
 
 fn try_circle() {
