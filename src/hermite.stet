@@ -233,7 +233,12 @@ fn absorb_row(edit work: Elimination, edit pivots: List<Size>, row: Size) -> Boo
       return false
     }
 
-    if clear_entry(edit work, row, column, above) { has_changed = true }
+    if clear_entry(edit work, row, column, above) {
+      // Euclid's algorithm has multiplied the row up. Unless it's reduced now, each later pivot's
+      // row gets those long entries, and it then takes long factors to reduce them all.
+      reduce_row(edit work, pivots, row, above)
+      has_changed = true
+    }
   }
 
   has_changed
@@ -310,26 +315,26 @@ fn reduce_rows(edit work: Elimination, pivots: [Size], relations: [Size], is_wan
     invariant are_reduced_from(work.matrix.grid(), pivots, is_wanted, row)
 
     if not is_wanted[row] { continue }
-    reduce_row(edit work, pivots, row, row + 1)
+    reduce_row(edit work, pivots, row, row)
     apply_relations(edit work, row, pivots.size, relations)
   }
 }
 
-// Brings one row's entries into range, above the pivots from `start` on.
-inline fn reduce_row(edit work: Elimination, pivots: [Size], row: Size, start: Size) {
+// Brings one row's entries into range, in the columns of the pivots that follow the given one.
+fn reduce_row(edit work: Elimination, pivots: [Size], row: Size, after: Size) {
   spec before = (old work).matrix.grid()
 
-  proved require row < start <= pivots.size and is_echelon(before, pivots, pivots.size)
-  proved require every k in row + 1..start { is_in_range(before, row, k, pivots[k]) }
+  proved require after < pivots.size and is_echelon(before, pivots, pivots.size)
+  proved require row == after or pivots.size <= row < before.height
   claim work.origin() == (old work).origin()
   claim differs_only_in(before, work.matrix.grid(), row, row)
-  claim every j in 0..pivots[row] + 1 { work.matrix.grid().at(row, j) == before.at(row, j) }
-  claim every k in row + 1..pivots.size { is_in_range(work.matrix.grid(), row, k, pivots[k]) }
+  claim every j in 0..pivots[after] + 1 { work.matrix.grid().at(row, j) == before.at(row, j) }
+  claim every k in after + 1..pivots.size { is_in_range(work.matrix.grid(), row, k, pivots[k]) }
 
-  for below in start..pivots.size {
+  for below in after + 1..pivots.size {
     invariant differs_only_in(before, work.matrix.grid(), row, row)
-    invariant every j in 0..pivots[row] + 1 { work.matrix.grid().at(row, j) == before.at(row, j) }
-    invariant every k in row + 1..below { is_in_range(work.matrix.grid(), row, k, pivots[k]) }
+    invariant every j in 0..pivots[after] + 1 { work.matrix.grid().at(row, j) == before.at(row, j) }
+    invariant every k in after + 1..below { is_in_range(work.matrix.grid(), row, k, pivots[k]) }
 
     column = pivots[below]
     if work.matrix.rows[row][column].is_zero() { continue }
