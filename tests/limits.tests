@@ -1,5 +1,6 @@
 // Asks about systems with limits, as another program would.
 import lattice { Evidence, Goal, Integer, Limit, Matrix, SizeMismatch, System, vector }
+import random
 
 const long = 1_000_000_000_000_000_000
 
@@ -93,4 +94,24 @@ test "an obstruction takes no effort, and sizes still have to match" {
     expected: 2,
     found: 3,
   }
+}
+
+test "with no limits, a solution takes no effort" {
+  (even, odd) = (one_equation([6, 10], 2, []), one_equation([6, 10], 3, []))
+  :solvable(x) = lattice.solve_within(even, effort: 0) else panic("it should have a solution")
+  expect even.is_solved_by(x) and lattice.solve_within(even) == :solvable(x)
+  expect evidence_against(odd) is :obstruction(_, _)
+  expect lattice.solve_within(odd, effort: 0) == :unsolvable(evidence_against(odd))
+}
+
+test "100 dense equations with no limits get their solution" {
+  set_time_limit(120s)
+  var rng = random.new(1), a = Matrix.zero(100, 100), x = List<Integer>()
+  for i in 0..100 {
+    x.push(Integer(rng.below(201) - 100))
+    for j in 0..100 { a.set(i, j, Integer(rng.below(201) - 100)) }
+  }
+
+  effort = each(0, lattice.default_effort)
+  expect lattice.solve_within(System(a, a.times_vector(x), []), effort) == :solvable(x)
 }
