@@ -29,6 +29,7 @@ None.
     coefficients, and the set that I started from stays as it was.
 15. If I list a position to keep that doesn't exist, or that I've already listed, I get a stated
     failure with the first such position, and never a panic.
+16. If I give no limits and ask for any solution, I'm never told undecided, whatever my effort.
 
 ## Other rules that a user would notice
 - `Integer.parse` takes ASCII digits with one optional `+` or `-`, and no spaces or separators.

@@ -142,6 +142,7 @@ pub const default_effort = 100_000_000
 // It's undecided if that takes more steps than `effort`.
 pub fn solve_within(system: System, effort: Int = default_effort) -> Feasibility {
   claim if result is :solvable(x) { system.admits(matrix.as_row(x)) }
+  claim if system.limits.is_empty() { result is not :undecided }
   claim if result is :unsolvable(why) { why.rules_out(system) and system.has_no_solution() }
   claim if systems.solve(system.equations, system.right_side) returns :unsolvable(why) {
     result is :unsolvable(evidence) and evidence.is_taken_from(why)

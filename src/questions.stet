@@ -15,6 +15,7 @@ pub type Extreme = optimum(Optimum) | endless(Endless) | unsolvable(Evidence) | 
 
 pub fn solve_within(system: System, effort: Int) -> Feasibility {
   claim if result is :solvable(x) { system.admits(as_row(x)) }
+  claim if system.limits.is_empty() { result is not :undecided }
   claim if result is :unsolvable(why) { why.rules_out(system) and system.has_no_solution() }
   claim if systems.solve(system.equations, system.right_side) returns :unsolvable(why) {
     result is :unsolvable(evidence) and evidence.is_taken_from(why)
