@@ -139,7 +139,7 @@ pub proof fn keep_gives_values_that_occur(
 pub const default_effort = 100_000_000
 
 // Finds one whole-number solution that's within the system's limits, or evidence that there's none.
-// It's undecided if that takes more steps than `effort`.
+// It's undecided if that takes more steps than `effort`. With no limits, it takes none.
 pub fn solve_within(system: System, effort: Int = default_effort) -> Feasibility {
   claim if result is :solvable(x) { system.admits(matrix.as_row(x)) }
   claim if system.limits.is_empty() { result is not :undecided }

@@ -85,6 +85,15 @@ fn investigate(system: System, goal: Goal?, steps: Int) -> Findings? {
       and findings.evidence.rules_out(system)
   }
 
+  claim if system.limits.is_empty() and goal is none {
+    result is some(findings)
+      and if findings.solution is some(x) {
+        system.admits(as_row(x))
+      } else {
+        findings.evidence.rules_out(system)
+      }
+  }
+
   // A System's sizes match, so this doesn't fail.
   answer = systems.solve(system.equations, system.right_side) catch SizeMismatch { .. } {
     return none
@@ -94,6 +103,9 @@ fn investigate(system: System, goal: Goal?, steps: Int) -> Findings? {
     :unsolvable(why) => Findings {
       solution: none,
       evidence: :obstruction(why.weights, why.modulus),
+    }
+    :solvable(solutions) if system.limits.is_empty() and goal is none => Findings {
+      solution: solutions.particular,
     }
     :solvable(solutions) => {
       var effort = Effort(steps)

@@ -148,6 +148,7 @@ test "equations without a solution get their obstruction for no effort" (sketch:
   answer = solve_within(system, 0)
   match systems.solve(system.equations, system.right_side) {
     :unsolvable(why) => expect answer == :unsolvable(:obstruction(why.weights, why.modulus))
+    :solvable(all) if system.limits.is_empty() => expect answer == :solvable(all.particular)
     :solvable(_) => expect answer == :undecided
   }
 }

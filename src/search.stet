@@ -26,7 +26,11 @@ import ./systems { Solutions }
 
 // If there's no solution, the evidence says why. If there is one, the evidence shows that it's the
 // best for the goal, unless there's a step that improves on it without end.
-pub data Findings { solution: List<Integer>?, evidence: Evidence, step: List<Integer>? = none }
+pub data Findings {
+  solution: List<Integer>?,
+  evidence: Evidence = :argument([]),
+  step: List<Integer>? = none,
+}
 
 // The part of the search that some assumptions leave.
 type Case {
