@@ -24,6 +24,26 @@ pub fn Effort.spend(edit self, rows: Size, columns: Size, length: Size) fails Ou
   @left -= Int(entries * weight)
 }
 
+// Moves this many steps into an effort of their own, or all that are left if that's fewer. If such
+// a short share runs out, the whole has too, so it can't send a search down another path.
+pub fn Effort.set_aside(edit self, steps: Int) -> Effort {
+  proved require steps > 0
+  claim result.remaining() == min(steps, (old self).remaining())
+  claim @remaining() + result.remaining() == (old self).remaining()
+
+  share = min(steps, max(@left, 0))
+  @left -= share
+  Effort { left: share }
+}
+
+// Takes back what's left of a share.
+pub fn Effort.take_back(edit self, share: Effort) {
+  proved require @remaining() + share.remaining() <= Int.max_value()
+  claim @remaining() == (old self).remaining() + share.remaining()
+
+  @left = max(@left, 0) + max(share.left, 0)
+}
+
 // The most limbs that any of the numbers has.
 pub fn longest(entries: [Integer]) -> Size {
   var most: Size = 0

@@ -147,6 +147,14 @@ pub fn Matrix.row_range(self, start: Size, end: Size) -> Matrix {
   Matrix { rows: copy @rows[start..end], column_count: @column_count }
 }
 
+// Returns the rows at these positions, in this order.
+internal fn Matrix.rows_at(self, positions: [Int]) -> Matrix {
+  proved require every position in positions { 0 <= position < @rows.size }
+  claim result.rows.size == positions.size and result.column_count == @column_count
+
+  Matrix { rows: positions.map(position => @rows[position]), column_count: @column_count }
+}
+
 // Returns the columns at these positions, in this order.
 internal fn Matrix.columns(self, positions: [Int]) -> Matrix {
   proved require every position in positions { 0 <= position < @column_count }

@@ -4,10 +4,10 @@
 import ./effort { Effort, OutOfEffort }
 import ./evidence { Evidence }
 import ./goals { Endless, Goal, Optimum }
+import ./groups { Findings, search_groups }
 import ./integer { Integer }
 import ./limits { System }
 import ./matrix { SizeMismatch, as_row, dot }
-import ./search { Findings, search }
 import ./systems
 
 pub type Feasibility = solvable(List<Integer>) | unsolvable(Evidence) | undecided
@@ -109,7 +109,7 @@ fn investigate(system: System, goal: Goal?, steps: Int) -> Findings? {
     }
     :solvable(solutions) => {
       var effort = Effort(steps)
-      search(system, solutions, goal, edit effort) catch OutOfEffort {} { none }
+      search_groups(system, solutions, goal, edit effort) catch OutOfEffort {} { none }
     }
   }
 }

@@ -8,18 +8,57 @@ import ./effort { Effort, OutOfEffort, longest }
 import ./evidence { Fact, Inequality, Term, at_most }
 import ./integer { Integer }
 import ./limits { System, value_at }
-import ./matrix { Matrix, as_row, dot, opposite_of }
+import ./matrix { Matrix, as_row, dot, entries_at, opposite_of }
 import ./systems { in_lowest_terms }
 
 // The source is how evidence cites the inequality, and has a weight of 1 or -1. The length is
 // that of its longest number.
-pub data Wall { inequality: Inequality, source: Term, length: Size }
+pub type Wall { pub readonly inequality: Inequality, pub readonly source: Term, length: Size }
+  claim can_be_renumbered(@source.fact)
+
+// An assumption's number has to stay an Int when it's put after those of other groups.
+pub spec fn can_be_renumbered(fact: Fact) -> Bool {
+  if fact is :assumption(i) { i <= 1 << 56 }
+}
 
 pub fn Wall.new(take inequality: Inequality, fact: Fact, sign: Int = 1) -> Wall {
+  proved require can_be_renumbered(fact)
   claim result.inequality == old inequality
 
   length = max(longest(inequality.coefficients), inequality.lowest.limb_count())
   Wall { inequality, source: Term { weight: Integer(sign), fact }, length }
+}
+
+pub fn Wall.restricted_to(self, unknowns: [Int]) -> Wall {
+  proved require every j in unknowns { 0 <= j < @inequality.coefficients.size }
+  claim result.inequality.coefficients.size == unknowns.size
+
+  coefficients = entries_at(@inequality.coefficients, unknowns)
+  Wall { ..self, inequality: Inequality { coefficients, lowest: @inequality.lowest } }
+}
+
+pub fn walls_of(system: System) -> List<Wall> {
+  claim every wall in result {
+    wall.inequality.coefficients.size == system.equations.column_count
+  }
+
+  var walls = List<Wall>()
+  for i, coefficients in system.equations.rows {
+    walls.push(Wall(Inequality { coefficients, lowest: system.right_side[i] }, :equation(i)))
+    walls.push(Wall(at_most(coefficients, system.right_side[i]), :equation(i), sign: -1))
+  }
+
+  for i, limit in system.limits {
+    if limit.lowest is some(lowest) {
+      walls.push(Wall(Inequality { coefficients: limit.coefficients, lowest }, :lowest(i)))
+    }
+
+    if limit.highest is some(highest) {
+      walls.push(Wall(at_most(limit.coefficients, highest), :highest(i)))
+    }
+  }
+
+  walls
 }
 
 pub type Region {
@@ -39,25 +78,9 @@ pub type Region {
 
 pub spec fn Region.width(self) -> Int { @tight.size }
 
-pub fn Region.of(system: System) -> Region {
-  claim result.width() == system.equations.column_count
-
-  width = system.unknown_count()
-  var walls = List<Wall>()
-  for i, coefficients in system.equations.rows {
-    walls.push(Wall(Inequality { coefficients, lowest: system.right_side[i] }, :equation(i)))
-    walls.push(Wall(at_most(coefficients, system.right_side[i]), :equation(i), sign: -1))
-  }
-
-  for i, limit in system.limits {
-    if limit.lowest is some(lowest) {
-      walls.push(Wall(Inequality { coefficients: limit.coefficients, lowest }, :lowest(i)))
-    }
-
-    if limit.highest is some(highest) {
-      walls.push(Wall(at_most(limit.coefficients, highest), :highest(i)))
-    }
-  }
+pub fn Region.new(take walls: List<Wall>, width: Size) -> Region {
+  proved require every wall in walls { wall.inequality.coefficients.size == width }
+  claim result.width() == width
 
   tight = List<Size?>.filled(width, none)
   Region { walls, tight, edges: Matrix.identity(width), denominator: Integer(1) }
@@ -110,7 +133,11 @@ pub fn Region.slack(self, inequality: Inequality, corner: [Integer]) -> Integer 
 // add up to a contradiction.
 pub fn Region.enter(edit self, edit effort: Effort) -> List<Term>? fails OutOfEffort {
   claim @width() == (old self).width()
+  claim effort.remaining() <= (old effort).remaining()
   claim if succeeds { effort.remaining() < (old effort).remaining() }
+  claim if succeeds and result is some(terms) {
+    every term in terms { can_be_renumbered(term.fact) }
+  }
 
   loop {
     decreases effort.remaining()
@@ -148,6 +175,7 @@ pub fn Region.climb(edit self, row: [Integer], edit effort: Effort) -> List<Inte
 }
 
 fn Region.pay_for_pass(self, corner: [Integer], edit effort: Effort) fails OutOfEffort {
+  claim effort.remaining() <= (old effort).remaining()
   claim if succeeds { effort.remaining() < (old effort).remaining() }
 
   length = max(longest(corner), @denominator.limb_count())
@@ -206,6 +234,7 @@ fn Region.first_wall_ahead(self, corner: [Integer], direction: [Integer]) -> Siz
 // by.
 fn Region.contradiction(self, broken: Size, rates: [Integer]) -> List<Term> {
   proved require broken < @walls.size and rates.size == @tight.size
+  claim every term in result { can_be_renumbered(term.fact) }
 
   weights = in_lowest_terms(opposite_of(rates) + [@denominator])
   var terms = List<Term>()

@@ -10,7 +10,7 @@ fn is_inside(region: Region) -> Bool {
 
 test "the best corner may be a fraction" {
   limits = [Limit.of([2, 1], highest: 4), Limit.of([1, 2], highest: 4)]
-  var region = Region.of(System(Matrix.zero(0, 2), [], limits)), effort = Effort(1000)
+  var region = Region(walls_of(System(Matrix.zero(0, 2), [], limits)), 2), effort = Effort(1000)
   expect region.enter(edit effort) is none and region.climb(vector([1, 1]), edit effort) is none
   expect region.corner() == vector([4, 4]) and region.denominator == Integer(3)
   expect region.climb(vector([1, 0]), edit effort) == vector([1, -2])
@@ -21,7 +21,8 @@ test "the best corner may be a fraction" {
 
 test "an empty region has evidence, and any other has a top or a way up" (sketch: Sketch) {
   system = plain_system_of(sketch).exact()
-  var region = Region.of(system), effort = Effort(100_000), rng = random.new(sketch.seed)
+  var region = Region(walls_of(system), system.unknown_count())
+  var effort = Effort(100_000), rng = random.new(sketch.seed)
   if region.enter(edit effort) is some(terms) {
     expect Evidence.argument([:contradiction(terms)]).rules_out(system)
     return

@@ -4,9 +4,10 @@
 // the region's corner. Each value leaves a slice with one dimension less, and a sweep ends where
 // the rest of the region is empty.
 //
-// With a goal, the corner is always the region's best. Each solution that's found adds a wall that
-// shuts out all but better ones, and the search goes on until it has ruled those out too. That wall
-// only ever gets stricter, so the contradictions that have cited it stay true.
+// A gain is a row to make greatest. With one, the corner is always the region's best. Each solution
+// that's found adds a wall that shuts out all but better ones, and the search goes on until it has
+// ruled those out too. That wall only ever gets stricter, so the contradictions that have cited it
+// stay true.
 //
 // Nothing here is trusted. questions.stet checks each answer before a caller gets it.
 //
@@ -14,22 +15,23 @@
 // search never panics, which slow/importer.sh shows.
 
 import ./effort { Effort, OutOfEffort }
-import ./evidence { Evidence, Fact, Inequality, Line, at_most }
-import ./goals { Goal }
+import ./evidence { Inequality, Line, at_most }
 import ./integer { Integer }
-import ./limits { System }
-import ./matrix { dot, opposite_of }
-import ./region { Region, Wall }
+import ./matrix { dot }
+import ./region { Region, Wall, can_be_renumbered }
 import ./shape { Shape }
 import ./slice { Slice }
-import ./systems { Solutions }
 
-// If there's no solution, the evidence says why. If there is one, the evidence shows that it's the
-// best for the goal, unless there's a step that improves on it without end.
-pub data Findings {
-  solution: List<Integer>?,
-  evidence: Evidence = :argument([]),
-  step: List<Integer>? = none,
+// If there's no solution, the lines say why. If there is one, and a gain, they show that none is
+// better, unless there's a step that improves on it without end. They then follow an assumption of
+// `better_than` that solution, which they cite as number -1, since it comes just before their own.
+pub data Outcome { solution: List<Integer>?, lines: List<Line>, step: List<Integer>? }
+
+pub spec fn is_well_formed(line: Line, width: Int) -> Bool {
+  match line {
+    :assume(inequality) => inequality.coefficients.size == width
+    :contradiction(terms) => every term in terms { can_be_renumbered(term.fact) }
+  }
 }
 
 // The part of the search that some assumptions leave.
@@ -47,27 +49,31 @@ spec fn Case.has_width(self, width: Int) -> Bool {
     and if @front is some(front) { front.coefficients.size == width }
 }
 
-// The solutions are those of the equations alone.
-pub fn search(system: System, solutions: Solutions, goal: Goal?, edit effort: Effort) -> Findings
+pub fn search(region: Region, slice: Slice, gain: List<Integer>?, edit effort: Effort) -> Outcome
     fails OutOfEffort {
-  spec width = system.equations.column_count
+  spec width = region.width()
 
-  proved require solutions.particular.size == width and solutions.comes_from_transform()
-  proved require if goal is some(wanted) { wanted.width() == width }
+  proved require slice.width() == width and if gain is some(row) { row.size == width }
+  claim effort.remaining() <= (old effort).remaining()
   claim if succeeds and result.solution is some(x) { x.size == width }
+  claim if succeeds and result.step is some(step) { step.size == width }
+  claim if succeeds {
+    every line in result.lines { is_well_formed(line, width) }
+  }
 
   var solution: List<Integer>? = none, step: List<Integer>? = none
   var lines = List<Line>(), postponed = List<Case>()
-  var case = Case { region: Region.of(system), slice: Slice.of(solutions) }
+  var case = Case { region, slice }
   loop {
     decreases effort.remaining()
     invariant case.has_width(width) and every other in postponed { other.has_width(width) }
+    invariant every line in lines { is_well_formed(line, width) }
     invariant case.assumption_count <= lines.size
       and every other in postponed { other.assumption_count <= lines.size }
 
     // A smaller region may be thin in another direction, so its sweep starts again.
-    if goal is some(wanted) and solution is some(best) {
-      if case.region.add(wall_to_beat(best, wanted, system)) { case.front = none }
+    if gain is some(row) and solution is some(best) {
+      if case.region.add(Wall(better_than(best, row), :assumption(-1))) { case.front = none }
     }
 
     if case.region.enter(edit effort) is some(terms) {
@@ -76,13 +82,11 @@ pub fn search(system: System, solutions: Solutions, goal: Goal?, edit effort: Ef
       continue
     }
 
-    if goal is some(wanted) and step is none {
-      step = case.region.climb(gain_of(wanted), edit effort)
-    }
+    if gain is some(row) and step is none { step = case.region.climb(row, edit effort) }
 
     if case.find_point(edit effort) is some(point) {
       solution = point
-      if goal is none or step is not none { break }
+      if gain is none or step is not none { break }
       continue
     }
 
@@ -92,32 +96,14 @@ pub fn search(system: System, solutions: Solutions, goal: Goal?, edit effort: Ef
     postponed.push(case.split(assumption))
   }
 
-  Findings { solution, evidence: :argument(lines), step }
+  Outcome { solution, lines, step }
 }
 
-// Returns the row that's greatest where the goal is best met.
-fn gain_of(goal: Goal) -> List<Integer> {
-  claim result.size == goal.width()
+pub fn better_than(best: [Integer], gain: [Integer]) -> Inequality {
+  proved require best.size == gain.size
+  claim result.coefficients.size == best.size
 
-  match goal {
-    :least(row) => opposite_of(row)
-    :greatest(row) => row
-  }
-}
-
-// Evidence cites it as the limit that follows the system's own.
-fn wall_to_beat(best: [Integer], goal: Goal, system: System) -> Wall {
-  proved require best.size == goal.width()
-  claim result.inequality.coefficients.size == best.size
-
-  gain = gain_of(goal)
-  fact: Fact = if goal is :least(_) {
-    :highest(system.limits.size)
-  } else {
-    :lowest(system.limits.size)
-  }
-
-  Wall(Inequality { coefficients: gain, lowest: dot(gain, best).plus(Integer(1)) }, fact)
+  Inequality { coefficients: gain, lowest: dot(gain, best).plus(Integer(1)) }
 }
 
 // Returns a whole-number point if one is at hand. Otherwise it leaves the case ready for a split.

@@ -99,9 +99,14 @@ test "one effort bounds all of the groups together" {
   expect side_by_side(List.filled(5, piece), edit rng).ask(true, enough) is :undecided
 }
 
-test "a hard group doesn't hide that a larger one has no solution" {
-  var rng = random.new(1), hard = PlainSystem { unknown_count: 16, equations: [], limits: [] }
+// Unknowns of 0 or 1, in two dense equations that x = 0 solves or that have drawn right sides.
+fn hard_piece(is_solved_by_zero: Bool, edit rng: random.Rng) -> Piece {
+  var hard = PlainSystem { unknown_count: 16, equations: [], limits: [] }
   for _ in 0..2 { hard.equations.push(draw_row(edit rng, 17, 99)) }
+  if is_solved_by_zero {
+    for edit row in hard.equations { row[16] = 0 }
+  }
+
   for i in 0..16 {
     hard.limits.push(PlainLimit {
       coefficients: List.filled_by(16, j => Int(i == j)),
@@ -110,9 +115,14 @@ test "a hard group doesn't hide that a larger one has no solution" {
     })
   }
 
+  Piece { plain: hard, row: List.filled(16, 1) }
+}
+
+test "a hard group doesn't hide that a larger one has no solution" {
+  var rng = random.new(1)
   crossed = PlainLimit { coefficients: List.filled(17, 1), lowest: 1, highest: 0 }
   pieces = [
-    Piece { plain: hard, row: List.filled(16, 1) },
+    hard_piece(false, edit rng),
     Piece {
       plain: PlainSystem { unknown_count: 17, equations: [], limits: [crossed] },
       row: List.filled(17, 1),
@@ -121,4 +131,25 @@ test "a hard group doesn't hide that a larger one has no solution" {
 
   expect pieces[0].ask(true, effort_per_piece) is :undecided
   expect side_by_side(pieces, edit rng).ask(true, effort_per_piece) is :unsolvable(_)
+}
+
+test "a group's best value isn't needed once another improves without end" {
+  var rng = random.new(each(1..4))
+  free = Piece { plain: PlainSystem { unknown_count: 1, equations: [], limits: [] }, row: [1] }
+  pieces = [hard_piece(true, edit rng), free]
+  expect pieces[0].ask(false, effort_per_piece) is :undecided
+  expect side_by_side(pieces, edit rng).ask(false, effort_per_piece) is :endless(_)
+}
+
+test "equations that no limit touches aren't searched" {
+  var rng = random.new(1), dense = PlainSystem { unknown_count: 30, equations: [], limits: [] }
+  for _ in 0..20 { dense.equations.push(draw_row(edit rng, 31, 99)) }
+  limit = PlainLimit { coefficients: [2], lowest: 1, highest: 9 }
+  pieces = [
+    Piece { plain: dense, row: List.filled(30, 0) },
+    Piece { plain: PlainSystem { unknown_count: 1, equations: [], limits: [limit] }, row: [1] },
+  ]
+
+  expect side_by_side(pieces, edit rng).ask(false, 5000) is :optimum(best)
+    and best.value == Integer(4)
 }

@@ -34,6 +34,23 @@ pub fn Slice.of(solutions: Solutions) -> Slice {
   }
 }
 
+// Returns the slice of some unknowns that share no equation with the others. A Hermite form only
+// combines rows that share a column, so no row of a new slice's basis changes both kinds.
+pub fn Slice.restricted_to(self, unknowns: [Int]) -> Slice {
+  proved require every j in unknowns { 0 <= j < @width() }
+  claim result.width() == unknowns.size
+
+  var own = List<Int>()
+  for i, row in @basis.rows {
+    if unknowns.any(j => not row[j].is_zero()) { own.push(i) }
+  }
+
+  Slice {
+    basis: @basis.rows_at(own).columns(unknowns),
+    coordinates: @coordinates.rows_at(own).columns(unknowns),
+  }
+}
+
 // Returns none if the slice is a single point.
 pub fn Slice.last_coordinate(self) -> List<Integer>? {
   claim if result is some(coordinate) { coordinate.size == @width() }

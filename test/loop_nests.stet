@@ -1,5 +1,6 @@
 // Asks a compiler's questions about drawn loop nests, short and long, and prints what they cost.
-// Then it times some questions that are too hard for the default effort.
+// Then it asks about many nests at once, and times some questions that are too hard for the default
+// effort.
 import lattice { Goal, Integer, Limit, Matrix, System }
 import random
 
@@ -7,18 +8,23 @@ import random
 const depth = 4
 const unknown_count = 2 * depth
 const nest_count = 150
+const long_length = 1_000_000_000_000_000_000
 
 type Subscripts = separate | flattened | transposed
 
 fn main() {
   for subscripts in Subscripts.all {
     short = try_nests(subscripts, 100)
-    long = try_nests(subscripts, 1_000_000_000_000_000_000)
+    long = try_nests(subscripts, long_length)
 
     // A flattened array's strides grow with its loops, to three times their digits.
     if long > short * (if subscripts is :separate { 3 } else { 10 }) {
       panic("long loops cost far more")
     }
+  }
+
+  for subscripts in Subscripts.all {
+    for length in [100, long_length] { try_side_by_side(subscripts, length, 50) }
   }
 
   try_hard("30 unknowns of 0 or 1, in 4 equations", dense_system(30, 4, 1))
@@ -30,12 +36,8 @@ fn main() {
 fn try_nests(subscripts: Subscripts, length: Int) -> Int {
   var total = 0, slowest = 0s
   for seed in 0..nest_count {
-    var rng = random.new(u64(seed))
-    distance = difference(depth + seed % depth, seed % depth)
-    limits = draw_loops(edit rng, length) + [Limit.of(distance, lowest: 1)]
-    (a, b) = draw_accesses(edit rng, subscripts, length)
-    system = System(a, b, limits)
-    for goal in [Goal.least(lattice.vector(distance)), Goal.greatest(lattice.vector(distance))] {
+    (system, distance) = draw_nest(seed, subscripts, length)
+    for goal in [Goal.least(distance), Goal.greatest(distance)] {
       start = Clock.monotonic()
       answer = lattice.optimize(system, goal)
       slowest = max(slowest, Clock.monotonic() - start)
@@ -51,6 +53,42 @@ fn try_nests(subscripts: Subscripts, length: Int) -> Int {
     "{subscripts}, loops of {length}: {total / (2 * nest_count)} steps on average, and at most {slowest.ms()} ms"
   )
   total
+}
+
+// The least sum of separate nests' distances is the sum of the least that each has alone.
+fn try_side_by_side(subscripts: Subscripts, length: Int, count: Size) {
+  var rows = List<List<Integer>>(), b = List<Integer>(), limits = List<Limit>()
+  var sum = List<Integer>(), expected = Integer(0), seed = 0
+  while sum.size < count * unknown_count {
+    (nest, distance) = draw_nest(seed, subscripts, length)
+    seed += 1
+    :optimum(best) = lattice.optimize(nest, :least(distance)) else continue
+    before = List.filled(sum.size, Integer(0))
+    after = List.filled((count - 1) * unknown_count - sum.size, Integer(0))
+    for row in nest.equations.rows { rows.push(before + row + after) }
+    for limit in nest.limits {
+      limits.push(Limit { ..limit, coefficients: before + limit.coefficients + after })
+    }
+
+    b.extend(nest.right_side)
+    sum.extend(distance)
+    expected = expected.plus(best.value)
+  }
+
+  start = Clock.monotonic()
+  answer = lattice.optimize(System(Matrix.of_integers(rows), b, limits), :least(sum))
+  name = "{subscripts}, {count} nests with loops of {length}"
+  if not (answer is :optimum(best) and best.value == expected) { panic("{name}: not {expected}") }
+  Console.print("{name}: {(Clock.monotonic() - start).ms()} ms")
+}
+
+// Returns the distance between the two iterations at one level too.
+fn draw_nest(seed: Int, subscripts: Subscripts, length: Int) -> (System, List<Integer>) {
+  var rng = random.new(u64(seed))
+  distance = difference(depth + seed % depth, seed % depth)
+  limits = draw_loops(edit rng, length) + [Limit.of(distance, lowest: 1)]
+  (a, b) = draw_accesses(edit rng, subscripts, length)
+  (System(a, b, limits), lattice.vector(distance))
 }
 
 // It's rounded up to a power of two.
