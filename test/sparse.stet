@@ -11,6 +11,7 @@ import ./sparse_matrices {
 type Order = given | reversed | first_last | alternating | shuffled
 
 fn main() {
+  try_keeping_all()
   try_circle()
   try_orders("a circle of 1,200 edges", circle(1200), 2s)
   try_laplacian()
@@ -19,6 +20,19 @@ fn main() {
   try_congruences(400, 40s)
   try_orders("150 congruences", congruences(150), 2s)
   try_orders("150 congruences, transposed", congruences(150).transposed(), 2s)
+}
+
+// Each row of this Hermite form is tied to the next 30, until it's reduced.
+fn try_keeping_all() {
+  var rng = random.new(1), a = Matrix.zero(30, 500)
+  for i in 0..30 {
+    for j in 0..500 { a.set(i, j, Integer(rng.below(201) - 100)) }
+  }
+
+  :solvable(all) = lattice.solve(a, List.filled(30, Integer(0))) else panic("0 is a solution")
+  run("Hermite, the differences of a dense 30 by 500", 12s, () => {
+    checked_hermite(all.differences).rank() == 470
+  })
 }
 
 fn try_circle() {
