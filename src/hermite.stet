@@ -106,11 +106,14 @@ fn hermite_in_batches(matrix: Matrix) -> Hermite {
 // Clearing a column at a time can double the entries' lengths with each column. So, as Kannan and
 // Bachem do, this takes in a row at a time, and clears it with rows of the Hermite form so far,
 // whose entries are bounded by the input's minors. A sparse row needs few of those, so the others
-// aren't reduced until the end.
+// are only reduced now and then.
 pub fn reduce(edit work: Elimination) -> List<Size> {
   claim work.origin() == (old work).origin()
   claim is_hermite_form(work.matrix.grid(), result)
 
+  // Rows that aren't reduced can form a chain, each with entries above the next ones' pivots, and
+  // the inverse's entries get longer with each link. Some 32 passes over all of them keep it short.
+  rows_between_passes = min(work.matrix.rows.size, work.matrix.column_count) / 32 + 1
   input_rows = sort_rows(edit work)
   var pivots = List<Size>(), relations = List<Size>()
   for row, input_row in input_rows {
@@ -119,7 +122,13 @@ pub fn reduce(edit work: Elimination) -> List<Size> {
     // The relations are among the rows of zeros below the pivots.
     invariant pivots.size + relations.size <= row
 
-    reduce_rows(edit work, pivots, relations, pivots_in_reach(work.matrix, pivots, row))
+    is_wanted = if row % rows_between_passes == 0 {
+      List.filled(pivots.size, true)
+    } else {
+      pivots_in_reach(work.matrix, pivots, row)
+    }
+
+    reduce_rows(edit work, pivots, relations, is_wanted)
     if absorb_row(edit work, edit pivots, row) {
       add_relation(edit work, row, pivots.size, relations)
       relations.insert(0, input_row)
