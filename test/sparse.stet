@@ -12,6 +12,7 @@ type Order = given | reversed | first_last | alternating | shuffled
 
 fn main() {
   try_keeping_all()
+  try_recurrence()
   try_circle()
   try_orders("a circle of 1,200 edges", circle(1200), 2s)
   try_laplacian()
@@ -33,6 +34,21 @@ fn try_keeping_all() {
   run("Hermite, the differences of a dense 30 by 500", 12s, () => {
     checked_hermite(all.differences).rank() == 470
   })
+}
+
+// Each unknown follows from the three before it, so the matrix is a triangle with a determinant
+// of 1.
+fn try_recurrence() {
+  var rng = random.new(1), a = Matrix.identity(800)
+  for i in 0..800 {
+    for j in max(i - 3, 0)..i { a.set(i, j, Integer(rng.below(201) - 100)) }
+  }
+
+  for (name, listed) in [("lower", a), ("upper", a.transposed())] {
+    run("Hermite, a narrow {name} triangle of 800 rows", 6s, () => {
+      checked_hermite(listed).form == Matrix.identity(800)
+    })
+  }
 }
 
 fn try_circle() {
