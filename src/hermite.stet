@@ -144,19 +144,29 @@ pub fn reduce(edit work: Elimination) -> List<Size> {
 // stay short for longer.
 //
 // Rows move only within batches that are just large enough for a basis. Those in later batches
-// often add nothing to the lattice, and are cheap only if they still come later.
+// often add nothing to the lattice, and are cheap only if they still come later. A lower triangle
+// at the top stays as it is too, since each of its rows adds just one column to those in use, which
+// leaves none where long numbers could build up.
 fn sort_rows(edit work: Elimination) -> List<Size> {
   claim work.origin() == (old work).origin()
   claim result.size == work.matrix.rows.size and every row in result { row < result.size }
 
   width = work.matrix.column_count
   starts = work.matrix.rows.map(row => row.find_where(entry => not entry.is_zero()) else width)
-  var input_rows = List<Size>()
+  var input_rows = List<Size>(), triangle_size: Size = 0
   for row, start in starts {
     invariant input_rows.size == row and every earlier in input_rows { earlier < row }
 
+    end = work.matrix.rows[row].find_last_where(entry => not entry.is_zero()) else 0
+    if triangle_size == row and end <= row { triangle_size += 1 }
+
     var place = row
-    while place % (width + 1) > 0 and starts[input_rows[place - 1]] < start { place -= 1 }
+    while place > triangle_size
+        and place % (width + 1) > 0
+        and starts[input_rows[place - 1]] < start {
+      place -= 1
+    }
+
     move_up(edit work, row, place)
     input_rows.insert(place, row)
   }
