@@ -1,4 +1,4 @@
-// Sparse matrices of any size, which tests/sparse.tests checks and test/sparse.stet times.
+// Sparse matrices of any size, which tests/sparse.tests checks and the scripts time.
 import lattice { Integer, Matrix }
 
 // The boundary matrix of a polygon's edges, in order.
