@@ -38,7 +38,7 @@ pub fn Effort.set_aside(edit self, steps: Int) -> Effort {
 
 // Takes back what's left of a share.
 pub fn Effort.take_back(edit self, share: Effort) {
-  proved require @remaining() + share.remaining() <= Int.max_value()
+  proved require @remaining() + share.remaining() < 1 << 63
   claim @remaining() == (old self).remaining() + share.remaining()
 
   @left = max(@left, 0) + max(share.left, 0)
