@@ -21,7 +21,7 @@ None.
     passes its check. A check does no searching, and misshapen evidence just fails it.
 11. A least or greatest value is reached by a solution, and beaten by none.
 12. Effort is counted in steps, so an input gets the same answer on every run, and more effort never
-    turns a settled answer into undecided.
+    changes a settled answer. One effort bounds my whole question, however its unknowns are grouped.
 13. If every unknown has a lowest and a highest of its own, enough effort settles the question. If
     the equations alone have no solution, I get their obstruction, even with no effort.
 14. A vector is in a cut-down set exactly when some solution of my system has those values for the
@@ -46,5 +46,9 @@ None.
   short ones do.
 - Evidence gives an obstruction as its weights and modulus, without the Hermite form that `solve` adds,
   so that anyone can build it.
+- A limit with neither end ties no unknowns together, but still counts as a limit, so it takes some
+  effort. So does a least or greatest value with no limits.
+- A hard group of unknowns doesn't hide that an easy one has no solution. If one group improves
+  without end, the others only need a solution each.
 - A negative effort is the same as none.
 - A negative position doesn't exist. The failure gives the position itself, not its place in my list.

@@ -143,10 +143,15 @@ For example, three lines rule out the one limit 1 <= 3x - 3y <= 2.
 ### Effort
 `effort` is the most steps that the search may take, and is `default_effort`, 100 million, unless
 you pass it. A step is about one multiplication of numbers that fit in a word, and longer numbers
-count for more. Solving the equations alone is free, and takes as long as `solve` does. Checking the
-answer is free too. The search takes the same path whatever its effort, so more never changes a
-settled answer. If each unknown has a lowest and a highest, enough effort always settles the
-question.
+count for more. Solving the equations alone is free, and takes as long as `solve` does, so with no
+limits `solve_within` needs no effort. Checking the answer is free too. The search takes the same
+path whatever its effort, so more never changes a settled answer. If each unknown has a lowest and a
+highest, enough effort always settles the question.
+
+Groups of unknowns that share no equation or limit are searched separately, in whatever order you
+list them, and even if the goal spans them. They all draw on the one effort, and the answer and its
+evidence are about your whole system. So the default settles 50 separate loop nests of eight
+unknowns each, or 400 unknowns that each have a limit of their own, in about 0.1 s.
 
 The search cuts the region into slices in a direction where it's thin, as Lenstra's does, so its
 cost follows the numbers' digits, and not the loops' lengths. These times are from
@@ -159,7 +164,8 @@ which is eight unknowns.
 | Flattened, with strides up to a loop's length cubed | 5 ms | 13 ms |
 
 **What stays undecided** at the default is input with many unknowns that are tied together, or with
-very long numbers. Giving up takes up to about 1.5 s, and longer if you give it more effort.
+very long numbers. One such group is enough, unless another has no solution. Giving up takes up to
+about 1.5 s, and longer if you give it more effort.
 - 30 unknowns of 0 or 1, in 4 dense equations.
 - The least value over 16 or more bounded unknowns, with several dense equations or narrow limits.
   From about 30 unknowns, even finding one solution can be too much.
@@ -201,10 +207,12 @@ These hold for inputs of every size.
   an `Endless` passes, each step gives another solution, better than the last.
 - If a system's equations alone have no solution, `solve_within` and `optimize` give the weights and
   the modulus that `solve` does, whatever the effort.
+- If a system has no limits, `solve_within` never says `:undecided`, whatever the effort.
 
 **Checked on every call.** The search behind `solve_within` and `optimize` isn't proved to be right.
 They run its answer through the checks above, and say `:undecided` if the check fails, which no test
-has seen. So any answer but `:undecided` is proved to be right, but getting one is only tested.
+has seen. So any answer but `:undecided` is proved to be right, but getting one from the search is
+only tested.
 
 **Where the proofs stop.** They don't limit time or memory. They take the standard library's claims
 as given, such as those on reading and printing an Int. No other result is checked as the program
@@ -212,26 +220,29 @@ runs.
 
 **Only tested:** that the default `delta` is 99/100; how long the numbers grow; how a matrix prints;
 and that a matrix in Hermite form gets the identity as its transformation. For systems within
-limits: that questions get settled, by enough effort or by the default; that more effort never
-changes a settled answer; and that the checks of an argument, an `Optimum` and an `Endless` accept
-just what "Systems within limits" describes, so that a checker of your own would agree with them.
+limits: that questions get settled, by enough effort or by the default; that separate groups are
+about as easy together as apart, and share one effort; that more effort never changes a settled
+answer; and that the checks of an argument, an `Optimum` and an `Endless` accept just what "Systems
+within limits" describes, so that a checker of your own would agree with them.
 
-`stet add` still says that 1 guard could panic and 9 loops may not terminate, since those counts
+`stet add` still says that 1 guard could panic and 10 loops may not terminate, since those counts
 leave out proofs that use claims. All are proved, and a program that says `must not panic` and
 `must terminate` can import the package. slow/importer.sh proves one.
 
 ## Size and speed
 Numbers have no limit but memory. To keep them from growing, the Hermite form takes in a row at a
-time and reduces after each (Kannan and Bachem), and it reduces its transformation by the relations
-among redundant rows. The Smith form alternates Hermite forms, and LLL works in whole numbers (de
-Weger). Long numbers are multiplied the schoolbook way.
+time, and clears it with rows that are already reduced (Kannan and Bachem). It chooses the rows'
+order itself, and it reduces its transformation by the relations among redundant rows. The Smith
+form alternates Hermite forms, and LLL works in whole numbers (de Weger). Long numbers are
+multiplied the schoolbook way.
 
 Matrices are stored densely, at 32 bytes or more for an entry, and a transformation is square. So
 `m` rows need memory for a few times `m * m` entries, which is gigabytes at 5,000 rows. The same goes
 for `smith_form`'s columns, `solve`'s unknowns and the differences that `keep` starts from, but not
 for `same_lattice`.
 
-These times are from test/large.stet, on one core. Dense entries are random, from -100 to 100.
+These times are from test/large.stet and slow/full_size.stet, on one core. Dense entries are random,
+from -100 to 100.
 
 | Input | Call | Time | Longest entry of a transformation |
 |-|-|-|-|
@@ -239,18 +250,32 @@ These times are from test/large.stet, on one core. Dense entries are random, fro
 | Dense, 120 by 120 | the same | 0.5 s | 618 digits |
 | Dense, 210 by 210 | the same | 10 s | 1,134 digits |
 | A torus's boundary matrix, 1,800 by 2,700 | Smith | 2 s | 1 digit |
+| A circle's boundary matrix, 3,000 by 3,000 | Hermite or Smith | 2 to 3 s | 1 digit |
+| The Laplacian of a 30 by 30 grid that wraps around | Hermite or Smith | 4 to 5 s | 37 digits |
+| x - p * t = b, for each of the first 200 primes p | solve | 0.4 s | 513 digits |
+| The same, for 400 primes | solve | 12 s | 1,170 digits |
 | The solutions of a dense 120 by 240 | keep 1 unknown | 0.001 s | 623 digits |
 | The same | keep 120, or all 240 | 4 to 5 s | 315 digits |
-| The solutions of one equation in 600 unknowns | keep all 600 | 0.9 s | 4 digits |
+| The solutions of one equation in 600 unknowns | keep all 600 | 0.1 s | 4 digits |
 | Dense, 120 by 120 | LLL | 0.6 s | 1 digit |
 | A Hermite form, 60 by 60, of 145 digits | LLL | 2 s | 145 digits |
 
-Three kinds of input take much longer.
+The circle and the congruences take about as long with their rows or columns reversed or shuffled,
+and so does the grid with its rows. These kinds of input take much longer.
+- **A Laplacian with shuffled columns, or a larger one.** If neighbors' columns are scattered at
+  random, the 30 by 30 grid takes about 50 s, and a 35 by 35 grid 4 minutes. So number the vertices
+  with neighbors close together. Even then, 40 by 40 takes 1.5 minutes, and 50 by 50 takes 6.
+- **Many more congruences.** The answer's numbers grow with each, so 600 take 50 s, and 800 take 3
+  minutes. A Smith form costs about as much as `solve`. If only x matters, it's far faster to take
+  them one at a time, by `solve` and `keep`.
 - **LLL on many rows with long entries.** A Vandermonde matrix of 60 by 60, whose entries reach 105
   digits, takes 7 minutes. Reducing with a `delta` of 3/10, 1/2 and 3/4 first, each time passing on
   the basis, can be up to five times faster.
+- **LLL on thousands of rows,** even sparse ones that are already reduced. The identity of 3,000
+  rows takes 2 minutes.
 - **Many more rows than the rank, if each enlarges the lattice.** A Hermite form of 800 by 100, in
   eight blocks whose entries are each half the size of the last, takes 2 minutes. Put the rows with
   the smallest entries first.
 - **Keeping thousands of unknowns that are tied together.** `keep` costs a Hermite form of the kept
-  columns. For one dense equation in 2,000 unknowns, keeping one takes 0.2 s, and all of them 40 s.
+  columns. For 2,000 unknowns, keeping them all takes 2 s with one dense equation, and 15 s with
+  ten.
