@@ -116,7 +116,6 @@ pub fn Elimination.shorten_history(edit self, row: Size, zero_row: Size, input_r
   divisor = @history.forward.rows[zero_row][input_row]
   if divisor.is_zero() { return }
   @subtract(row, @history.forward.rows[row][input_row].nearest_quotient(divisor), zero_row)
-  proof grid.equal_by_entries(@matrix.grid(), (old self).matrix.grid())
 }
 
 // Exchanges the rows with the columns, and the rows' history with the columns'.

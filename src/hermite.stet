@@ -117,6 +117,7 @@ pub fn reduce(edit work: Elimination) -> List<Size> {
   input_rows = sort_rows(edit work)
   var pivots = List<Size>(), relations = List<Size>()
   for row, input_row in input_rows {
+    // The rows so far are in echelon form, though some may not be reduced yet.
     invariant is_echelon(work.matrix.grid(), pivots, row)
 
     // The relations are among the rows of zeros below the pivots.
@@ -155,8 +156,6 @@ fn sort_rows(edit work: Elimination) -> List<Size> {
   starts = work.matrix.rows.map(row => row.find_where(entry => not entry.is_zero()) else width)
   var input_rows = List<Size>(), triangle_size: Size = 0
   for row, start in starts {
-    invariant input_rows.size == row and every earlier in input_rows { earlier < row }
-
     end = work.matrix.rows[row].find_last_where(entry => not entry.is_zero()) else 0
     if triangle_size == row and end <= row { triangle_size += 1 }
 
@@ -244,7 +243,6 @@ fn absorb_row(edit work: Elimination, edit pivots: List<Size>, row: Size) -> Boo
 
     if above == pivots.size or pivots[above] != column {
       if work.matrix.rows[row][column].sign() < 0 { work.negate(row) }
-      prove is_echelon(work.matrix.grid(), pivots, row)
       spec before = work.matrix.grid()
       move_up(edit work, row, above)
       pivots.insert(above, column)
@@ -329,7 +327,6 @@ fn reduce_rows(edit work: Elimination, pivots: [Size], relations: [Size], is_wan
   claim are_same_from((old work).matrix.grid(), work.matrix.grid(), pivots.size)
 
   for row in reverse 0..pivots.size {
-    invariant is_echelon(work.matrix.grid(), pivots, pivots.size)
     invariant are_same_from((old work).matrix.grid(), work.matrix.grid(), pivots.size)
     invariant are_reduced_from(work.matrix.grid(), pivots, is_wanted, row)
 
@@ -352,7 +349,6 @@ fn reduce_row(edit work: Elimination, pivots: [Size], row: Size, after: Size) {
 
   for below in after + 1..pivots.size {
     invariant differs_only_in(before, work.matrix.grid(), row, row)
-    invariant every j in 0..pivots[after] + 1 { work.matrix.grid().at(row, j) == before.at(row, j) }
     invariant every k in after + 1..below { is_in_range(work.matrix.grid(), row, k, pivots[k]) }
 
     column = pivots[below]

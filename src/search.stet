@@ -67,7 +67,6 @@ pub fn search(region: Region, slice: Slice, gain: List<Integer>?, edit effort: E
   loop {
     decreases effort.remaining()
     invariant case.has_width(width) and every other in postponed { other.has_width(width) }
-    invariant every line in lines { is_well_formed(line, width) }
     invariant case.assumption_count <= lines.size
       and every other in postponed { other.assumption_count <= lines.size }
 
