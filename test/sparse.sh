@@ -1,0 +1,7 @@
+#!/bin/sh
+# The time limits are for optimized code, and `stet test` builds a .stet script without optimizing.
+set -eu
+folder=$(mktemp -d)
+trap 'rm -rf "$folder"' EXIT
+stet build test/timed/sparse.stet -o "$folder/sparse"
+"$folder/sparse"
