@@ -1,5 +1,5 @@
 // Asks about unknowns that fall into groups which share no equation or limit.
-import lattice { Goal, Integer, Limit, Matrix, System }
+import lattice { Goal, Integer, Limit, Matrix, System, vector }
 
 // Whether each t is listed beside its i, or all of the i's come first.
 type Layout = paired | counters_first
@@ -62,4 +62,33 @@ test "many unknowns, each with a limit of its own" {
   system = System(Matrix.zero(0, count), [], limits)
   :solvable(x) = lattice.solve_within(system) else panic("it should have a solution")
   expect x.size == count and x.all(entry => entry.to_int() is some(n) and 1 <= n <= most)
+}
+
+test "a limit with neither end ties no unknowns together" {
+  (own, ones) = (List.filled_by(60, i => Limit.of(only(60, i, 2), 1, 9)), List.filled(60, 1))
+  (system, goal) =
+    (System(Matrix.zero(0, 60), [], own + [Limit.of(ones)]), Goal.greatest(vector(ones)))
+  expect lattice.optimize(system, goal) is :optimum(best)
+    and best.value == Integer(240)
+    and best.settles(system, goal)
+}
+
+// 1 <= 2x <= 9 and 1 <= 3y <= 9, followed by some more limits.
+fn two_ranges(more: [Limit]) -> System {
+  System(Matrix.zero(0, 2), [], [Limit.of([2, 0], 1, 9), Limit.of([0, 3], 1, 9)] + more)
+}
+
+test "a limit on no unknown either always holds or never does" {
+  goal = Goal.greatest(vector([1, -1]))
+  expect lattice.optimize(two_ranges([Limit.of([0, 0], lowest: 0)]), goal) is :optimum(best)
+    and best.value == Integer(3)
+    and best.solution == vector([4, 1])
+
+  impossible = two_ranges([Limit.of([0, 0], lowest: 1)])
+  expect lattice.optimize(impossible, goal) is :unsolvable(why) and why.rules_out(impossible)
+}
+
+test "a goal on no unknown has a best value of zero" {
+  expect lattice.optimize(two_ranges([]), :greatest(vector([0, 0]))) is :optimum(best)
+    and best.value.is_zero()
 }

@@ -82,3 +82,9 @@ test "differences that come to depend on each other are merged, and those that v
   expect_line(solutions_of([[1, -4, -6]], [1]).keep([0]), [1], [2])
   expect solutions_of([[1, 0, 0]], [7]).keep([0]).differences == Matrix.zero(0, 1)
 }
+
+test "an unknown that's in no equation is kept with every value" {
+  z_and_x = solutions_of([[1, -4, 0]], [1]).keep([2, 0])
+  expect z_and_x.differences == Matrix.of([[1, 0], [0, 4]])
+  expect has(z_and_x, vector([-7, 5])) and not has(z_and_x, vector([0, 3]))
+}

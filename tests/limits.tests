@@ -115,3 +115,21 @@ test "100 dense equations with no limits get their solution" {
   effort = each(0, lattice.default_effort)
   expect lattice.solve_within(System(a, a.times_vector(x), []), effort) == :solvable(x)
 }
+
+test "a limit with neither end takes effort, and so does a goal with no limits" {
+  open = one_equation([6, 10], 2, [Limit.of([1, 1])])
+  expect lattice.solve_within(open, effort: 0) is :undecided
+  expect lattice.solve_within(open) is :solvable(x) and open.is_solved_by(x)
+
+  (unlimited, goal) = (one_equation([6, 10], 2, []), Goal.least(vector([3, 5])))
+  expect lattice.optimize(unlimited, goal, effort: 0) is :undecided
+  expect lattice.optimize(unlimited, goal) is :optimum(best) and best.value == Integer(1)
+}
+
+test "a negative effort is the same as none" {
+  (effort, digit) = (each(-1, Int.min_value()), Limit.of([1, 0], 0, 9))
+  expect lattice.solve_within(one_equation([6, 10], 2, []), effort) == :solvable(vector([2, -1]))
+  expect lattice.solve_within(one_equation([6, 10], 2, [digit]), effort) is :undecided
+  expect lattice.solve_within(one_equation([6, 10], 3, [digit]), effort)
+    == :unsolvable(:obstruction(vector([1]), Integer(2)))
+}

@@ -43,3 +43,21 @@ test "LLL's delta is 99/100 unless another is given" {
   expect lattice.lll_reduce(just_enough).basis == just_enough
   expect lattice.lll_reduce(too_short).basis.rows == too_short.rows.reversed()
 }
+
+test "a failure prints as a sentence" {
+  a = Matrix.of([[6, 10]])
+  expect lattice.solve(a, lattice.vector([1, 2])) fails mismatch
+    and "{mismatch}" == "expected a vector of size 1, but found one of size 2"
+  expect lattice.lll_reduce(Matrix.of([[1, 2], [2, 4]])) fails dependent
+    and "{dependent}" == "row 1, counting from 0, depends on the rows before it"
+
+  :solvable(all) = lattice.solve(a, lattice.vector([2])) else panic("2 is even")
+  expect all.keep([0, 2]) fails invalid
+    and "{invalid}" == "position 2, counting from 0, doesn't exist or was already listed"
+}
+
+test "a modulus above zero doesn't mean that there's a fractional solution" {
+  expect lattice.solve(Matrix.of([[2], [2]]), lattice.vector([1, 3])) is :unsolvable(why)
+    and why.weights == lattice.vector([1, 0])
+    and why.modulus == lattice.Integer(2)
+}
