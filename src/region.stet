@@ -6,10 +6,10 @@
 
 import ./effort { Effort, OutOfEffort, longest }
 import ./evidence { Fact, Inequality, Term, at_most }
+import ./factors { in_lowest_terms }
 import ./integer { Integer }
 import ./limits { System, value_at }
 import ./matrix { Matrix, as_row, dot, entries_at, opposite_of }
-import ./systems { in_lowest_terms }
 
 // The source is how evidence cites the inequality, and has a weight of 1 or -1. The length is
 // that of its longest number.

@@ -5,10 +5,11 @@
 
 part lemmas/systems, lemmas/obstruction, lemmas/cutting
 
+import ./factors { divides_row, has_no_common_factor, remove_common_factor }
 import ./grid { Grid, combines, equal_by_entries, terms }
 import ./hermite { Hermite }
 import ./hermite_rule { is_zero_before }
-import ./integer { Integer, Whole, cofactor, is_multiple }
+import ./integer { Integer, cofactor, is_multiple }
 import ./matrix { Matrix, SizeMismatch, add_multiple, as_row, dot, entries_at }
 
 pub type Answer = solvable(Solutions) | unsolvable(Obstruction)
@@ -53,14 +54,6 @@ pub type Obstruction {
   pub readonly hermite: Hermite,
 }
   claim @modulus.value() >= 0 and has_no_common_factor(as_row(@weights))
-
-pub spec fn divides_row(factor: Int, row: Grid) -> Bool {
-  every j in 0..row.width { is_multiple(row.at(0, j), factor) }
-}
-
-pub spec fn has_no_common_factor(row: Grid) -> Bool {
-  every factor: Whole { factor.value <= 1 or not divides_row(factor.value, row) }
-}
 
 // The system a * x = b, with x and b written as rows.
 pub spec fn solves(a: Grid, x: Grid, b: Grid) -> Bool {
@@ -456,60 +449,4 @@ fn weigh(form: Matrix, row: Size, weights: [Integer]) -> Integer {
   claim result.value() == weighed(form.grid(), row, as_row(weights))
 
   dot(form.rows[row], weights)
-}
-
-// Returns the entries without their common factor.
-pub fn in_lowest_terms(take entries: List<Integer>) -> List<Integer> {
-  claim result.size == (old entries).size
-
-  if entries.any(entry => not entry.is_zero()) { _ = remove_common_factor(edit entries) }
-  entries
-}
-
-// Divides the entries by their greatest common divisor, and returns it.
-fn remove_common_factor(edit entries: [Integer]) -> Integer {
-  proved require any entry in entries { entry.value() != 0 }
-  claim result.value() > 0 and has_no_common_factor(as_row(entries))
-  claim every j in 0..entries.size {
-    (old entries)[j].value() == result.value() * entries[j].value()
-  }
-
-  factor = common_factor(entries)
-  for i in 0..entries.size {
-    invariant every j in 0..i {
-      (old entries)[j].value() == factor.value() * entries[j].value()
-    }
-
-    entries[i] = entries[i].without_factor(factor)
-  }
-
-  prove every other: Whole {
-    other.value <= 1 or not divides_row(other.value, as_row(entries))
-  } by {
-    greater = Whole { value: other.value * factor.value() }
-    prove every j in 0..entries.size {
-      is_multiple(as_row(old entries).at(0, j), greater.value)
-    } by {
-      integer.product_is_multiple(
-        as_row(old entries).at(0, j),
-        cofactor(as_row(entries).at(0, j), other.value),
-        greater.value,
-      )
-    }
-
-    prove is_multiple(factor.value(), greater.value)
-  }
-
-  factor
-}
-
-fn common_factor(entries: [Integer]) -> Integer {
-  claim result.value() >= 0 and divides_row(result.value(), as_row(entries))
-  claim every divisor: Whole {
-    is_multiple(result.value(), divisor.value) == divides_row(divisor.value, as_row(entries))
-  }
-
-  var factor = Integer(0)
-  for entry in entries { factor = factor.gcd(entry) }
-  factor
 }
