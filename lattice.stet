@@ -21,8 +21,10 @@ import ./src/limits
 import ./src/lll
 import ./src/lll_rule
 import ./src/matrix
+import ./src/obstruction
 import ./src/questions
 import ./src/smith
+import ./src/system_rule
 import ./src/systems
 
 pub type Integer = integer.Integer
@@ -35,7 +37,7 @@ pub type Smith = smith.Smith
 pub type Answer = systems.Answer
 pub type Solutions = systems.Solutions
 pub type InvalidPosition = systems.InvalidPosition
-pub type Obstruction = systems.Obstruction
+pub type Obstruction = obstruction.Obstruction
 pub type Limit = limits.Limit
 pub type System = limits.System
 pub type Evidence = evidence.Evidence
@@ -129,7 +131,7 @@ pub proof fn keep_gives_values_that_occur(
   require values.size == positions.size
   claim if solve(a, b) returns :solvable(all) and all.keep(positions) returns kept {
     (kept.coefficients_of(values) is not none) == (any x: Grid {
-      systems.solves(a.grid(), x, matrix.as_row(b))
+      system_rule.solves(a.grid(), x, matrix.as_row(b))
         and x.columns(positions) == matrix.as_row(values)
     })
   }

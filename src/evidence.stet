@@ -7,7 +7,8 @@ import ./grid { Grid }
 import ./integer { Integer }
 import ./limits { System, value_at }
 import ./matrix { add_multiple, as_row, opposite_of }
-import ./systems
+import ./obstruction { Obstruction, weights_rule_out }
+import ./system_rule { is_obstruction }
 
 // `obstruction` has the weights and the modulus of an Obstruction, for the equations alone.
 pub type Evidence = obstruction(List<Integer>, Integer) | argument(List<Line>)
@@ -34,7 +35,7 @@ pub spec fn Inequality.admits(self, x: Grid) -> Bool {
   value_at(@coefficients, x) >= @lowest.value()
 }
 
-pub spec fn Evidence.is_taken_from(self, obstruction: systems.Obstruction) -> Bool {
+pub spec fn Evidence.is_taken_from(self, obstruction: Obstruction) -> Bool {
   self is :obstruction(weights, modulus)
     and weights == obstruction.weights
     and modulus == obstruction.modulus
@@ -44,7 +45,7 @@ pub spec fn Evidence.is_taken_from(self, obstruction: systems.Obstruction) -> Bo
 pub fn Evidence.rules_out(self, system: System) -> Bool {
   claim if result { system.has_no_solution() }
   claim if self is :obstruction(weights, modulus) {
-    result == systems.are_evidence(
+    result == is_obstruction(
       as_row(weights),
       modulus.value(),
       system.equations.grid(),
@@ -54,7 +55,7 @@ pub fn Evidence.rules_out(self, system: System) -> Bool {
 
   match self {
     :obstruction(weights, modulus) =>
-      systems.weights_rule_out(weights, modulus, system.equations, system.right_side)
+      weights_rule_out(weights, modulus, system.equations, system.right_side)
     :argument(lines) => is_refutation(lines, system)
   }
 }

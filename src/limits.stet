@@ -5,7 +5,7 @@ part lemmas/limits
 import ./grid { Grid, terms }
 import ./integer { Integer }
 import ./matrix { Matrix, SizeMismatch, as_row, dot, vector }
-import ./systems { solves }
+import ./system_rule { solves }
 
 // lowest <= coefficients * x <= highest. An end that's none doesn't limit anything.
 pub data Limit { coefficients: List<Integer>, lowest: Integer? = none, highest: Integer? = none }

@@ -1,15 +1,10 @@
 import random
 import ./matrices { Sample, expect_reversible, matrix_of, random_matrix }
-import ./matrix { vector }
+import ./matrix { dot, vector }
 
 fn solutions_of(a: Matrix, b: [Integer]) -> Solutions {
   :solvable(solutions) = solve(a, b) else panic("it should have a solution")
   solutions
-}
-
-fn obstruction_of(a: Matrix, b: [Integer]) -> Obstruction {
-  :unsolvable(obstruction) = solve(a, b) else panic("it should have no solution")
-  obstruction
 }
 
 fn random_vector(size: Size, seed: u32) -> List<Integer> {
@@ -19,28 +14,6 @@ fn random_vector(size: Size, seed: u32) -> List<Integer> {
 expect solve(Matrix.zero(2, 3), vector([1])) fails SizeMismatch { expected: 2, found: 1 }
 expect solutions_of(Matrix.of([[2, 1], [1, -1]]), vector([7, -1])).particular == vector([2, 3])
 expect solutions_of(Matrix.zero(0, 2), []).differences == Matrix.identity(2)
-expect obstruction_of(Matrix.zero(2, 0), vector([0, 5])).weights == vector([0, 1])
-
-test "a system with only a fractional solution has a modulus" {
-  a = Matrix.of([[1, 1], [1, -1]])
-  obstruction = obstruction_of(a, vector([1, 0]))
-  expect obstruction.weights == vector([-1, 1]) and obstruction.modulus == Integer(2)
-
-  // The evidence says nothing of other systems.
-  expect not obstruction.rules_out(a, vector([1, 1]))
-  expect not obstruction.rules_out(Matrix.identity(2), vector([1, 0]))
-  expect not obstruction.rules_out(a, vector([1]))
-}
-
-test "equations that contradict each other have a modulus of zero" {
-  obstruction = obstruction_of(Matrix.of([[2, 4], [3, 6]]), vector([2, 4]))
-  expect obstruction.weights == vector([-3, 2]) and obstruction.modulus.is_zero()
-}
-
-test "an obstruction's weights have no common factor" {
-  obstruction = obstruction_of(Matrix.of([[2, 0], [0, 2]]), vector([2, 1]))
-  expect obstruction.weights == vector([0, 1]) and obstruction.modulus == Integer(2)
-}
 
 test "a planted solution is among those found" (sample: Sample, seed: u32) {
   a = matrix_of(sample)
@@ -66,13 +39,14 @@ test "any right side gets solutions or evidence" (sample: Sample, seed: u32) {
       expect a.times_vector(solutions.particular) == b
       solutions.hermite
     }
-    :unsolvable(Obstruction { weights, modulus, hermite: carried }) => {
+    :unsolvable(why) => {
+      (weights, modulus) = (why.weights, why.modulus)
       expect a.transposed().times_vector(weights).all(entry => entry.is_multiple_of(modulus))
       expect not dot(weights, b).is_multiple_of(modulus) and modulus.sign() >= 0
       var common = Integer(0)
       for weight in weights { common = common.gcd(weight) }
       expect common == Integer(1)
-      carried
+      why.hermite
     }
   }
 

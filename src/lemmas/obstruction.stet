@@ -1,6 +1,6 @@
-// Why the weights that `solve` builds are always evidence.
+// Why the weights that `solve` builds are always an obstruction.
 
-part of systems
+part of obstruction
 
 // The sum of a row's entries, each times its weight.
 spec fn weighed(form: Grid, row: Int, weights: Grid) -> Int {
@@ -71,7 +71,7 @@ proof fn factor_remains(before: Grid, after: Grid, at: Int, sum: Int, others: In
 
 // The weights make multiples of the modulus of a's columns and of y * form. They pick out just one
 // entry of the rest, which isn't zero but is too small to give a multiple.
-proof fn rest_gives_evidence(
+pub proof fn rest_gives_obstruction(
   obstruction: Obstruction,
   a: Grid,
   b: Grid,

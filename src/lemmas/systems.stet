@@ -1,4 +1,4 @@
-// Why the transformation's last rows give all of the solutions, and why an obstruction leaves none.
+// Why the transformation's last rows give all of the solutions.
 
 part of systems
 
@@ -96,26 +96,5 @@ proof fn solutions_are_complete(solutions: Solutions, a: Grid, b: Grid) {
     }
   } by {
     solutions_have_free_coordinates(solutions, a, b, x)
-  }
-}
-
-// At a solution, the weighted sum of the equations has equal sides.
-proof fn weights_apply(weights: Grid, modulus: Int, a: Grid, x: Grid, b: Grid) {
-  require solves(a, x, b) and weights.is_sized(1, a.height)
-  require every j in 0..a.width { is_multiple(weights.times(a).at(0, j), modulus) }
-  claim is_multiple(weights.times(b.transposed()).at(0, 0), modulus)
-
-  grid.transposing_reverses(x, a.transposed())
-  grid.transposes_back(a)
-  grid.regroups(weights, a, x.transposed())
-  grid.multiples_add_up(weights.times(a), x.transposed(), 0, 0, a.width, modulus)
-}
-
-proof fn evidence_leaves_no_solution(weights: Grid, modulus: Int, a: Grid, b: Grid) {
-  require weights.height == 1
-  claim if are_evidence(weights, modulus, a, b) { has_no_solution(a, b) }
-
-  if are_evidence(weights, modulus, a, b) {
-    prove every x: Grid { not solves(a, x, b) } by { weights_apply(weights, modulus, a, x, b) }
   }
 }
