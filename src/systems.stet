@@ -5,7 +5,8 @@
 
 part lemmas/systems, lemmas/cutting
 
-import ./grid { Grid, combines, equal_by_entries, terms }
+import ./form_division { coefficients_in_basis, divide_by_form }
+import ./grid { Grid, combines, equal_by_entries }
 import ./hermite { Hermite }
 import ./hermite_rule { is_zero_before }
 import ./integer { Integer }
@@ -149,50 +150,6 @@ pub fn solve(a: Matrix, b: [Integer]) -> Answer fails SizeMismatch {
   :solvable(solutions)
 }
 
-// Returns a y, and the rest b - y * form, which is as small as it can be in each pivot's column.
-fn divide_by_form(b: [Integer], hermite: Hermite) -> (List<Integer>, List<Integer>) {
-  spec form = hermite.form.grid()
-
-  proved require b.size == form.width
-  claim result.0.size == form.height and result.1.size == b.size
-  claim every j in 0..b.size {
-    result.1[j].value() == b[j].value() - as_row(result.0).times(form).at(0, j)
-  }
-
-  claim every k, column in hermite.pivot_columns {
-    0 <= result.1[column].value() < form.at(k, column)
-  }
-
-  var y = List.filled(hermite.form.rows.size, Integer(0)), rest = copy b
-  for row, column in hermite.pivot_columns {
-    invariant every j in 0..b.size {
-      rest[j].value() == b[j].value() - terms(as_row(y), form, 0, j, row)
-    }
-
-    invariant every k in 0..row {
-      0 <= rest[hermite.pivot_columns[k]].value() < form.at(k, hermite.pivot_columns[k])
-    }
-
-    spec before = as_row(y)
-    y[row] = rest[column].divide(hermite.form.rows[row][column]).quotient
-    prove every j in 0..b.size {
-      terms(as_row(y), form, 0, j, row) == terms(before, form, 0, j, row)
-    } by {
-      grid.same_terms(as_row(y), form, 0, j, before, form, 0, j, row)
-    }
-
-    add_multiple(edit rest, y[row].negated(), hermite.form.rows[row])
-  }
-
-  prove every j in 0..b.size {
-    terms(as_row(y), form, 0, j, y.size) == terms(as_row(y), form, 0, j, hermite.pivot_columns.size)
-  } by {
-    grid.zero_terms(as_row(y), form, 0, j, hermite.pivot_columns.size, y.size)
-  }
-
-  (y, rest)
-}
-
 // Returns the solution that has these coefficients, one for each row of `differences`.
 pub fn Solutions.at(self, coefficients: [Integer]) -> List<Integer> {
   require coefficients.size == @differences.rows.size
@@ -232,34 +189,6 @@ pub fn Solutions.coefficients_of(self, x: [Integer]) -> List<Integer>? {
   }
 
   if y[..rank].all(entry => entry.is_zero()) { copy y[rank..] } else { none }
-}
-
-// Returns the combination of the form's basis that gives b, if there is one.
-fn coefficients_in_basis(b: [Integer], hermite: Hermite) -> List<Integer>? {
-  spec form = hermite.form.grid()
-  spec pivots = hermite.pivot_columns
-  spec basis = form.top(pivots.size)
-
-  proved require b.size == form.width
-  claim if result is some(found) { combines(as_row(found), basis, as_row(b)) }
-  claim every weights: Grid {
-    if combines(weights, basis, as_row(b)) { result is some(found) and as_row(found) == weights }
-  }
-
-  (y, rest) = divide_by_form(b, hermite)
-  proof zero_rows_need_no_weights(as_row(y), as_row(y[..pivots.size]), form, pivots)
-  prove if is_zero_before(as_row(rest), 0, b.size) { as_row(y).times(form) == as_row(b) }
-
-  prove every weights: Grid {
-    if combines(weights, basis, as_row(b)) {
-      is_zero_before(as_row(rest), 0, b.size) and as_row(y[..pivots.size]) == weights
-    }
-  } by {
-    division_finds_weights(weights, as_row(y), as_row(rest), form, pivots)
-    equal_by_entries(as_row(y[..pivots.size]), weights)
-  }
-
-  if rest.all(entry => entry.is_zero()) { copy y[..hermite.rank()] } else { none }
 }
 
 // Returns the same solutions with only the unknowns at these positions, in this order. It fails
