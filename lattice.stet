@@ -24,6 +24,7 @@ import ./src/matrix
 import ./src/obstruction
 import ./src/questions
 import ./src/smith
+import ./src/solutions
 import ./src/system_rule
 import ./src/systems
 
@@ -35,8 +36,8 @@ pub type Transform = elimination.Transform
 pub type Hermite = hermite.Hermite
 pub type Smith = smith.Smith
 pub type Answer = systems.Answer
-pub type Solutions = systems.Solutions
-pub type InvalidPosition = systems.InvalidPosition
+pub type Solutions = solutions.Solutions
+pub type InvalidPosition = solutions.InvalidPosition
 pub type Obstruction = obstruction.Obstruction
 pub type Limit = limits.Limit
 pub type System = limits.System

@@ -17,7 +17,7 @@ import ./matrix { entries_at, opposite_of }
 import ./region { Region, Wall, walls_of }
 import ./search { better_than, is_well_formed, search }
 import ./slice { Slice }
-import ./systems { Solutions }
+import ./solutions { Solutions }
 
 // If there's no solution, the evidence says why. If there is one, the evidence shows that it's the
 // best for the goal, unless there's a step that improves on it without end.

@@ -45,15 +45,6 @@ pub fn Hermite.basis(self) -> Matrix {
   @form.row_range(0, @rank())
 }
 
-// Whether `basis` would return this matrix. It copies nothing, and stops at the first difference.
-internal fn Hermite.has_basis(self, basis: Matrix) -> Bool {
-  claim result == (basis.grid() == @form.grid().top(@pivot_columns.size))
-
-  proof matrix.equal_by_grid(basis, @basis())
-
-  basis.column_count == @form.column_count and basis.rows[..] == @form.rows[..@rank()]
-}
-
 pub fn same_lattice(a: Matrix, b: Matrix) -> Bool fails SizeMismatch {
   claim succeeds == (a.column_count == b.column_count)
   claim if succeeds { result == have_same_lattice(a.grid(), b.grid()) }

@@ -3,6 +3,8 @@ import random
 import ./elimination { Transform }
 import ./integer { Integer }
 import ./matrix { Matrix }
+import ./solutions { Solutions }
+import ./systems { solve }
 
 pub type Dimension = Int where 0 <= it <= 6
 
@@ -56,4 +58,13 @@ pub fn expect_reversible(transform: Transform) {
   identity = Matrix.identity(transform.matrix.rows.size)
   expect transform.matrix.times(transform.inverse) == identity
   expect transform.inverse.times(transform.matrix) == identity
+}
+
+pub fn solutions_of(a: Matrix, b: [Integer]) -> Solutions {
+  :solvable(solutions) = solve(a, b) else panic("it should have a solution")
+  solutions
+}
+
+pub fn random_vector(size: Size, seed: u32) -> List<Integer> {
+  random_matrix(1, size, :medium, seed).rows[0]
 }

@@ -8,7 +8,7 @@ import ./lll { Delta, DependentRow }
 import ./matrix { Matrix, add_multiple, dot }
 import ./region { Region }
 import ./shape { Shape }
-import ./systems { Solutions }
+import ./solutions { Solutions }
 
 // Its points differ by whole-number combinations of the rows of `basis`. Each row of `coordinates`
 // grows by 1 along the same row of `basis`, and not at all along the others.

@@ -1,7 +1,7 @@
 // Why a cut-down set has just the kept entries of the solutions, each by one choice of
 // coefficients.
 
-part of systems
+part of solutions
 
 proof fn basis_gives_each_once(solutions: Solutions) {
   require solutions.comes_from_form()

@@ -1,6 +1,6 @@
 // Why the transformation's last rows give all of the solutions.
 
-part of systems
+part of solutions
 
 // The y for which x - particular = y * u.
 spec fn Solutions.coordinates(self, x: Grid) -> Grid {
@@ -75,7 +75,7 @@ proof fn solutions_have_free_coordinates(solutions: Solutions, a: Grid, b: Grid,
   }
 }
 
-proof fn solutions_are_complete(solutions: Solutions, a: Grid, b: Grid) {
+pub proof fn solutions_are_complete(solutions: Solutions, a: Grid, b: Grid) {
   require solutions.comes_from_transform()
   require solutions.hermite.transform.turns(a.transposed(), solutions.hermite.form.grid())
   require solves(a, as_row(solutions.particular), b)
