@@ -17,7 +17,6 @@ import ./matrix { entries_at, opposite_of }
 import ./region { Region, Wall, walls_of }
 import ./search { better_than, is_well_formed, search }
 import ./slice { Slice }
-import ./solutions { Solutions }
 
 // If there's no solution, the evidence says why. If there is one, the evidence shows that it's the
 // best for the goal, unless there's a step that improves on it without end.
@@ -43,20 +42,20 @@ type Group {
   claim if @gain is some(row) { row.size == @unknowns.size }
   claim @share > 0
 
-// The solutions are those of the equations alone.
+// The equations alone are solved by `particular`, and their other solutions lie along the slice.
 pub fn search_groups(
   system: System,
-  solutions: Solutions,
+  particular: [Integer],
+  slice: Slice,
   goal: Goal?,
   edit effort: Effort,
 ) -> Findings fails OutOfEffort {
-  proved require solutions.particular.size == system.equations.column_count
-  proved require solutions.comes_from_transform()
+  proved require particular.size == slice.width() == system.equations.column_count
   proved require if goal is some(wanted) { wanted.width() == system.equations.column_count }
   claim if succeeds and result.solution is some(x) { x.size == system.equations.column_count }
 
-  var waiting = Deque.of(groups_of(system, solutions, goal, edit effort))
-  var solution = copy solutions.particular, step: List<Integer>? = none
+  var waiting = Deque.of(groups_of(system, slice, goal, edit effort))
+  var solution = copy particular, step: List<Integer>? = none
   var lines = List<Line>(), bounds = List<Term>()
   while waiting.pop_front() is some(group) {
     decreases effort.remaining()
@@ -101,16 +100,15 @@ pub fn search_groups(
 
 // It leaves out a group with no limit and no part in the goal, for which any of the equations'
 // solutions will do.
-fn groups_of(system: System, solutions: Solutions, goal: Goal?, edit effort: Effort) -> List<Group>
+fn groups_of(system: System, slice: Slice, goal: Goal?, edit effort: Effort) -> List<Group>
     fails OutOfEffort {
-  proved require solutions.particular.size == system.equations.column_count
-  proved require solutions.comes_from_transform()
+  proved require slice.width() == system.equations.column_count
   proved require if goal is some(wanted) { wanted.width() == system.equations.column_count }
   claim if succeeds {
     every group in result { group.width == system.equations.column_count }
   }
 
-  (walls, slice, width) = (walls_of(system), Slice.of(solutions), system.unknown_count())
+  (walls, width) = (walls_of(system), system.unknown_count())
   effort.spend(walls.size, width, 0)
   gain = if goal is some(wanted) { gain_of(wanted) } else { List.filled(width, Integer(0)) }
   labels = label_unknowns(walls, width)

@@ -8,6 +8,7 @@ import ./groups { Findings, search_groups }
 import ./integer { Integer }
 import ./limits { System }
 import ./matrix { SizeMismatch, as_row, dot }
+import ./slice { Slice }
 import ./systems
 
 pub type Feasibility = solvable(List<Integer>) | unsolvable(Evidence) | undecided
@@ -109,7 +110,8 @@ fn investigate(system: System, goal: Goal?, steps: Int) -> Findings? {
     }
     :solvable(solutions) => {
       var effort = Effort(steps)
-      search_groups(system, solutions, goal, edit effort) catch OutOfEffort {} { none }
+      (particular, slice) = (solutions.particular, Slice.of(solutions))
+      search_groups(system, particular, slice, goal, edit effort) catch OutOfEffort {} { none }
     }
   }
 }

@@ -23,6 +23,7 @@ pub type Slice {
 
 pub spec fn Slice.width(self) -> Int { @basis.column_count }
 
+// The solutions have to be those that `solve` gave, since the coordinates come from their inverse.
 pub fn Slice.of(solutions: Solutions) -> Slice {
   proved require solutions.comes_from_transform()
   claim result.width() == solutions.particular.size
