@@ -8,6 +8,7 @@
 //
 // As in search.stet, nothing here is trusted, and a `proved require` may call only spec functions.
 
+import ./draft { Draft, DraftTerm }
 import ./effort { Effort, OutOfEffort }
 import ./evidence { Evidence, Fact, Inequality, Line, Term }
 import ./goals { Goal }
@@ -15,7 +16,7 @@ import ./integer { Integer }
 import ./limits { System }
 import ./matrix { entries_at, opposite_of }
 import ./region { Region, Wall, walls_of }
-import ./search { better_than, is_well_formed, search }
+import ./search { better_than, search }
 import ./slice { Slice }
 
 // If there's no solution, the evidence says why. If there is one, the evidence shows that it's the
@@ -77,7 +78,7 @@ pub fn search_groups(
 
     effort.take_back(share)
     point = outcome.solution else {
-      evidence = Evidence.argument(group.widened_lines(outcome.lines, 0, edit effort))
+      evidence = Evidence.argument(group.widened_lines(outcome.argument, 0, edit effort))
       return Findings { solution: none, evidence }
     }
 
@@ -87,7 +88,7 @@ pub fn search_groups(
     } else if gain is some(row) {
       lines.push(group.assumption_of(better_than(point, row)))
       bounds.push(Term { weight: Integer(1), fact: :assumption(bounds.size) })
-      lines.append(group.widened_lines(outcome.lines, bounds.size, edit effort))
+      lines.append(group.widened_lines(outcome.argument, bounds.size, edit effort))
     }
   }
 
@@ -121,7 +122,10 @@ fn groups_of(system: System, slice: Slice, goal: Goal?, edit effort: Effort) -> 
     own_walls = positions_of(label, wall_labels).map(i => walls[i].restricted_to(unknowns))
     own_gain = entries_at(gain, unknowns)
     has_gain = own_gain.any(entry => not entry.is_zero())
-    if not has_gain and own_walls.all(wall => wall.source.fact is :equation(_)) { continue }
+    if not has_gain and own_walls.all(wall => wall.source.reason is :given(:equation(_))) {
+      continue
+    }
+
     groups.push(Group {
       unknowns,
       width,
@@ -209,21 +213,26 @@ fn Group.assumption_of(self, inequality: Inequality) -> Line {
   :assume(Inequality { coefficients: @widened(inequality.coefficients), lowest: inequality.lowest })
 }
 
-// Rewrites the group's argument for the whole system, to follow some earlier assumptions.
-fn Group.widened_lines(self, lines: [Line], earlier: Size, edit effort: Effort) -> List<Line>
+// Rewrites the group's argument for the whole system, to follow some earlier assumptions. If it's
+// about a best solution, the last of those has to ask for a better one.
+fn Group.widened_lines(self, draft: Draft, earlier: Size, edit effort: Effort) -> List<Line>
     fails OutOfEffort {
-  proved require every line in lines { is_well_formed(line, @unknowns.size) }
+  proved require draft.width == @unknowns.size
   claim effort.remaining() <= (old effort).remaining()
 
-  effort.spend(lines.size, @width, 0)
-  lines.map(line => match line {
+  effort.spend(draft.lines.size, @width, 0)
+  draft.lines.map(line => match line {
     :assume(inequality) => @assumption_of(inequality)
-    :contradiction(terms) => Line.contradiction(terms.map(term => {
-      if term.fact is :assumption(i) {
-        Term { ..term, fact: :assumption(earlier + i) }
-      } else {
-        term
-      }
-    }))
+    :contradiction(terms) => Line.contradiction(terms.map(term => numbered(term, earlier)))
   })
+}
+
+pub fn numbered(term: DraftTerm, earlier: Size) -> Term {
+  fact = match term.reason {
+    :given(given) => given
+    :assumed(position) => Fact.assumption(earlier + position)
+    :better_than_best => Fact.assumption(earlier - 1)
+  }
+
+  Term { weight: term.weight, fact }
 }

@@ -4,29 +4,23 @@
 // which leads away from it and along the others. Wherever there's a choice of walls, the first is
 // taken, which is Bland's rule against going in circles.
 
+import ./draft { DraftTerm, Reason }
 import ./effort { Effort, OutOfEffort, longest }
-import ./evidence { Fact, Inequality, Term, at_most }
+import ./evidence { Inequality, at_most }
 import ./factors { in_lowest_terms }
 import ./integer { Integer }
 import ./limits { System, value_at }
 import ./matrix { Matrix, as_row, dot, entries_at, opposite_of }
 
-// The source is how evidence cites the inequality, and has a weight of 1 or -1. The length is
+// The source is how an argument cites the inequality, and has a weight of 1 or -1. The length is
 // that of its longest number.
-pub type Wall { pub readonly inequality: Inequality, pub readonly source: Term, length: Size }
-  claim can_be_renumbered(@source.fact)
+pub type Wall { pub readonly inequality: Inequality, pub readonly source: DraftTerm, length: Size }
 
-// An assumption's number has to stay an Int when it's put after those of other groups.
-pub spec fn can_be_renumbered(fact: Fact) -> Bool {
-  if fact is :assumption(i) { i <= 1 << 56 }
-}
-
-pub fn Wall.new(take inequality: Inequality, fact: Fact, sign: Int = 1) -> Wall {
-  proved require can_be_renumbered(fact)
+pub fn Wall.new(take inequality: Inequality, reason: Reason, sign: Int = 1) -> Wall {
   claim result.inequality == old inequality
 
   length = max(longest(inequality.coefficients), inequality.lowest.limb_count())
-  Wall { inequality, source: Term { weight: Integer(sign), fact }, length }
+  Wall { inequality, source: DraftTerm { weight: Integer(sign), reason }, length }
 }
 
 pub fn Wall.restricted_to(self, unknowns: [Int]) -> Wall {
@@ -44,17 +38,19 @@ pub fn walls_of(system: System) -> List<Wall> {
 
   var walls = List<Wall>()
   for i, coefficients in system.equations.rows {
-    walls.push(Wall(Inequality { coefficients, lowest: system.right_side[i] }, :equation(i)))
-    walls.push(Wall(at_most(coefficients, system.right_side[i]), :equation(i), sign: -1))
+    walls.push(
+      Wall(Inequality { coefficients, lowest: system.right_side[i] }, :given(:equation(i)))
+    )
+    walls.push(Wall(at_most(coefficients, system.right_side[i]), :given(:equation(i)), sign: -1))
   }
 
   for i, limit in system.limits {
     if limit.lowest is some(lowest) {
-      walls.push(Wall(Inequality { coefficients: limit.coefficients, lowest }, :lowest(i)))
+      walls.push(Wall(Inequality { coefficients: limit.coefficients, lowest }, :given(:lowest(i))))
     }
 
     if limit.highest is some(highest) {
-      walls.push(Wall(at_most(limit.coefficients, highest), :highest(i)))
+      walls.push(Wall(at_most(limit.coefficients, highest), :given(:highest(i))))
     }
   }
 
@@ -131,13 +127,10 @@ pub fn Region.slack(self, inequality: Inequality, corner: [Integer]) -> Integer 
 
 // Moves to a corner that's within all of the walls. If the region is empty, it returns terms that
 // add up to a contradiction.
-pub fn Region.enter(edit self, edit effort: Effort) -> List<Term>? fails OutOfEffort {
+pub fn Region.enter(edit self, edit effort: Effort) -> List<DraftTerm>? fails OutOfEffort {
   claim @width() == (old self).width()
   claim effort.remaining() <= (old effort).remaining()
   claim if succeeds { effort.remaining() < (old effort).remaining() }
-  claim if succeeds and result is some(terms) {
-    every term in terms { can_be_renumbered(term.fact) }
-  }
 
   loop {
     decreases effort.remaining()
@@ -232,17 +225,16 @@ fn Region.first_wall_ahead(self, corner: [Integer], direction: [Integer]) -> Siz
 
 // No edge leads toward the broken wall, so the tight walls cancel it, and leave what it's broken
 // by.
-fn Region.contradiction(self, broken: Size, rates: [Integer]) -> List<Term> {
+fn Region.contradiction(self, broken: Size, rates: [Integer]) -> List<DraftTerm> {
   proved require broken < @walls.size and rates.size == @tight.size
-  claim every term in result { can_be_renumbered(term.fact) }
 
   weights = in_lowest_terms(opposite_of(rates) + [@denominator])
-  var terms = List<Term>()
+  var terms = List<DraftTerm>()
   for i, weight in weights {
     wall = (if i < @tight.size { @tight[i] } else { broken }) else continue
     source = @walls[wall].source
     if not weight.is_zero() {
-      terms.push(Term { ..source, weight: weight.times(source.weight) })
+      terms.push(DraftTerm { ..source, weight: weight.times(source.weight) })
     }
   }
 

@@ -1,6 +1,7 @@
 import random
 import ./drawn_systems { Sketch, draw_row, plain_system_of }
 import ./evidence { Evidence }
+import ./groups { numbered }
 import ./limits { Limit }
 import ./matrix { vector }
 
@@ -24,7 +25,8 @@ test "an empty region has evidence, and any other has a top or a way up" (sketch
   var region = Region(walls_of(system), system.unknown_count())
   var effort = Effort(100_000), rng = random.new(sketch.seed)
   if region.enter(edit effort) is some(terms) {
-    expect Evidence.argument([:contradiction(terms)]).rules_out(system)
+    expect Evidence.argument([:contradiction(terms.map(term => numbered(term, 0)))])
+      .rules_out(system)
     return
   }
 
@@ -44,6 +46,6 @@ test "an empty region has evidence, and any other has a top or a way up" (sketch
     lowest: dot(row, region.corner()).times(Integer(100)).plus(Integer(1)),
   }
 
-  expect region.add(Wall(higher, :assumption(0)))
+  expect region.add(Wall(higher, :assumed(0)))
   expect region.enter(edit effort) is not none
 }

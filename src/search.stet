@@ -14,25 +14,18 @@
 // A `proved require` here has to call only spec functions, or an importer can't prove that the
 // search never panics, which slow/importer.sh shows.
 
+import ./draft { Draft, Reason }
 import ./effort { Effort, OutOfEffort }
-import ./evidence { Inequality, Line, at_most }
+import ./evidence { Inequality, at_most }
 import ./integer { Integer }
 import ./matrix { dot }
-import ./region { Region, Wall, can_be_renumbered }
+import ./region { Region, Wall }
 import ./shape { Shape }
 import ./slice { Slice }
 
-// If there's no solution, the lines say why. If there is one, and a gain, they show that none is
-// better, unless there's a step that improves on it without end. They then follow an assumption of
-// `better_than` that solution, which they cite as number -1, since it comes just before their own.
-pub data Outcome { solution: List<Integer>?, lines: List<Line>, step: List<Integer>? }
-
-pub spec fn is_well_formed(line: Line, width: Int) -> Bool {
-  match line {
-    :assume(inequality) => inequality.coefficients.size == width
-    :contradiction(terms) => every term in terms { can_be_renumbered(term.fact) }
-  }
-}
+// If there's no solution, the argument says why. If there is one, and a gain, the argument shows
+// that none is better, unless there's a step that improves on it without end.
+pub data Outcome { solution: List<Integer>?, argument: Draft, step: List<Integer>? }
 
 // The part of the search that some assumptions leave.
 type Case {
@@ -40,7 +33,6 @@ type Case {
   slice: Slice,
   // During a sweep, the assumption whose edge is the next slice.
   front: Inequality? = none,
-  assumption_count: Size = 0,
 }
 
 spec fn Case.has_width(self, width: Int) -> Bool {
@@ -57,26 +49,23 @@ pub fn search(region: Region, slice: Slice, gain: List<Integer>?, edit effort: E
   claim effort.remaining() <= (old effort).remaining()
   claim if succeeds and result.solution is some(x) { x.size == width }
   claim if succeeds and result.step is some(step) { step.size == width }
-  claim if succeeds {
-    every line in result.lines { is_well_formed(line, width) }
-  }
+  claim if succeeds { result.argument.width == width }
 
   var solution: List<Integer>? = none, step: List<Integer>? = none
-  var lines = List<Line>(), postponed = List<Case>()
+  var argument = Draft(slice.basis.column_count), postponed = List<Case>()
   var case = Case { region, slice }
   loop {
     decreases effort.remaining()
     invariant case.has_width(width) and every other in postponed { other.has_width(width) }
-    invariant case.assumption_count <= lines.size
-      and every other in postponed { other.assumption_count <= lines.size }
+    invariant argument.width == width
 
     // A smaller region may be thin in another direction, so its sweep starts again.
     if gain is some(row) and solution is some(best) {
-      if case.region.add(Wall(better_than(best, row), :assumption(-1))) { case.front = none }
+      if case.region.add(Wall(better_than(best, row), :better_than_best)) { case.front = none }
     }
 
     if case.region.enter(edit effort) is some(terms) {
-      lines.push(:contradiction(terms))
+      argument.contradict(terms)
       case = postponed.pop() else break
       continue
     }
@@ -91,11 +80,11 @@ pub fn search(region: Region, slice: Slice, gain: List<Integer>?, edit effort: E
 
     // A slice of one point would have been a whole corner, so there's a coordinate to split.
     assumption = case.next_assumption() else break
-    lines.push(:assume(assumption))
-    postponed.push(case.split(assumption))
+    reason = argument.assume(assumption)
+    postponed.push(case.split(assumption, reason))
   }
 
-  Outcome { solution, lines, step }
+  Outcome { solution, argument, step }
 }
 
 pub fn better_than(best: [Integer], gain: [Integer]) -> Inequality {
@@ -110,7 +99,7 @@ fn Case.find_point(edit self, edit effort: Effort) -> List<Integer>? fails OutOf
   spec width = (old @region).width()
 
   proved require @has_width(width)
-  claim @has_width(width) and @assumption_count == old @assumption_count
+  claim @has_width(width)
   claim if succeeds and result is some(point) { point.size == width }
   claim effort.remaining() <= (old effort).remaining()
 
@@ -138,17 +127,16 @@ fn Case.next_assumption(self) -> Inequality? {
 }
 
 // Makes the assumption, and returns the case in which it's false.
-fn Case.split(edit self, assumption: Inequality) -> Case {
+fn Case.split(edit self, assumption: Inequality, reason: Reason) -> Case {
   spec width = assumption.coefficients.size
 
-  proved require @has_width(width) and @assumption_count < 1 << 56
+  proved require @has_width(width)
   claim @has_width(width) and result.has_width(width)
-  claim result.assumption_count == @assumption_count == old @assumption_count + 1
 
   was_sweeping = @front is not none
   var other = copy self
-  other.assume(assumption.reversed())
-  @assume(assumption)
+  other.assume(assumption.reversed(), reason)
+  @assume(assumption, reason)
   if was_sweeping {
     @front = none
     @slice.fix_last_coordinate()
@@ -157,11 +145,10 @@ fn Case.split(edit self, assumption: Inequality) -> Case {
   other
 }
 
-fn Case.assume(edit self, inequality: Inequality) {
-  proved require @has_width(inequality.coefficients.size) and @assumption_count < 1 << 56
-  claim @has_width(inequality.coefficients.size) and @assumption_count == old @assumption_count + 1
+fn Case.assume(edit self, inequality: Inequality, reason: Reason) {
+  proved require @has_width(inequality.coefficients.size)
+  claim @has_width(inequality.coefficients.size)
 
-  _ = @region.add(Wall(inequality, :assumption(@assumption_count)))
-  @assumption_count += 1
+  _ = @region.add(Wall(inequality, reason))
   @front = inequality
 }
