@@ -16,16 +16,8 @@ import ./integer { Integer }
 import ./limits { System }
 import ./matrix { entries_at, opposite_of }
 import ./region { Region, Wall, walls_of }
-import ./search { better_than, search }
+import ./search { Findings, better_than, search }
 import ./slice { Slice }
-
-// If there's no solution, the evidence says why. If there is one, the evidence shows that it's the
-// best for the goal, unless there's a step that improves on it without end.
-pub data Findings {
-  solution: List<Integer>?,
-  evidence: Evidence = :argument([]),
-  step: List<Integer>? = none,
-}
 
 // The region, the slice and the gain have only the group's own unknowns.
 type Group {
@@ -50,7 +42,7 @@ pub fn search_groups(
   slice: Slice,
   goal: Goal?,
   edit effort: Effort,
-) -> Findings fails OutOfEffort {
+) -> Findings<Evidence> fails OutOfEffort {
   proved require particular.size == slice.width() == system.equations.column_count
   proved require if goal is some(wanted) { wanted.width() == system.equations.column_count }
   claim if succeeds and result.solution is some(x) { x.size == system.equations.column_count }
@@ -78,8 +70,8 @@ pub fn search_groups(
 
     effort.take_back(share)
     point = outcome.solution else {
-      evidence = Evidence.argument(group.widened_lines(outcome.argument, 0, edit effort))
-      return Findings { solution: none, evidence }
+      evidence = Evidence.argument(group.widened_lines(outcome.why, 0, edit effort))
+      return Findings { solution: none, why: evidence }
     }
 
     group.place(point, edit solution)
@@ -88,7 +80,7 @@ pub fn search_groups(
     } else if gain is some(row) {
       lines.push(group.assumption_of(better_than(point, row)))
       bounds.push(Term { weight: Integer(1), fact: :assumption(bounds.size) })
-      lines.append(group.widened_lines(outcome.argument, bounds.size, edit effort))
+      lines.append(group.widened_lines(outcome.why, bounds.size, edit effort))
     }
   }
 
@@ -96,7 +88,7 @@ pub fn search_groups(
     lines.push(:contradiction(bounds + [limit_to_beat(wanted, system)]))
   }
 
-  Findings { solution, evidence: :argument(lines), step }
+  Findings { solution, why: Evidence.argument(lines), step }
 }
 
 // It leaves out a group with no limit and no part in the goal, for which any of the equations'

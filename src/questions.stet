@@ -4,10 +4,11 @@
 import ./effort { Effort, OutOfEffort }
 import ./evidence { Evidence }
 import ./goals { Endless, Goal, Optimum }
-import ./groups { Findings, search_groups }
+import ./groups { search_groups }
 import ./integer { Integer }
 import ./limits { System }
 import ./matrix { SizeMismatch, as_row, dot }
+import ./search { Findings }
 import ./slice { Slice }
 import ./systems
 
@@ -27,7 +28,7 @@ pub fn solve_within(system: System, effort: Int) -> Feasibility {
     return if system.is_solved_by(x) { :solvable(x) } else { :undecided }
   }
 
-  if findings.evidence.rules_out(system) { :unsolvable(findings.evidence) } else { :undecided }
+  if findings.why.rules_out(system) { :unsolvable(findings.why) } else { :undecided }
 }
 
 pub fn optimize(system: System, goal: Goal, effort: Int) -> Extreme fails SizeMismatch {
@@ -58,7 +59,7 @@ pub fn optimize(system: System, goal: Goal, effort: Int) -> Extreme fails SizeMi
   }
 
   findings = investigate(system, goal, effort) else return :undecided
-  evidence = findings.evidence
+  evidence = findings.why
   solution = findings.solution else {
     return if evidence.rules_out(system) { :unsolvable(evidence) } else { :undecided }
   }
@@ -73,7 +74,7 @@ pub fn optimize(system: System, goal: Goal, effort: Int) -> Extreme fails SizeMi
 }
 
 // Solving the equations takes no effort. Returns none if the effort runs out after that.
-fn investigate(system: System, goal: Goal?, steps: Int) -> Findings? {
+fn investigate(system: System, goal: Goal?, steps: Int) -> Findings<Evidence>? {
   proved require if goal is some(wanted) { wanted.width() == system.equations.column_count }
   claim if result is some(findings) and findings.solution is some(x) {
     x.size == system.equations.column_count
@@ -82,8 +83,8 @@ fn investigate(system: System, goal: Goal?, steps: Int) -> Findings? {
   claim if systems.solve(system.equations, system.right_side) returns :unsolvable(why) {
     result is some(findings)
       and findings.solution is none
-      and findings.evidence.is_taken_from(why)
-      and findings.evidence.rules_out(system)
+      and findings.why.is_taken_from(why)
+      and findings.why.rules_out(system)
   }
 
   claim if system.limits.is_empty() and goal is none {
@@ -91,7 +92,7 @@ fn investigate(system: System, goal: Goal?, steps: Int) -> Findings? {
       and if findings.solution is some(x) {
         system.admits(as_row(x))
       } else {
-        findings.evidence.rules_out(system)
+        findings.why.rules_out(system)
       }
   }
 
@@ -103,10 +104,11 @@ fn investigate(system: System, goal: Goal?, steps: Int) -> Findings? {
   match answer {
     :unsolvable(why) => Findings {
       solution: none,
-      evidence: :obstruction(why.weights, why.modulus),
+      why: Evidence.obstruction(why.weights, why.modulus),
     }
     :solvable(solutions) if system.limits.is_empty() and goal is none => Findings {
       solution: solutions.particular,
+      why: Evidence.argument([]),
     }
     :solvable(solutions) => {
       var effort = Effort(steps)

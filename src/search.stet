@@ -23,9 +23,10 @@ import ./region { Region, Wall }
 import ./shape { Shape }
 import ./slice { Slice }
 
-// If there's no solution, the argument says why. If there is one, and a gain, the argument shows
-// that none is better, unless there's a step that improves on it without end.
-pub data Outcome { solution: List<Integer>?, argument: Draft, step: List<Integer>? }
+// If there's no solution, `why` shows that. If there is one, and a goal, it shows that none is
+// better, unless there's a step that improves on it without end. It's a Draft for one group, and
+// Evidence for a whole system.
+pub data Findings<Why> { solution: List<Integer>?, why: Why, step: List<Integer>? = none }
 
 // The part of the search that some assumptions leave.
 type Case {
@@ -41,15 +42,19 @@ spec fn Case.has_width(self, width: Int) -> Bool {
     and if @front is some(front) { front.coefficients.size == width }
 }
 
-pub fn search(region: Region, slice: Slice, gain: List<Integer>?, edit effort: Effort) -> Outcome
-    fails OutOfEffort {
+pub fn search(
+  region: Region,
+  slice: Slice,
+  gain: List<Integer>?,
+  edit effort: Effort,
+) -> Findings<Draft> fails OutOfEffort {
   spec width = region.width()
 
   proved require slice.width() == width and if gain is some(row) { row.size == width }
   claim effort.remaining() <= (old effort).remaining()
   claim if succeeds and result.solution is some(x) { x.size == width }
   claim if succeeds and result.step is some(step) { step.size == width }
-  claim if succeeds { result.argument.width == width }
+  claim if succeeds { result.why.width == width }
 
   var solution: List<Integer>? = none, step: List<Integer>? = none
   var argument = Draft(slice.basis.column_count), postponed = List<Case>()
@@ -84,7 +89,7 @@ pub fn search(region: Region, slice: Slice, gain: List<Integer>?, edit effort: E
     postponed.push(case.split(assumption, reason))
   }
 
-  Outcome { solution, argument, step }
+  Findings { solution, why: argument, step }
 }
 
 pub fn better_than(best: [Integer], gain: [Integer]) -> Inequality {
