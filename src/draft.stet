@@ -1,5 +1,5 @@
 // An argument as a search writes it. It's about one group's unknowns, and its assumptions don't
-// have their final numbers, so groups.stet has to rewrite it before it's evidence.
+// have their final numbers, so joining.stet has to rewrite it before it's evidence.
 
 import ./evidence { Fact, Inequality }
 import ./integer { Integer }

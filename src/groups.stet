@@ -1,38 +1,32 @@
-// Splits the unknowns into groups that share no equation or limit, searches each group alone, and
-// joins what's found into an answer about the whole system. A search of them all at once would go
-// through each group's cases again for each case of the others.
-//
-// The argument for a best value takes the groups in turn. It assumes that one does better than was
-// found, and rules that out, which leaves the reverse assumed. At the end, those reversed
-// assumptions add up to contradict the limit that asks for a better total.
+// Splits the unknowns into groups that share no equation or limit, and shares the effort out among
+// their searches. A search of them all at once would go through each group's cases again for each
+// case of the others.
 //
 // As in search.stet, nothing here is trusted, and a `proved require` may call only spec functions.
 
-import ./draft { Draft, DraftTerm }
+import ./draft { Draft }
 import ./effort { Effort, OutOfEffort }
-import ./evidence { Evidence, Fact, Inequality, Line, Term }
+import ./evidence { Evidence }
 import ./goals { Goal }
 import ./integer { Integer }
+import ./joining { Joined, Placement, refutation }
 import ./limits { System }
 import ./matrix { entries_at, opposite_of }
 import ./region { Region, Wall, walls_of }
-import ./search { Findings, better_than, search }
+import ./search { Findings, has_width, search }
 import ./slice { Slice }
 
 // The region, the slice and the gain have only the group's own unknowns.
 type Group {
-  // Their positions among the whole system's, of which there are `width`.
-  unknowns: List<Int>,
-  width: Size,
+  placement: Placement,
   region: Region,
   slice: Slice,
   gain: List<Integer>?,
   // The steps that its next search may take.
   share: Int = 4096,
 }
-  claim every j in @unknowns { 0 <= j < @width }
-  claim @region.width() == @unknowns.size and @slice.width() == @unknowns.size
-  claim if @gain is some(row) { row.size == @unknowns.size }
+  claim @region.width() == @placement.unknowns.size and @slice.width() == @placement.unknowns.size
+  claim if @gain is some(row) { row.size == @placement.unknowns.size }
   claim @share > 0
 
 // The equations alone are solved by `particular`, and their other solutions lie along the slice.
@@ -43,52 +37,52 @@ pub fn search_groups(
   goal: Goal?,
   edit effort: Effort,
 ) -> Findings<Evidence> fails OutOfEffort {
-  proved require particular.size == slice.width() == system.equations.column_count
-  proved require if goal is some(wanted) { wanted.width() == system.equations.column_count }
-  claim if succeeds and result.solution is some(x) { x.size == system.equations.column_count }
+  spec width = system.equations.column_count
 
-  var waiting = Deque.of(groups_of(system, slice, goal, edit effort))
-  var solution = copy particular, step: List<Integer>? = none
-  var lines = List<Line>(), bounds = List<Term>()
+  proved require particular.size == slice.width() == width
+  proved require if goal is some(wanted) { wanted.width() == width }
+  claim if succeeds and result.solution is some(x) { x.size == width }
+
+  var waiting = Deque.of(groups_of(system, slice, goal, edit effort)), joined = Joined(particular)
   while waiting.pop_front() is some(group) {
     decreases effort.remaining()
-    invariant solution.size == system.equations.column_count
-      and every other in waiting { other.width == solution.size }
+    invariant joined.width() == width and every other in waiting { other.placement.width == width }
 
     // Once one group improves without end, any solution will do for the others.
-    gain = if step is none { group.gain } else { none }
-
-    // A hard group mustn't hide that another has no solution. So while others wait, it only gets a
-    // share of the effort, and if that runs out, it starts again after them with four times as
-    // much.
-    effort.spend(group.region.walls.size, group.unknowns.size, 0)
-    var share = effort.set_aside(if waiting.is_empty() { Int.max_value() } else { group.share })
-    outcome = search(group.region, group.slice, gain, edit share) catch OutOfEffort {} {
-      waiting.push_back(Group { ..group, share: group.share.checked_mul(4) else Int.max_value() })
+    gain = if joined.is_endless() { none } else { group.gain }
+    findings = group.take_turn(gain, waiting.is_empty(), edit effort) else {
+      waiting.push_back(group.with_larger_share())
       continue
     }
 
-    effort.take_back(share)
-    point = outcome.solution else {
-      evidence = Evidence.argument(group.widened_lines(outcome.why, 0, edit effort))
-      return Findings { solution: none, why: evidence }
-    }
-
-    group.place(point, edit solution)
-    if outcome.step is some(direction) {
-      step = group.widened(direction)
-    } else if gain is some(row) {
-      lines.push(group.assumption_of(better_than(point, row)))
-      bounds.push(Term { weight: Integer(1), fact: :assumption(bounds.size) })
-      lines.append(group.widened_lines(outcome.why, bounds.size, edit effort))
-    }
+    point = findings.solution else return refutation(group.placement, findings.why, edit effort)
+    joined.add(group.placement, point, gain, findings, edit effort)
   }
 
-  if goal is some(wanted) {
-    lines.push(:contradiction(bounds + [limit_to_beat(wanted, system)]))
-  }
+  joined.finish(system, goal)
+}
 
-  Findings { solution, why: Evidence.argument(lines), step }
+// A hard group mustn't hide that another has no solution. So unless it's the last, it only gets its
+// share of the effort. Returns none if that runs out, and it then has to start again.
+fn Group.take_turn(
+  self,
+  gain: List<Integer>?,
+  is_last: Bool,
+  edit effort: Effort,
+) -> Findings<Draft>? fails OutOfEffort {
+  proved require if gain is some(row) { row.size == @placement.unknowns.size }
+  claim if succeeds { effort.remaining() < (old effort).remaining() }
+  claim if succeeds and result is some(findings) { has_width(findings, @placement.unknowns.size) }
+
+  effort.spend(@region.walls.size, @placement.unknowns.size, 0)
+  var share = effort.set_aside(if is_last { Int.max_value() } else { @share })
+  findings = search(@region, @slice, gain, edit share) catch OutOfEffort {} { return none }
+  effort.take_back(share)
+  findings
+}
+
+fn Group.with_larger_share(self) -> Group {
+  Group { ..self, share: @share.checked_mul(4) else Int.max_value() }
 }
 
 // It leaves out a group with no limit and no part in the goal, for which any of the equations'
@@ -98,7 +92,7 @@ fn groups_of(system: System, slice: Slice, goal: Goal?, edit effort: Effort) -> 
   proved require slice.width() == system.equations.column_count
   proved require if goal is some(wanted) { wanted.width() == system.equations.column_count }
   claim if succeeds {
-    every group in result { group.width == system.equations.column_count }
+    every group in result { group.placement.width == system.equations.column_count }
   }
 
   (walls, width) = (walls_of(system), system.unknown_count())
@@ -119,8 +113,7 @@ fn groups_of(system: System, slice: Slice, goal: Goal?, edit effort: Effort) -> 
     }
 
     groups.push(Group {
-      unknowns,
-      width,
+      placement: Placement(unknowns, width),
       region: Region(own_walls, unknowns.size),
       slice: slice.restricted_to(unknowns),
       gain: if has_gain { own_gain } else { none },
@@ -172,59 +165,4 @@ fn gain_of(goal: Goal) -> List<Integer> {
     :least(row) => opposite_of(row)
     :greatest(row) => row
   }
-}
-
-// Cites the limit that asks for a better value, which follows the system's own.
-fn limit_to_beat(goal: Goal, system: System) -> Term {
-  position = system.limits.size
-  Term {
-    weight: Integer(1),
-    fact: if goal is :least(_) { :highest(position) } else { :lowest(position) },
-  }
-}
-
-// Writes the group's entries into a vector of the whole system.
-fn Group.place(self, entries: [Integer], edit whole: [Integer]) {
-  proved require entries.size == @unknowns.size and whole.size == @width
-
-  for i, j in @unknowns { whole[j] = entries[i] }
-}
-
-// Gives the other groups' unknowns a zero.
-fn Group.widened(self, entries: [Integer]) -> List<Integer> {
-  proved require entries.size == @unknowns.size
-
-  var whole = List.filled(@width, Integer(0))
-  @place(entries, edit whole)
-  whole
-}
-
-fn Group.assumption_of(self, inequality: Inequality) -> Line {
-  proved require inequality.coefficients.size == @unknowns.size
-
-  :assume(Inequality { coefficients: @widened(inequality.coefficients), lowest: inequality.lowest })
-}
-
-// Rewrites the group's argument for the whole system, to follow some earlier assumptions. If it's
-// about a best solution, the last of those has to ask for a better one.
-fn Group.widened_lines(self, draft: Draft, earlier: Size, edit effort: Effort) -> List<Line>
-    fails OutOfEffort {
-  proved require draft.width == @unknowns.size
-  claim effort.remaining() <= (old effort).remaining()
-
-  effort.spend(draft.lines.size, @width, 0)
-  draft.lines.map(line => match line {
-    :assume(inequality) => @assumption_of(inequality)
-    :contradiction(terms) => Line.contradiction(terms.map(term => numbered(term, earlier)))
-  })
-}
-
-pub fn numbered(term: DraftTerm, earlier: Size) -> Term {
-  fact = match term.reason {
-    :given(given) => given
-    :assumed(position) => Fact.assumption(earlier + position)
-    :better_than_best => Fact.assumption(earlier - 1)
-  }
-
-  Term { weight: term.weight, fact }
 }

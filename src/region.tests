@@ -1,7 +1,7 @@
 import random
 import ./drawn_systems { Sketch, draw_row, plain_system_of }
 import ./evidence { Evidence }
-import ./groups { numbered }
+import ./joining { numbered }
 import ./limits { Limit }
 import ./matrix { vector }
 

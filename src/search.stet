@@ -28,6 +28,12 @@ import ./slice { Slice }
 // Evidence for a whole system.
 pub data Findings<Why> { solution: List<Integer>?, why: Why, step: List<Integer>? = none }
 
+pub spec fn has_width(findings: Findings<Draft>, width: Int) -> Bool {
+  (if findings.solution is some(x) { x.size == width })
+    and findings.why.width == width
+    and (if findings.step is some(step) { step.size == width })
+}
+
 // The part of the search that some assumptions leave.
 type Case {
   region: Region,
@@ -52,9 +58,7 @@ pub fn search(
 
   proved require slice.width() == width and if gain is some(row) { row.size == width }
   claim effort.remaining() <= (old effort).remaining()
-  claim if succeeds and result.solution is some(x) { x.size == width }
-  claim if succeeds and result.step is some(step) { step.size == width }
-  claim if succeeds { result.why.width == width }
+  claim if succeeds { has_width(result, width) }
 
   var solution: List<Integer>? = none, step: List<Integer>? = none
   var argument = Draft(slice.basis.column_count), postponed = List<Case>()
