@@ -94,6 +94,28 @@ pub fn Elimination.swap(edit self, first: Size, second: Size) {
   @history.backward.swap_rows(first, second)
 }
 
+// Moves a row up, and keeps the others in order.
+pub fn Elimination.move_up(edit self, from: Size, to: Size) {
+  proved require to <= from < @matrix.rows.size
+  claim @origin() == (old self).origin()
+  claim has_moved_up((old self).matrix.grid(), @matrix.grid(), from, to)
+
+  for i in reverse to..from {
+    invariant has_moved_up((old self).matrix.grid(), @matrix.grid(), from, i)
+
+    @swap(i, i + 1)
+  }
+}
+
+pub spec fn has_moved_up(before: Grid, after: Grid, from: Int, to: Int) -> Bool {
+  after.is_sized(before.height, before.width) and every i in 0..before.height {
+    every j in 0..before.width {
+      after.at(i, j)
+        == before.at(if i == to { from } else if to < i <= from { i - 1 } else { i }, j)
+    }
+  }
+}
+
 pub fn Elimination.negate(edit self, row: Size) {
   require row < @matrix.rows.size
   claim @matrix.grid() == (old self).matrix.grid().after(:negate(row))

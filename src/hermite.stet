@@ -2,11 +2,12 @@
 
 part lemmas/hermite
 
-import ./elimination { Elimination, Transform }
+import ./elimination { Elimination, Transform, has_moved_up }
 import ./grid { Grid, have_same_lattice }
 import ./hermite_rule { is_echelon, is_hermite_form, is_in_range, is_zero_before }
 import ./integer { absolute }
 import ./matrix { Matrix, SizeMismatch }
+import ./row_order { sort_rows }
 
 // transform.matrix * the input = form.
 //
@@ -131,39 +132,6 @@ pub fn reduce(edit work: Elimination) -> List<Size> {
   pivots
 }
 
-// Puts the rows that start farthest to the right first, and returns where each came from. A row
-// that starts to the left of all those before it needs no clearing, so a sparse matrix's numbers
-// stay short for longer.
-//
-// Rows move only within batches that are just large enough for a basis. Those in later batches
-// often add nothing to the lattice, and are cheap only if they still come later. A lower triangle
-// at the top stays as it is too, since each of its rows adds just one column to those in use, which
-// leaves none where long numbers could build up.
-fn sort_rows(edit work: Elimination) -> List<Size> {
-  claim work.origin() == (old work).origin()
-  claim result.size == work.matrix.rows.size and every row in result { row < result.size }
-
-  width = work.matrix.column_count
-  starts = work.matrix.rows.map(row => row.find_where(entry => not entry.is_zero()) else width)
-  var input_rows = List<Size>(), triangle_size: Size = 0
-  for row, start in starts {
-    end = work.matrix.rows[row].find_last_where(entry => not entry.is_zero()) else 0
-    if triangle_size == row and end <= row { triangle_size += 1 }
-
-    var place = row
-    while place > triangle_size
-        and place % (width + 1) > 0
-        and starts[input_rows[place - 1]] < start {
-      place -= 1
-    }
-
-    move_up(edit work, row, place)
-    input_rows.insert(place, row)
-  }
-
-  input_rows
-}
-
 // Returns, for each pivot, whether clearing the row may need that pivot's row.
 fn pivots_in_reach(matrix: Matrix, pivots: [Size], row: Size) -> List<Bool> {
   proved require pivots.size <= row < matrix.rows.size
@@ -193,7 +161,7 @@ fn add_relation(edit work: Elimination, row: Size, rank: Size, earlier: [Size]) 
   proved require every i in rank..row + 1 { is_zero_before(before, i, before.width) }
   claim work.origin() == (old work).origin() and work.matrix.grid() == before
 
-  move_up(edit work, row, rank)
+  work.move_up(row, rank)
   proof grid.equal_by_entries(work.matrix.grid(), before)
   apply_relations(edit work, rank, rank + 1, earlier)
 }
@@ -235,7 +203,7 @@ fn absorb_row(edit work: Elimination, edit pivots: List<Size>, row: Size) -> Boo
     if above == pivots.size or pivots[above] != column {
       if work.matrix.rows[row][column].sign() < 0 { work.negate(row) }
       spec before = work.matrix.grid()
-      move_up(edit work, row, above)
+      work.move_up(row, above)
       pivots.insert(above, column)
       proof pivot_is_inserted(before, work.matrix.grid(), old pivots, pivots, row, above)
       return false
@@ -250,19 +218,6 @@ fn absorb_row(edit work: Elimination, edit pivots: List<Size>, row: Size) -> Boo
   }
 
   has_changed
-}
-
-// Moves a row up, and keeps the others in order.
-fn move_up(edit work: Elimination, from: Size, to: Size) {
-  proved require to <= from < work.matrix.rows.size
-  claim work.origin() == (old work).origin()
-  claim has_moved_up((old work).matrix.grid(), work.matrix.grid(), from, to)
-
-  for i in reverse to..from {
-    invariant has_moved_up((old work).matrix.grid(), work.matrix.grid(), from, i)
-
-    work.swap(i, i + 1)
-  }
 }
 
 // Clears the row's entry in a pivot's column by Euclid's algorithm, which leaves the greatest

@@ -24,15 +24,6 @@ spec fn are_reduced_from(form: Grid, pivots: [Size], is_wanted: [Bool], row: Int
   }
 }
 
-spec fn has_moved_up(before: Grid, after: Grid, from: Int, to: Int) -> Bool {
-  after.is_sized(before.height, before.width) and every i in 0..before.height {
-    every j in 0..before.width {
-      after.at(i, j)
-        == before.at(if i == to { from } else if to < i <= from { i - 1 } else { i }, j)
-    }
-  }
-}
-
 proof fn pivot_is_inserted(
   before: Grid,
   after: Grid,
