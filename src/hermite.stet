@@ -7,6 +7,7 @@ import ./grid { Grid, have_same_lattice }
 import ./hermite_rule { is_echelon, is_hermite_form, is_in_range, is_zero_before }
 import ./integer { absolute }
 import ./matrix { Matrix, SizeMismatch }
+import ./relations { Relations }
 import ./row_order { sort_rows }
 
 // transform.matrix * the input = form.
@@ -107,13 +108,13 @@ pub fn reduce(edit work: Elimination) -> List<Size> {
   // the inverse's entries get longer with each link. Some 32 passes over all of them keep it short.
   rows_between_passes = min(work.matrix.rows.size, work.matrix.column_count) / 32 + 1
   input_rows = sort_rows(edit work)
-  var pivots = List<Size>(), relations = List<Size>()
+  var pivots = List<Size>(), relations = Relations()
   for row, input_row in input_rows {
     // The rows so far are in echelon form, though some may not be reduced yet.
     invariant is_echelon(work.matrix.grid(), pivots, row)
 
     // The relations are among the rows of zeros below the pivots.
-    invariant pivots.size + relations.size <= row
+    invariant pivots.size + relations.input_rows.size <= row
 
     is_wanted = if row % rows_between_passes == 0 {
       List.filled(pivots.size, true)
@@ -123,8 +124,7 @@ pub fn reduce(edit work: Elimination) -> List<Size> {
 
     reduce_rows(edit work, pivots, relations, is_wanted)
     if absorb_row(edit work, edit pivots, row) {
-      add_relation(edit work, row, pivots.size, relations)
-      relations.insert(0, input_row)
+      relations.add(edit work, row, input_row, pivots.size)
     }
   }
 
@@ -147,39 +147,6 @@ fn pivots_in_reach(matrix: Matrix, pivots: [Size], row: Size) -> List<Bool> {
   }
 
   is_reached
-}
-
-// A row that vanishes after changing a pivot leaves a relation among the input's rows. The form
-// stays short, but the history would grow by about a minor's length with each such row. So these
-// relations are kept just below the pivots' rows, and shorten the history of the rows above them.
-// The newest is first, since an older one uses only earlier rows, and so can't undo its work.
-fn add_relation(edit work: Elimination, row: Size, rank: Size, earlier: [Size]) {
-  spec before = (old work).matrix.grid()
-
-  proved require rank + earlier.size <= row < before.height
-  proved require every input_row in earlier { input_row < before.height }
-  proved require every i in rank..row + 1 { is_zero_before(before, i, before.width) }
-  claim work.origin() == (old work).origin() and work.matrix.grid() == before
-
-  work.move_up(row, rank)
-  proof grid.equal_by_entries(work.matrix.grid(), before)
-  apply_relations(edit work, rank, rank + 1, earlier)
-}
-
-// Shortens a row's history by the relations whose rows start at `first`. The list says which row of
-// the input left each.
-fn apply_relations(edit work: Elimination, row: Size, first: Size, relations: [Size]) {
-  spec before = (old work).matrix.grid()
-
-  proved require row < first and first + relations.size <= before.height
-  proved require every input_row in relations { input_row < before.height }
-  proved require every i in first..first + relations.size {
-    is_zero_before(before, i, before.width)
-  }
-
-  claim work.origin() == (old work).origin() and work.matrix.grid() == before
-
-  for i, input_row in relations { work.shorten_history(row, first + i, input_row) }
 }
 
 // Merges a row into the pivots' rows, so that it either vanishes or moves up with a new pivot.
@@ -263,9 +230,9 @@ fn clear_entry(edit work: Elimination, row: Size, column: Size, pivot_row: Size)
 
 // Brings the wanted pivots' rows into range, and shortens their history. It works upward, so that
 // it only subtracts rows that are already reduced.
-fn reduce_rows(edit work: Elimination, pivots: [Size], relations: [Size], is_wanted: [Bool]) {
-  proved require is_echelon(work.matrix.grid(), pivots, pivots.size + relations.size)
-  proved require every input_row in relations { input_row < work.matrix.rows.size }
+fn reduce_rows(edit work: Elimination, pivots: [Size], relations: Relations, is_wanted: [Bool]) {
+  proved require is_echelon(work.matrix.grid(), pivots, pivots.size + relations.input_rows.size)
+  proved require every input_row in relations.input_rows { input_row < work.matrix.rows.size }
   proved require is_wanted.size == pivots.size
   claim work.origin() == (old work).origin()
   claim is_echelon(work.matrix.grid(), pivots, pivots.size)
@@ -278,7 +245,7 @@ fn reduce_rows(edit work: Elimination, pivots: [Size], relations: [Size], is_wan
 
     if not is_wanted[row] { continue }
     reduce_row(edit work, pivots, row, row)
-    apply_relations(edit work, row, pivots.size, relations)
+    relations.shorten_history(edit work, row, pivots.size)
   }
 }
 
