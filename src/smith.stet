@@ -4,10 +4,10 @@ part lemmas/smith
 
 import ./elimination { Elimination, History, Transform }
 import ./grid { Grid, combines, have_same_lattice }
-import ./hermite
 import ./hermite_rule { is_hermite_form }
 import ./integer { Integer, absolute, is_multiple }
 import ./matrix { Matrix }
+import ./reduction
 
 // left.matrix * the input * right.matrix = form.
 //
@@ -51,7 +51,7 @@ pub fn Smith.of(matrix: Matrix) -> Smith {
   var work = Elimination(matrix), columns = History(matrix.column_count), is_transposed = false
   proof grid.identity_changes_nothing(matrix.grid())
   proof grid.transposes_back(matrix.grid())
-  var pivots = hermite.reduce(edit work)
+  var pivots = reduction.reduce(edit work)
   loop {
     spec form = work.matrix.grid()
     spec size = min(form.height, form.width)
@@ -82,7 +82,7 @@ pub fn Smith.of(matrix: Matrix) -> Smith {
     work.transpose(edit columns)
     is_transposed = not is_transposed
     spec unreduced = work
-    pivots = hermite.reduce(edit work)
+    pivots = reduction.reduce(edit work)
     proof same_origin_same_lattice(unreduced, work)
     proof round_makes_progress(before, pivots_before, mixed, work.matrix.grid(), pivots)
   }

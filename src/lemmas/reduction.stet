@@ -1,6 +1,6 @@
 // How each stage of the reduction changes the matrix.
 
-part of hermite
+part of reduction
 
 spec fn differs_only_in(before: Grid, after: Grid, first_row: Int, second_row: Int) -> Bool {
   after.is_sized(before.height, before.width) and every i in 0..before.height {
@@ -47,22 +47,4 @@ proof fn pivot_is_inserted(
     and before.at(from, more[to]) > 0
     and is_zero_before(before, from, more[to])
   claim is_echelon(after, more, from + 1)
-}
-
-// The basis so far can stand in for the rows that it came from.
-proof fn batch_keeps_lattice(a: Grid, start: Int, end: Int, so_far: Hermite) {
-  spec (form, pivots) = (so_far.form.grid(), so_far.pivot_columns)
-  spec (basis, batch) = (form.top(pivots.size), a.block(start, 0, end - start, a.width))
-
-  require 0 <= start <= end <= a.height and have_same_lattice(a.top(start), form)
-
-  claim have_same_lattice(a.top(end), basis.stacked(batch))
-
-  hermite_rule.zero_rows_add_nothing(form, pivots, basis, pivots)
-  hermite_rule.zero_rows_add_nothing(basis, pivots, form, pivots)
-
-  // With the batch below them, the rows and the basis are still each within the other.
-  grid.stacking_keeps_within(a.top(start), basis, batch)
-  grid.stacking_keeps_within(basis, a.top(start), batch)
-  grid.equal_by_entries(a.top(start).stacked(batch), a.top(end))
 }
