@@ -41,27 +41,9 @@ pub fn ReducedBasis.of(matrix: Matrix, delta: Delta) -> ReducedBasis fails Depen
     Elimination.subtract never called and Elimination.swap never called
   }
 
-  var work = Elimination(matrix), numbers = GramSchmidt(matrix), row: Size = 0
+  var work = Elimination(matrix)
   check_independence(work)
-
-  while row < work.matrix.rows.size {
-    decreases (
-      matrix.rows.size - numbers.scaled.size,
-      numbers.total_volume(),
-      matrix.rows.size - row,
-    )
-    invariant work.origin() == matrix.grid()
-      and numbers.follows(work)
-      and row <= numbers.scaled.size
-
-    // The rows before `row` are reduced.
-    invariant starts_reduced(numbers.basis.dot_products(), row, delta.fraction())
-
-    if row == numbers.scaled.size { add_next_row(work, edit numbers) }
-    row = reduce_row(edit work, edit numbers, row, delta)
-  }
-
-  proof lll_rule.numbers_show_reduction(work.matrix.grid(), delta.fraction())
+  reduce(edit work, delta, (_, _, _) => {})
   ReducedBasis { basis: work.matrix, transform: work.transform() }
 }
 
@@ -71,27 +53,42 @@ pub fn reduce_with_effort(matrix: Matrix, delta: Delta, edit effort: Effort) -> 
   claim if succeeds { result.matrix.rows.size == matrix.rows.size }
   claim effort.remaining() <= (old effort).remaining()
 
-  var work = Elimination(matrix), numbers = GramSchmidt(matrix), row: Size = 0
+  var work = Elimination(matrix)
+  reduce(edit work, delta, (row, entries, numbers) => {
+    invariant effort.remaining() <= (old effort).remaining()
+
+    length = max(longest(numbers.volumes), longest(entries))
+    if row == numbers.scaled.size { effort.spend(row, entries.size, length) }
+    effort.spend(3, entries.size, length)
+  })
+
+  work.transform()
+}
+
+// Before each step, it calls `pay` with the row that the step is about, and that row's entries.
+fn reduce<E>(edit work: Elimination, delta: Delta, pay: fn(Size, [Integer], GramSchmidt) fails E)
+    fails DependentRow | E {
+  spec input = (old work).origin()
+
+  proved require input == work.matrix.grid()
+  claim work.origin() == input
+  claim if fails DependentRow { .. } { not are_independent(input, input.height) }
+  claim if succeeds { is_lll_reduced(work.matrix.grid(), delta.fraction()) }
+
+  var numbers = GramSchmidt(work.matrix), row: Size = 0
   while row < work.matrix.rows.size {
-    decreases effort.remaining()
-    invariant work.origin() == matrix.grid()
-      and numbers.follows(work)
-      and row <= numbers.scaled.size
+    decreases (input.height - numbers.scaled.size, numbers.total_volume(), input.height - row)
+    invariant work.origin() == input and numbers.follows(work) and row <= numbers.scaled.size
 
     // The rows before `row` are reduced.
     invariant starts_reduced(numbers.basis.dot_products(), row, delta.fraction())
 
-    length = max(longest(numbers.volumes), longest(work.matrix.rows[row]))
-    if row == numbers.scaled.size {
-      effort.spend(row, matrix.column_count, length)
-      add_next_row(work, edit numbers)
-    }
-
-    effort.spend(3, matrix.column_count, length)
+    pay(row, work.matrix.rows[row], numbers)
+    if row == numbers.scaled.size { add_next_row(work, edit numbers) }
     row = reduce_row(edit work, edit numbers, row, delta)
   }
 
-  work.transform()
+  proof lll_rule.numbers_show_reduction(work.matrix.grid(), delta.fraction())
 }
 
 // Orthogonalizes all of the rows, just to find a dependent one. The reduction then starts afresh,
