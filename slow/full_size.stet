@@ -1,10 +1,10 @@
 // Runs the largest sparse inputs that README.md lists, each with a limit on its processor time.
 // Make it with `stet build`, since `stet run` doesn't optimize.
 import lattice { Integer, Matrix }
-import ../test/sparse_matrices {
+import ../test_helpers/sparse_matrices {
   circle, congruences, laplacian, primes, remainders, with_first_column_last,
 }
-import ../test/timing { checked_factors, checked_hermite, run }
+import ../test_helpers/timing { checked_factors, checked_hermite, run }
 
 fn main() {
   try_circle()

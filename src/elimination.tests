@@ -1,4 +1,4 @@
-import ./matrices { Sample, expect_reversible, matrix_of }
+import ../test_helpers/drawn_matrices { Sample, expect_reversible, matrix_of }
 
 test "each operation does what it says" {
   var work = Elimination(Matrix.of([[1, 2], [3, 4]]))

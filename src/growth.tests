@@ -3,7 +3,7 @@
 import ./elimination { Transform }
 import ./hermite { Hermite }
 import ./integer { Integer }
-import ./matrices { Entries, random_matrix }
+import ../test_helpers/drawn_matrices { Entries, random_matrix }
 import ./matrix { Matrix, dot }
 import ./smith { Smith }
 

@@ -1,6 +1,8 @@
 import tasks
 import ./integer { Integer }
-import ./matrices { Sample, expect_reversible, matrix_of, random_matrix, shuffled }
+import ../test_helpers/drawn_matrices {
+  Sample, expect_reversible, matrix_of, random_matrix, shuffled,
+}
 
 test "a form worked by hand" {
   hermite = Hermite.of(Matrix.of([[2, 3, 6, 2], [5, 6, 1, 6], [8, 3, 1, 1]]))

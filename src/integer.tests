@@ -1,6 +1,6 @@
 // The standard library's big numbers are the reference. Only tests use them.
 import big
-import ./samples { Limb, limbs_of }
+import ../test_helpers/drawn_limbs { Limb, limbs_of }
 
 type Sample = word(Int) | tiny(i8) | positive(List<Limb>) | negative(List<Limb>)
 

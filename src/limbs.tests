@@ -1,6 +1,6 @@
 // The standard library's big numbers are the reference. Only tests use them.
 import big { Nat }
-import ./samples { Limb, limbs_of }
+import ../test_helpers/drawn_limbs { Limb, limbs_of }
 
 test "comparing agrees with the reference" (a: List<Limb>, b: List<Limb>) {
   (x, y) = (limbs_of(a), limbs_of(b))

@@ -1,7 +1,9 @@
 import big
 import random
 import ./hermite { Hermite }
-import ./matrices { Sample, expect_reversible, matrix_of, random_matrix, shuffled }
+import ../test_helpers/drawn_matrices {
+  Sample, expect_reversible, matrix_of, random_matrix, shuffled,
+}
 
 const classic = Delta { numerator: 3, denominator: 4 }
 const strong = Delta { numerator: 99, denominator: 100 }

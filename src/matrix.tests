@@ -1,4 +1,4 @@
-import ./matrices { Dimension, Sample, matrix_of }
+import ../test_helpers/drawn_matrices { Dimension, Sample, matrix_of }
 
 expect Matrix.of([[1, 2], [3]]) fails SizeMismatch { expected: 2, found: 1 }
 expect Matrix.of([]) == Matrix.zero(0, 0)

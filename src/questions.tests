@@ -1,5 +1,5 @@
 import random
-import ./drawn_systems { PlainLimit, PlainSystem, Sketch, draw_row, plain_system_of }
+import ../test_helpers/drawn_systems { PlainLimit, PlainSystem, Sketch, draw_row, plain_system_of }
 import ./limits { Limit }
 import ./matrix { Matrix, vector }
 

@@ -1,5 +1,5 @@
 import random
-import ./drawn_systems { Sketch, draw_row, plain_system_of }
+import ../test_helpers/drawn_systems { Sketch, draw_row, plain_system_of }
 import ./evidence { Evidence }
 import ./joining { numbered }
 import ./limits { Limit }

@@ -1,7 +1,7 @@
 // Small systems are put side by side, with their unknowns, equations and limits shuffled. The whole
 // has to get the answer that follows from asking about each alone, for about as much effort.
 import random
-import ./drawn_systems { PlainLimit, PlainSystem, Sketch, draw_row, plain_system_of }
+import ../test_helpers/drawn_systems { PlainLimit, PlainSystem, Sketch, draw_row, plain_system_of }
 import ./goals { Goal }
 import ./integer { Integer }
 import ./matrix { vector }

@@ -1,4 +1,4 @@
-import ./matrices { Sample, expect_reversible, matrix_of, shuffled }
+import ../test_helpers/drawn_matrices { Sample, expect_reversible, matrix_of, shuffled }
 import ./matrix { vector }
 
 fn diagonal(entries: [Integer], row_count: Size, column_count: Size) -> Matrix {

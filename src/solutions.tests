@@ -1,5 +1,5 @@
 import random
-import ./matrices {
+import ../test_helpers/drawn_matrices {
   Sample, expect_reversible, matrix_of, random_matrix, random_vector, solutions_of,
 }
 import ./matrix { vector }

@@ -1,4 +1,4 @@
-import ./matrices {
+import ../test_helpers/drawn_matrices {
   Sample, expect_reversible, matrix_of, random_matrix, random_vector, solutions_of,
 }
 import ./matrix { dot, vector }

@@ -1,6 +1,6 @@
 // Small cases of the matrices that test/sparse.sh and slow/full_size.stet time.
 import lattice { Integer, Matrix, vector }
-import ../test/sparse_matrices {
+import ../test_helpers/sparse_matrices {
   circle, congruences, laplacian, remainders, with_first_column_last,
 }
 

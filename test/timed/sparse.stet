@@ -2,8 +2,8 @@
 // has larger ones.
 import lattice { Integer, Matrix }
 import random
-import ../sparse_matrices { circle, congruences, laplacian }
-import ../timing { checked_factors, checked_hermite, run }
+import ../../test_helpers/sparse_matrices { circle, congruences, laplacian }
+import ../../test_helpers/timing { checked_factors, checked_hermite, run }
 
 // How rows or columns are listed. `alternating` takes from each end in turn.
 type Order = given | reversed | first_last | alternating | shuffled

@@ -1,4 +1,4 @@
-// Generated inputs that several modules' tests share.
+// Generated limbs of long numbers.
 
 // Carries and corrections are rare on random limbs, so most of these are extreme.
 pub type Limb = zero | one | below_half | half | almost_full | full | other(u64)

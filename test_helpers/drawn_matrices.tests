@@ -1,10 +1,10 @@
-// Generated matrices and checks that several modules' tests share.
+// Generated matrices, vectors and sets of solutions, and a check of their transformations.
 import random
-import ./elimination { Transform }
-import ./integer { Integer }
-import ./matrix { Matrix }
-import ./solutions { Solutions }
-import ./systems { solve }
+import ../src/elimination { Transform }
+import ../src/integer { Integer }
+import ../src/matrix { Matrix, add_multiple, opposite_of }
+import ../src/solutions { Solutions }
+import ../src/systems { solve }
 
 pub type Dimension = Int where 0 <= it <= 6
 
@@ -29,15 +29,21 @@ pub fn random_matrix(row_count: Size, column_count: Size, entries: Entries, seed
 
 // Returns other rows that generate the same lattice.
 pub fn shuffled(matrix: Matrix, seed: u32) -> Matrix {
-  var rng = random.new(seed), mixed = copy matrix
-  size = matrix.rows.size
-  for _ in 0..4 * size {
-    (i, j) = (rng.below(size), rng.below(size))
-    if i == j { mixed.negate_row(i) } else { mixed.add_row_multiple(i, draw(edit rng, :even), j) }
-    mixed.swap_rows(i, rng.below(size))
+  if matrix.rows.is_empty() { return matrix }
+  var rng = random.new(seed), rows = copy matrix.rows
+  for _ in 0..4 * rows.size {
+    (i, j) = (rng.below(rows.size), rng.below(rows.size))
+    other = copy rows[j]
+    if i == j {
+      rows[i] = opposite_of(other)
+    } else {
+      add_multiple(edit rows[i], draw(edit rng, :even), other)
+    }
+
+    rows.swap(i, rng.below(rows.size))
   }
 
-  mixed
+  Matrix.of_integers(rows)
 }
 
 fn draw(edit rng: random.Rng, entries: Entries) -> Integer {

@@ -1,7 +1,7 @@
-// Generated systems with limits, which several modules' tests share.
+// Generated systems with limits.
 import random
-import ./limits { Limit, System }
-import ./matrix { Matrix, vector }
+import ../src/limits { Limit, System }
+import ../src/matrix { Matrix, vector }
 
 pub type Few = Int where 0 <= it <= 4
 
