@@ -1,8 +1,8 @@
 // A transformation's entries have to stay within a few times the length of the input's minors,
 // whatever the rows are and however many of them are redundant.
-import ./elimination { Transform }
 import ./hermite { Hermite }
 import ./integer { Integer }
+import ../test_helpers/checks { longest_entry }
 import ../test_helpers/drawn_matrices { Entries, random_matrix }
 import ./matrix { Matrix, dot }
 import ./smith { Smith }
@@ -34,21 +34,16 @@ fn most_digits_of_minor(a: Matrix) -> Int {
   squares.last_items(a.column_count).sum() / 2 + 1
 }
 
-fn most_digits(transform: Transform) -> Int {
-  rows = transform.matrix.rows + transform.inverse.rows
-  rows.flat_map(row => row.map(entry => "{entry}".size)).max() else 0
-}
-
 fn expect_short_transforms(a: Matrix) {
   minor = most_digits_of_minor(a)
-  expect most_digits(Hermite.of(a).transform) <= 3 * minor
+  expect "{longest_entry([Hermite.of(a).transform])}".size <= 3 * minor
 
   // A Smith form merges its diagonal in pairs, so it takes another round each time that the rank
   // doubles, and a round can add a minor's length.
   var rounds = 3
   while 1 << (rounds - 1) < a.column_count { rounds += 1 }
   for smith in [Smith.of(a), Smith.of(a.transposed())] {
-    expect max(most_digits(smith.left), most_digits(smith.right)) <= rounds * minor
+    expect "{longest_entry([smith.left, smith.right])}".size <= rounds * minor
   }
 }
 

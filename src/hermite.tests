@@ -1,5 +1,6 @@
 import tasks
 import ./integer { Integer }
+import ../test_helpers/checks { longest_entry }
 import ../test_helpers/drawn_matrices {
   Sample, expect_reversible, matrix_of, random_matrix, shuffled,
 }
@@ -72,9 +73,7 @@ test "a transformation stays within a few times the length of a minor" {
   hermite = Hermite.of(a)
 
   // By Hadamard's bound, a minor of this matrix has at most 89 digits.
-  for matrix in [hermite.transform.matrix, hermite.transform.inverse] {
-    expect matrix.rows.all(row => row.all(entry => "{entry}".size <= 3 * 89))
-  }
+  expect "{longest_entry([hermite.transform])}".size <= 3 * 89
 }
 
 test "it stays that short when relations are added to a finite group" {
@@ -84,10 +83,7 @@ test "it stays that short when relations are added to a finite group" {
   hermite = Hermite.of(a)
 
   // No row is as long as 10,000, so a minor has at most 160 digits.
-  for matrix in [hermite.transform.matrix, hermite.transform.inverse] {
-    expect matrix.rows.flat_map(row => row.map(entry => "{entry}".size)).max() is some(digits)
-      and digits <= 3 * 160
-  }
+  expect "{longest_entry([hermite.transform])}".size <= 3 * 160
 }
 
 test "a matrix that's already in Hermite form is left alone" (sample: Sample) {

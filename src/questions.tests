@@ -1,5 +1,6 @@
 import random
 import ../test_helpers/drawn_systems { PlainLimit, PlainSystem, Sketch, draw_row, plain_system_of }
+import ../test_helpers/inputs { row_with_one_entry }
 import ./limits { Limit }
 import ./matrix { Matrix, vector }
 
@@ -9,7 +10,7 @@ const plenty = 100_000_000
 fn boxed(sketch: Sketch) -> PlainSystem {
   var plain = plain_system_of(sketch)
   for i in 0..plain.unknown_count {
-    coefficients = List.filled_by(plain.unknown_count, j => if i == j { 1 } else { 0 })
+    coefficients = row_with_one_entry(plain.unknown_count, i)
     plain.limits.push(PlainLimit { coefficients, lowest: -3, highest: 3 })
   }
 

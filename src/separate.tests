@@ -2,6 +2,7 @@
 // has to get the answer that follows from asking about each alone, for about as much effort.
 import random
 import ../test_helpers/drawn_systems { PlainLimit, PlainSystem, Sketch, draw_row, plain_system_of }
+import ../test_helpers/inputs { row_with_one_entry }
 import ./goals { Goal }
 import ./integer { Integer }
 import ./matrix { vector }
@@ -108,11 +109,7 @@ fn hard_piece(is_solved_by_zero: Bool, edit rng: random.Rng) -> Piece {
   }
 
   for i in 0..16 {
-    hard.limits.push(PlainLimit {
-      coefficients: List.filled_by(16, j => Int(i == j)),
-      lowest: 0,
-      highest: 1,
-    })
+    hard.limits.push(PlainLimit { coefficients: row_with_one_entry(16, i), lowest: 0, highest: 1 })
   }
 
   Piece { plain: hard, row: List.filled(16, 1) }

@@ -2,6 +2,8 @@
 // An argument multiplies the sizes by that percentage.
 import lattice { Integer, Matrix, Transform }
 import random
+import ../test_helpers/checks { confirm, longest_entry }
+import ../test_helpers/inputs { dense_matrix }
 
 fn main() {
   percent = if Env.args() is [arg] { arg.to_int() else panic("give a percentage") } else { 100 }
@@ -83,34 +85,21 @@ fn try_lll(name: Str, a: Matrix) {
 // Prints the time since the start, and then checks the inverses.
 fn report(job: Str, name: Str, a: Matrix, start: MonotonicTime, transforms: [Transform]) {
   elapsed = Clock.monotonic() - start
-  var longest = Integer(0)
   for transform in transforms {
     confirm(
       transform.matrix.times(transform.inverse) == Matrix.identity(transform.matrix.rows.size)
     )
-    for row in transform.matrix.rows + transform.inverse.rows {
-      for entry in row {
-        if entry.compare_magnitude(longest) > 0 { longest = entry.abs() }
-      }
-    }
   }
 
+  digits = "{longest_entry(transforms).abs()}".size
   shape = "{a.rows.size} by {a.column_count}"
-  Console.print("{job}, {name}, {shape}: {elapsed.ms()} ms, up to {"{longest}".size} digits")
+  Console.print("{job}, {name}, {shape}: {elapsed.ms()} ms, up to {digits} digits")
 }
 
-fn confirm(is_right: Bool) {
-  if not is_right { panic("a result is wrong") }
-}
-
+// Each shape has its own seed.
 fn random_matrix(row_count: Size, column_count: Size) -> Matrix {
   var rng = random.new(u64(row_count * 1000 + column_count))
-  var matrix = Matrix.zero(row_count, column_count)
-  for i in 0..row_count {
-    for j in 0..column_count { matrix.set(i, j, Integer(rng.below(201) - 100)) }
-  }
-
-  matrix
+  dense_matrix(edit rng, row_count, column_count)
 }
 
 // Each row has about four small entries.

@@ -3,6 +3,7 @@
 // effort.
 import lattice { Goal, Integer, Limit, Matrix, System }
 import random
+import ../test_helpers/inputs { dense_matrix, row_with_one_entry }
 
 // Two iterations of a nest of four loops.
 const depth = 4
@@ -104,7 +105,7 @@ fn draw_loops(edit rng: random.Rng, length: Int) -> List<Limit> {
   for level in 0..depth {
     (start, end) = (rng.below(4), rng.below(5))
     for i in [level, depth + level] {
-      own = List.filled_by(unknown_count, j => if j == i { 1 } else { 0 })
+      own = row_with_one_entry(unknown_count, i)
       relative = if level == 0 { copy own } else { difference(i, i - 1) }
       limits.push(Limit.of(if start == 0 { relative } else { own }, lowest: 0))
       if end > 0 {
@@ -122,8 +123,8 @@ fn draw_accesses(
   length: Int,
 ) -> (Matrix, List<Integer>) {
   if subscripts is :separate {
-    a = draw_matrix(edit rng, 1 + rng.below(3), unknown_count, -5, 5)
-    return (a, draw_matrix(edit rng, 1, a.row_count(), -100, 100).rows[0])
+    a = dense_matrix(edit rng, 1 + rng.below(3), unknown_count, -5, 5)
+    return (a, dense_matrix(edit rng, 1, a.row_count()).rows[0])
   }
 
   var a = Matrix.zero(1, unknown_count), stride = Integer(1), offset = Integer(0)
@@ -152,26 +153,9 @@ fn try_hard(name: Str, system: System) {
 // Each equation asks for half of the most that its left side can be.
 fn dense_system(size: Size, equation_count: Size, highest: Int) -> System {
   var rng = random.new(1)
-  a = draw_matrix(edit rng, equation_count, size, 0, 99)
+  a = dense_matrix(edit rng, equation_count, size, 0, 99)
   most = a.times_vector(List.filled(size, Integer(highest)))
   limits = Matrix.identity(size).rows
     .map(coefficients => Limit { coefficients, lowest: Integer(0), highest: Integer(highest) })
   System(a, most.map(n => n.divide(Integer(2)).quotient), limits)
-}
-
-fn draw_matrix(
-  edit rng: random.Rng,
-  rows: Size,
-  columns: Size,
-  lowest: Int,
-  highest: Int,
-) -> Matrix {
-  var matrix = Matrix.zero(rows, columns)
-  for i in 0..rows {
-    for j in 0..columns {
-      matrix.set(i, j, Integer(lowest + rng.below(highest - lowest + 1)))
-    }
-  }
-
-  matrix
 }

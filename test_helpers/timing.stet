@@ -3,6 +3,8 @@
 import lattice { Hermite, Integer, Matrix, SizeMismatch, Transform }
 import random
 import tasks
+import ./checks { confirm }
+import ./inputs { dense_matrix }
 
 pub fn run(name: Str, limit: Duration, is_right: fn() -> Bool fails SizeMismatch) {
   start = Clock.monotonic()
@@ -39,11 +41,6 @@ fn transformed(v: [Integer], transform: Transform) -> List<Integer> {
 }
 
 fn drawn_vector(size: Size) -> List<Integer> {
-  var rng = random.new(1), entries = List<Integer>()
-  for _ in 0..size { entries.push(Integer(rng.below(1_000_000))) }
-  entries
-}
-
-fn confirm(is_right: Bool) {
-  if not is_right { panic("a result is wrong") }
+  var rng = random.new(1)
+  dense_matrix(edit rng, 1, size, 0, 999_999).rows[0]
 }

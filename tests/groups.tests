@@ -1,15 +1,12 @@
 // Asks about unknowns that fall into groups which share no equation or limit.
 import lattice { Goal, Integer, Limit, Matrix, System, vector }
+import ../test_helpers/inputs { row_with_one_entry }
 
 // Whether each t is listed beside its i, or all of the i's come first.
 type Layout = paired | counters_first
 
 fn counter_at(n: Int, layout: Layout) -> Int {
   if layout is :paired { 2 * n } else { n }
-}
-
-fn only(size: Size, position: Int, coefficient: Int = 1) -> List<Int> {
-  List.filled_by(size, j => if j == position { coefficient } else { 0 })
 }
 
 // 20 loops with i - 4t = 1, all but the last from 0 to 99. Returns the sum of the counters too.
@@ -19,7 +16,7 @@ fn loops(layout: Layout, last_lowest: Int, last_highest: Int?) -> (System, List<
     i = counter_at(n, layout)
     a.set(n, i, Integer(1))
     a.set(n, if layout is :paired { i + 1 } else { i + 20 }, Integer(-4))
-    own = only(40, i)
+    own = row_with_one_entry(40, i)
     limits.push(
       if n < 19 { Limit.of(own, 0, 99) } else { Limit.of(own, last_lowest, last_highest) }
     )
@@ -58,14 +55,16 @@ test "one loop with no end leaves a least sum, but no greatest" {
 
 test "many unknowns, each with a limit of its own" {
   (count, coefficient, highest, most) = each((60, 2, 9, 4), (400, 1, 10, 10))
-  limits = List.filled_by(count, i => Limit.of(only(count, i, coefficient), 1, highest))
+  limits =
+    List.filled_by(count, i => Limit.of(row_with_one_entry(count, i, coefficient), 1, highest))
   system = System(Matrix.zero(0, count), [], limits)
   :solvable(x) = lattice.solve_within(system) else panic("it should have a solution")
   expect x.size == count and x.all(entry => entry.to_int() is some(n) and 1 <= n <= most)
 }
 
 test "a limit with neither end ties no unknowns together" {
-  (own, ones) = (List.filled_by(60, i => Limit.of(only(60, i, 2), 1, 9)), List.filled(60, 1))
+  (own, ones) =
+    (List.filled_by(60, i => Limit.of(row_with_one_entry(60, i, 2), 1, 9)), List.filled(60, 1))
   (system, goal) =
     (System(Matrix.zero(0, 60), [], own + [Limit.of(ones)]), Goal.greatest(vector(ones)))
   expect lattice.optimize(system, goal) is :optimum(best)

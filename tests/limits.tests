@@ -1,6 +1,7 @@
 // Asks about systems with limits, as another program would.
 import lattice { Evidence, Goal, Integer, Limit, Matrix, SizeMismatch, System, vector }
 import random
+import ../test_helpers/inputs { dense_matrix }
 
 const long = 1_000_000_000_000_000_000
 
@@ -106,12 +107,9 @@ test "with no limits, a solution takes no effort" {
 
 test "100 dense equations with no limits get their solution" {
   set_time_limit(120s)
-  var rng = random.new(1), a = Matrix.zero(100, 100), x = List<Integer>()
-  for i in 0..100 {
-    x.push(Integer(rng.below(201) - 100))
-    for j in 0..100 { a.set(i, j, Integer(rng.below(201) - 100)) }
-  }
-
+  var rng = random.new(1)
+  drawn = dense_matrix(edit rng, 100, 101).transposed()
+  (x, a) = (drawn.rows[0], drawn.row_range(1, 101).transposed())
   effort = each(0, lattice.default_effort)
   expect lattice.solve_within(System(a, a.times_vector(x), []), effort) == :solvable(x)
 }

@@ -2,6 +2,7 @@
 // has larger ones.
 import lattice { Integer, Matrix }
 import random
+import ../../test_helpers/inputs { dense_matrix }
 import ../../test_helpers/sparse_matrices { circle, congruences, laplacian }
 import ../../test_helpers/timing { checked_factors, checked_hermite, run }
 
@@ -19,11 +20,8 @@ fn main() {
 
 // Each row of this Hermite form is tied to the next 30, until it's reduced.
 fn try_keeping_all() {
-  var rng = random.new(1), a = Matrix.zero(30, 500)
-  for i in 0..30 {
-    for j in 0..500 { a.set(i, j, Integer(rng.below(201) - 100)) }
-  }
-
+  var rng = random.new(1)
+  a = dense_matrix(edit rng, 30, 500)
   :solvable(all) = lattice.solve(a, List.filled(30, Integer(0))) else panic("0 is a solution")
   run("Hermite, the differences of a dense 30 by 500", 12s, () => {
     checked_hermite(all.differences).rank() == 470
