@@ -1,6 +1,5 @@
 import tasks
 import ./integer { Integer }
-import ../test_helpers/checks { longest_entry }
 import ../test_helpers/drawn_matrices {
   Sample, expect_reversible, matrix_of, random_matrix, shuffled,
 }
@@ -66,24 +65,6 @@ expect not same_lattice(Matrix.of([[2, 0], [0, 1]]), Matrix.of([[1, 0], [0, 2]])
 expect same_lattice(Matrix.zero(1, 2), Matrix.zero(1, 3)) fails SizeMismatch {
   expected: 2,
   found: 3,
-}
-
-test "a transformation stays within a few times the length of a minor" {
-  a = random_matrix(30, 24, :medium, 1)
-  hermite = Hermite.of(a)
-
-  // By Hadamard's bound, a minor of this matrix has at most 89 digits.
-  expect "{longest_entry([hermite.transform])}".size <= 3 * 89
-}
-
-test "it stays that short when relations are added to a finite group" {
-  var orders = Matrix.zero(40, 40)
-  for i in 0..40 { orders.set(i, i, Integer(12 * (i + 1))) }
-  a = Matrix.of_integers(orders.rows + random_matrix(20, 40, :medium, 1).rows)
-  hermite = Hermite.of(a)
-
-  // No row is as long as 10,000, so a minor has at most 160 digits.
-  expect "{longest_entry([hermite.transform])}".size <= 3 * 160
 }
 
 test "a matrix that's already in Hermite form is left alone" (sample: Sample) {

@@ -1,12 +1,16 @@
-// Times large sparse inputs, and checks their results. Multiplying whole transformations would take
+// Times large inputs, and checks their results. Multiplying whole transformations would take
 // far longer than finding them, so they're tried on a drawn vector.
-import lattice { Hermite, Integer, Matrix, SizeMismatch, Transform }
+import lattice { Hermite, Integer, InvalidPosition, Matrix, SizeMismatch, Transform }
 import random
 import tasks
 import ./checks { confirm }
 import ./inputs { dense_matrix }
 
-pub fn run(name: Str, limit: Duration, is_right: fn() -> Bool fails SizeMismatch) {
+pub fn run(
+  name: Str,
+  limit: Duration,
+  is_right: fn() -> Bool fails SizeMismatch | InvalidPosition,
+) {
   start = Clock.monotonic()
   limits = tasks.Limits { cpu: :total(limit) }
   was_right = tasks.isolated(limits: limits, () => is_right()) catch tasks.StopReport(report) {
@@ -20,9 +24,13 @@ pub fn run(name: Str, limit: Duration, is_right: fn() -> Bool fails SizeMismatch
 
 pub fn checked_hermite(a: Matrix) -> Hermite {
   hermite = lattice.hermite_form(a)
+  confirm_hermite(a, hermite)
+  hermite
+}
+
+pub fn confirm_hermite(a: Matrix, hermite: Hermite) {
   v = drawn_vector(a.row_count())
   confirm(a.combine_rows(transformed(v, hermite.transform)) == hermite.form.combine_rows(v))
-  hermite
 }
 
 pub fn checked_factors(a: Matrix) -> List<Integer> {

@@ -1,4 +1,4 @@
-// Small cases of the matrices that test/sparse.sh and slow/full_size.stet time.
+// Small cases of the matrices that test/timed.sh and slow/full_size.stet time.
 import lattice { Integer, Matrix, vector }
 import ../test_helpers/sparse_matrices {
   circle, congruences, laplacian, remainders, with_first_column_last,

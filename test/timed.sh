@@ -3,5 +3,5 @@
 set -eu
 folder=$(mktemp -d)
 trap 'rm -rf "$folder"' EXIT
-stet build test/timed/sparse.stet -o "$folder/sparse"
-"$folder/sparse"
+stet build test/timed/hermite.stet -o "$folder/hermite"
+"$folder/hermite"

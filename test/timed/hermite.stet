@@ -1,10 +1,10 @@
-// Runs sparse inputs in many orders, each with a limit on its processor time. slow/full_size.stet
-// has larger ones.
+// Runs the kinds of input whose Hermite form is easily made slow, each with a limit on its
+// processor time. test/timed.sh builds and runs it, and slow/full_size.stet has larger ones.
 import lattice { Integer, Matrix }
 import random
 import ../../test_helpers/inputs { dense_matrix }
 import ../../test_helpers/sparse_matrices { circle, congruences, laplacian }
-import ../../test_helpers/timing { checked_factors, checked_hermite, run }
+import ../../test_helpers/timing { checked_factors, checked_hermite, confirm_hermite, run }
 
 // How rows or columns are listed. `alternating` takes from each end in turn.
 type Order = given | reversed | first_last | alternating | shuffled
@@ -18,13 +18,16 @@ fn main() {
   try_orders("150 congruences, transposed", congruences(150).transposed(), 2s)
 }
 
-// Each row of this Hermite form is tied to the next 30, until it's reduced.
+// `keep` takes the Hermite form of the differences. Each of its rows is tied to the next 30, until
+// it's reduced.
 fn try_keeping_all() {
   var rng = random.new(1)
   a = dense_matrix(edit rng, 30, 500)
   :solvable(all) = lattice.solve(a, List.filled(30, Integer(0))) else panic("0 is a solution")
-  run("Hermite, the differences of a dense 30 by 500", 12s, () => {
-    checked_hermite(all.differences).rank() == 470
+  run("keep, all 500 unknowns of 30 dense equations", 12s, () => {
+    kept = all.keep(List.filled_by(500, i => Int(i)))
+    confirm_hermite(all.differences, kept.hermite)
+    kept.hermite.rank() == 470
   })
 }
 

@@ -3,8 +3,6 @@
 import random
 import ../test_helpers/drawn_systems { PlainLimit, PlainSystem, Sketch, draw_row, plain_system_of }
 import ../test_helpers/inputs { row_with_one_entry }
-import ./goals { Goal }
-import ./integer { Integer }
 import ./matrix { vector }
 import ./questions { Extreme, optimize, solve_within }
 
