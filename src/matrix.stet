@@ -178,6 +178,15 @@ pub fn Matrix.transposed(self) -> Matrix {
   Matrix { rows, column_count: @rows.size }
 }
 
+// Returns the transpose's rows from `start` on, without making the others.
+internal fn Matrix.transposed_from(self, start: Size) -> Matrix {
+  proved require start <= @column_count
+  claim result.rows.size == @column_count - start and result.column_count == @rows.size
+
+  rows = List.filled_by(@column_count - start, i => @rows.map(row => row[start + i]))
+  Matrix { rows, column_count: @rows.size }
+}
+
 pub fn Matrix.times(self, other: Matrix) -> Matrix {
   require @column_count == other.rows.size
   claim result.grid() == @grid().times(other.grid())

@@ -9,6 +9,7 @@ expect Matrix.identity(2) == Matrix.of([[1, 0], [0, 1]])
 test "products worked by hand" {
   a = Matrix.of([[1, 2, 3], [4, 5, 6]])
   expect a.transposed() == Matrix.of([[1, 4], [2, 5], [3, 6]])
+  expect a.transposed_from(1) == Matrix.of([[2, 5], [3, 6]])
   expect a.times(a.transposed()) == Matrix.of([[14, 32], [32, 77]])
   expect a.times_vector(vector([1, 0, -1])) == vector([-2, -2])
   expect a.combine_rows(vector([2, -1])) == vector([-2, -1, 0])

@@ -112,8 +112,10 @@ fn investigate(system: System, goal: Goal?, steps: Int) -> Findings<Evidence>? {
     }
     :solvable(solutions) => {
       var effort = Effort(steps)
-      (particular, slice) = (solutions.particular, Slice.of(solutions))
-      search_groups(system, particular, slice, goal, edit effort) catch OutOfEffort {} { none }
+      slice = Slice.of(solutions)
+      search_groups(system, solutions.particular, slice, goal, edit effort) catch OutOfEffort {} {
+        none
+      }
     }
   }
 }

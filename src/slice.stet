@@ -28,10 +28,9 @@ pub fn Slice.of(solutions: Solutions) -> Slice {
   proved require solutions.comes_from_transform()
   claim result.width() == solutions.particular.size
 
-  all_coordinates = solutions.hermite.transform.inverse.transposed()
   Slice {
     basis: solutions.differences,
-    coordinates: all_coordinates.row_range(solutions.hermite.rank(), solutions.particular.size),
+    coordinates: solutions.hermite.transform.inverse.transposed_from(solutions.hermite.rank()),
   }
 }
 

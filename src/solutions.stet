@@ -152,7 +152,7 @@ fn Solutions.coefficients_by_inverse(self, x: [Integer]) -> List<Integer>? {
   if y[..rank].all(entry => entry.is_zero()) { copy y[rank..] } else { none }
 }
 
-fn Solutions.offset_of(self, x: [Integer]) -> List<Integer> {
+inline fn Solutions.offset_of(self, x: [Integer]) -> List<Integer> {
   proved require x.size == @particular.size
   claim as_row(result) == as_row(x).minus(as_row(@particular))
 
