@@ -10,7 +10,8 @@ None.
 3. A Hermite form is the only one that its lattice has, so two matrices generate the same lattice
    exactly when their forms agree, ignoring zero rows.
 4. A Smith form is diagonal, has no negative entry, and each diagonal entry divides the next.
-5. LLL gives me a reduced basis of my lattice if my vectors are independent, and refuses them if not.
+5. LLL gives me a reduced basis of my lattice if my vectors are independent, and refuses them if
+   not.
 6. Every solution that I'm given meets all of my equations and limits.
 7. A set of solutions has every solution of my equations, each by exactly one choice of whole-number
    coefficients. So does a cut-down set, which has just the values that those solutions give the
@@ -30,10 +31,12 @@ None.
 
 ## Other rules that a user would notice
 - `Matrix.of([])` has no columns. `Matrix.zero(0, n)` is the empty set of vectors of size n.
-- Transformations and particular solutions are the same on every run, but aren't the only right ones.
+- Transformations and particular solutions are the same on every run, but aren't the only right
+  ones.
 - An obstruction's modulus can be above zero even if there's no fractional solution.
 - `DependentRow` counts rows from 0.
-- `InvalidPosition` gives the position itself, not its place in my list. A negative one doesn't exist.
+- `InvalidPosition` gives the position itself, not its place in my list. A negative one doesn't
+  exist.
 - "Modest dimensions" are up to about 200 dense rows, or a few thousand sparse ones.
 - The default effort settles an ordinary loop nest of up to eight unknowns in well under a second,
   whether its bounds are open, depend on other unknowns or reach 10^18.

@@ -1,55 +1,43 @@
 # lattice
-Exact answers about whole-number combinations of vectors: Hermite and Smith normal forms, LLL
-reduction, and all whole-number solutions of a linear system. Every such result carries its
-transformations and their inverses, so you can check it by multiplying. It also solves a system
-within limits, and finds a least or greatest value there, with evidence that you can check.
+This Stet package answers questions about whole-number combinations of vectors, exactly and for
+numbers of any size. Its main job is to find every whole-number solution of some linear equations,
+or to show why there's none. It can also keep the solutions within limits, find a least or greatest
+value among them, and compute Hermite forms, Smith forms and LLL-reduced bases. A compiler could use
+it to ask whether two array accesses collide, and a topology tool to compute homology groups.
 
-Add it to a Stet project with `stet add PATH/TO/THIS/FOLDER local/lattice`.
+You needn't take an answer on trust, since each comes with a transformation or with evidence that
+you can check by arithmetic. Most of the package is also [proved](#whats-proved).
+
+## Getting started
+Make a program, and add this folder to it.
+
+```sh
+stet new example tool empty
+cd example
+stet add PATH/TO/THIS/FOLDER local/lattice
+```
+
+Put this in src/main.stet. It solves 6x + 10y = 2.
 
 ```stet
-import local/lattice { Limit, Matrix, System, vector }
+import local/lattice { Matrix, vector }
 
 fn main() {
-  a = Matrix.of([[4, 6], [2, 8], [6, 14]])
-  hermite = lattice.hermite_form(a)
-  Console.print("{hermite.basis()}")  // [[2, 8], [0, 10]]
-  Console.print("{hermite.transform.matrix.times(a) == hermite.form}")  // true
-  Console.print("{lattice.smith_form(a).invariant_factors}")  // [2, 10]
-
-  // 6x + 10y = 2
   match lattice.solve(Matrix.of([[6, 10]]), vector([2])) {
-    :solvable(all) => Console.print("{all.particular} {all.differences}")  // [2, -1] [[-5, 3]]
-    :unsolvable(why) => Console.print("{why.weights} modulo {why.modulus}")
-  }
-
-  // i - 4t = 1, where only i matters.
-  if lattice.solve(Matrix.of([[1, -4]]), vector([1])) is :solvable(both) {
-    i = both.keep([0])
-    Console.print("{i.particular} {i.differences}")  // [1] [[4]]
-    Console.print("{i.coefficients_of(vector([9])) is not none}")  // true
-  }
-
-  // Can x[i + 100] and x[j] collide, for i and j from 0 to 99?
-  loops = [Limit.of([1, 0], 0, 99), Limit.of([0, 1], 0, 99)]
-  short = System(Matrix.of([[1, -1]]), vector([-100]), loops)
-  match lattice.solve_within(short) {
-    :solvable(x) => Console.print("they collide at {x}")
-    :unsolvable(why) => Console.print("never: {why.rules_out(short)}")  // never: true
-    :undecided => Console.print("they may collide")
-  }
-
-  // What's the least j - i, if the loops have no end?
-  open = System(short.equations, short.right_side, [Limit.of([1, 0], 0), Limit.of([0, 1], 0)])
-  if lattice.optimize(open, :least(vector([-1, 1]))) is :optimum(best) {
-    Console.print("{best.value} at {best.solution}")  // 100 at [0, 100]
+    :solvable(all) => Console.print("{all.particular} plus any multiple of {all.differences}")
+    :unsolvable(why) => Console.print("no solution modulo {why.modulus}")
   }
 }
 ```
 
-demo/main.stet tests array accesses for collisions, finds a homology group, and finds a number's
-polynomial by LLL.
+`stet run` then prints `[2, -1] plus any multiple of [[-5, 3]]`. So the solutions are x = 2 - 5t and
+y = -1 + 3t, for each whole number t. With a right side of 3, it prints `no solution modulo 2`,
+because the left side is always even.
 
-## What it offers
+For more examples, run `stet run demo/main.stet` in this folder. It tests array accesses for
+collisions, finds a homology group, and finds a number's polynomial by LLL.
+
+## Calls and conventions
 A matrix's rows are its vectors, and its lattice is all of their whole-number combinations. Any
 shape and rank will do, even no rows or no columns. A `Transform` has a `matrix` and its `inverse`.
 
@@ -65,34 +53,36 @@ shape and rank will do, even no rows or no columns. A `Transform` has a `matrix`
 | `optimize(system, goal, effort)` | `:optimum(Optimum)`, `:endless(Endless)`, `:unsolvable(Evidence)` or `:undecided`, for the goal `:least(row)` or `:greatest(row)`. It fails with `SizeMismatch` unless the row has an entry for each unknown. |
 
 - **Hermite form.** Each row's first nonzero entry, its pivot, is positive and to the right of the
-  one before. The entries above a pivot are at least 0 and less than it. Zero rows come last.
+  one before. The entries above a pivot are at least 0 and less than it. Zero rows come last. A
+  matrix that's already in this form gets the identity as its transformation.
 - **Smith form.** It's diagonal. The invariant factors come first, are positive, and each divides
   the next.
 - **LLL.** Each Gram-Schmidt coefficient is at most 1/2 in size, and Lovász's condition holds for
-  `delta`. That's 99/100 unless you pass a `Delta { numerator, denominator }` that's strictly between
-  1/4 and 1. The basis is fairly short, but may miss the shortest vector.
+  `delta`. That's 99/100 unless you pass a `Delta { numerator, denominator }` that's strictly
+  between 1/4 and 1. The basis is fairly short, but may miss the shortest vector.
 - **Solutions.** Each is `particular` plus exactly one combination of the rows of `differences`.
   `at(coefficients)` gives that solution, and `coefficients_of(x)` goes back, or gives none if `x`
   isn't one. They needn't be small: `lll_reduce(differences)` gives shorter differences.
-- **Cut-down solutions.** `keep` takes all, some or none of the unknowns, and leaves the original set
-  as it was. Use the result like any `Solutions`, or cut it down again by its new positions. Its
+- **Cut-down solutions.** `keep` takes all, some or none of the unknowns, and leaves the original
+  set as it was. Use the result like any `Solutions`, or cut it down again by its new positions. Its
   `particular` is the kept entries of the original's. Its `hermite` is the Hermite form of the kept
   columns of the original's `differences`, with the transformation, and its own `differences` are
   that form's `basis()`. So it may have fewer, and its coefficients aren't the original's.
-- **Obstruction.** Add up the equations, each times its entry of `weights`. Every coefficient is then
-  a multiple of `modulus`, and the right side isn't, which `rules_out(a, b)` checks. A modulus of 0
-  means that the sum reads "0 = something else". Both answers carry `hermite`, the Hermite form of
-  the transposed matrix, with its transformation.
-- **Matrix.** Make one with `Matrix.of` (Ints), `of_integers`, or `zero` or `identity` and then `set`.
-  It has `rows`, `row_count()`, `column_count`, `times`, `times_vector`, `combine_rows`,
+- **Obstruction.** Add up the equations, each times its entry of `weights`. Every coefficient is
+  then a multiple of `modulus`, and the right side isn't, which `rules_out(a, b)` checks. A modulus
+  of 0 means that the sum reads "0 = something else". Both answers carry `hermite`, the Hermite form
+  of the transposed matrix, with its transformation.
+- **Matrix.** Make one with `Matrix.of` (Ints), `of_integers`, or `zero` or `identity` and then
+  `set`. It has `rows`, `row_count()`, `column_count`, `times`, `times_vector`, `combine_rows`,
   `transposed` and `row_range`.
-- **Integer.** Make one with `Integer(5)` or `Integer.parse("-123")`, and print it with `"{n}"`. It
-  has `to_int`, `plus`, `minus`, `times`, `divide` (which rounds down), `gcd`, `compare` and more.
+- **Integer.** Make one with `Integer(5)` or `Integer.parse("-123")`, which takes only ASCII
+  digits after an optional `+` or `-`. Print it with `"{n}"`. It has `to_int`, `plus`, `minus`,
+  `times`, `divide` (which rounds down), `gcd`, `compare` and more.
 
-These are a caller's bugs, and panic: mismatched shapes in a product, a vector of the wrong size for
-`at` or `coefficients_of`, an index outside a matrix, dividing by zero, and `exact_quotient` by a
-number that isn't a factor. Each is a `require` on its function. Making a `Delta` that's out of
-range, such as 1/1, panics too.
+A call panics if you break its `require`. That happens if you multiply mismatched shapes, give `at`
+or `coefficients_of` a vector of the wrong size, index outside a matrix, divide by zero, or ask for
+an `exact_quotient` by a number that isn't a factor. Making a `Delta` that's out of range, such as
+1/1, panics too.
 
 ## Systems within limits
 `System(a, b, limits)` is `a * x = b` with limits on the same unknowns, which are the columns of
@@ -101,6 +91,23 @@ has an entry for each row, and each limit has a coefficient for each column.
 
 A `Limit { coefficients, lowest, highest }` says `lowest <= coefficients * x <= highest`, and either
 end may be none. `Limit.of` makes one from Ints: j - i >= 1 is `Limit.of([-1, 1], lowest: 1)`.
+
+This program asks whether x[i + 100] and x[j] can be the same item, for i and j from 0 to 99. It
+prints `never, and the evidence passes: true`.
+
+```stet
+import local/lattice { Limit, Matrix, System, vector }
+
+fn main() {
+  loops = [Limit.of([1, 0], 0, 99), Limit.of([0, 1], 0, 99)]
+  system = System(Matrix.of([[1, -1]]), vector([-100]), loops)
+  match lattice.solve_within(system) {
+    :solvable(x) => Console.print("they collide at {x}")
+    :unsolvable(why) => Console.print("never, and the evidence passes: {why.rules_out(system)}")
+    :undecided => Console.print("they may collide")
+  }
+}
+```
 
 Each answer is plain data, which you can build yourself and check against any system. A check only
 does arithmetic, and is false for anything that's wrong or misshapen.
@@ -113,8 +120,9 @@ does arithmetic, and is false for anything that's wrong or misshapen.
 | `Endless { solution, step }` | `settles(system, goal)` | It's a solution. Each equation's row times the step is 0. A limit's row times the step isn't negative if it has a lowest, and isn't positive if it has a highest. `row * step` is negative for a least, or positive for a greatest. |
 
 ### Evidence
-`:obstruction(weights, modulus)` has the numbers of the `Obstruction` that `solve` gives, and is
-checked in the same way. It's what you get whenever the equations alone have no solution.
+`:obstruction(weights, modulus)` is what you get whenever the equations alone have no solution. It
+has the numbers of the `Obstruction` that `solve` gives, without its Hermite form, and is checked in
+the same way. It needs a weight for each equation.
 
 `:argument(lines)` goes through cases. To check it, start with an empty list of assumptions, and
 take each `Line` in turn.
@@ -163,25 +171,34 @@ which is eight unknowns.
 | One for each dimension | 4 ms | 7 ms |
 | Flattened, with strides up to a loop's length cubed | 5 ms | 13 ms |
 
-**What stays undecided** at the default is input with many unknowns that are tied together, or with
-very long numbers. One such group is enough, unless another has no solution. Giving up takes up to
-about 1.5 s, and longer if you give it more effort.
-- 30 unknowns of 0 or 1, in 4 dense equations.
-- The least value over 16 or more bounded unknowns, with several dense equations or narrow limits.
-  From about 30 unknowns, even finding one solution can be too much.
-- 8 unknowns whose dense limits have 100-digit coefficients, or a least value under thousands of
-  limits.
+### What can stay undecided
+The default effort is meant for ordinary loop nests. Other questions can stay undecided, even if
+they're small or look easy. One hard group of unknowns is enough, unless another has no solution.
+These were all measured at the default effort.
+- **Eight unknowns can be too many if their limits are dense and long.** With 9 to 40 dense
+  two-sided limits of 18 digits, 191 of 300 least values stayed undecided.
+- **Thousands of limits can be too many, even for one unknown, and their order matters.** Asking for
+  any solution of x >= 0, x >= 1, ..., x >= 9,999 is undecided in that order, and is settled if
+  they're listed last to first.
+- **Many unknowns of 0 or 1 are hard, even in one equation.** It doesn't find a subset of 2 to 61
+  that adds up to 901, and it doesn't settle 30 such unknowns in 4 dense equations.
+- **Many bounded unknowns are hard if they're tied together.** With several dense equations or
+  narrow limits, a least value can stay undecided from 16 unknowns, and even one solution from about
+  30.
+
+Giving up usually takes under 1.5 s, but the effort counts steps and isn't a time limit. With a goal
+of 100,000 digits, it took 2.4 s. It takes longer if you give it more effort.
 
 ## What's proved
-These hold for inputs of every size.
+Stet's prover checks that these hold for inputs of every size.
 - Every call ends, and none panics, if it meets its `require` and memory doesn't run out.
 - A vector or a matrix has the entries that it's made from. A `SizeMismatch` comes just when sizes
   differ, and gives those sizes.
 - Adding, subtracting, multiplying, dividing and comparing Integers are exact, and `gcd` is the
   greatest common divisor. A matrix's products and its transpose are exact too, and `==` on either
   type compares values.
-- `Integer.parse` accepts just digits with an optional sign, and gives their value. An Integer prints
-  as its decimal digits, which read back as the same number.
+- `Integer.parse` accepts just digits with an optional sign, and gives their value. An Integer
+  prints as its decimal digits, which read back as the same number.
 - Each result's transformations turn the input into the result, and their inverses turn it back. A
   transformation times its inverse, in either order, is the identity.
 - A Hermite form and a Smith form have the shapes given above, and `rank()` counts their nonzero
@@ -192,8 +209,8 @@ These hold for inputs of every size.
 - When `solve` gives solutions, `at` gives only solutions, and every solution comes from exactly one
   choice of coefficients, which `coefficients_of` finds.
 - When there's no solution, `solve` gives an obstruction that passes `rules_out`. No obstruction
-  passes for a system that has a solution. The modulus isn't negative, and the weights have no common
-  factor.
+  passes for a system that has a solution. The modulus isn't negative, and the weights have no
+  common factor.
 - A vector is in the set that `keep` gives exactly when some vector of the original set has those
   values at the kept positions, however often it's cut down. It comes from exactly one choice of
   coefficients, which `coefficients_of` finds. `keep` fails just when a position doesn't exist or is
@@ -209,25 +226,28 @@ These hold for inputs of every size.
   the modulus that `solve` does, whatever the effort.
 - If a system has no limits, `solve_within` never says `:undecided`, whatever the effort.
 
-**Checked on every call.** The search behind `solve_within` and `optimize` isn't proved to be right.
-They run its answer through the checks above, and say `:undecided` if the check fails, which no test
-has seen. So any answer but `:undecided` is proved to be right, but getting one from the search is
-only tested.
+The proofs don't limit time or memory. They take the standard library's claims as given, such as
+those on reading and printing an Int.
 
-**Where the proofs stop.** They don't limit time or memory. They take the standard library's claims
-as given, such as those on reading and printing an Int. No other result is checked as the program
-runs.
+`stet add` still says that some loops may not terminate, since its count leaves out proofs that use
+claims. All are proved, and a program that says `must not panic` and `must terminate` can import the
+package. slow/importer.sh proves one.
 
-**Only tested:** that the default `delta` is 99/100; how long the numbers grow; how a matrix prints;
-and that a matrix in Hermite form gets the identity as its transformation. For systems within
-limits: that questions get settled, by enough effort or by the default; that separate groups are
-about as easy together as apart, and share one effort; that more effort never changes a settled
-answer; and that the checks of an argument, an `Optimum` and an `Endless` accept just what "Systems
-within limits" describes, so that a checker of your own would agree with them.
+### What's checked on every call
+The search behind `solve_within` and `optimize` isn't proved to be right. They run its answer
+through the proved checks, and say `:undecided` if the check fails, which no test has seen. So any
+answer but `:undecided` is proved to be right, but getting one from the search is only tested. No
+other result is checked as the program runs.
 
-`stet add` still says that 1 guard could panic and 10 loops may not terminate, since those counts
-leave out proofs that use claims. All are proved, and a program that says `must not panic` and
-`must terminate` can import the package. slow/importer.sh proves one.
+### What's only tested
+- A question within limits gets settled, by enough effort or by the default, as described above.
+- More effort never changes a settled answer.
+- Separate groups of unknowns are about as easy together as apart, and share one effort.
+- The checks of an argument, an `Optimum` and an `Endless` accept just what "Systems within limits"
+  describes, so a checker of your own would agree with them.
+- A transformation's entries stay short, and a matrix in Hermite form gets the identity.
+- The default `delta` is 99/100.
+- Matrices and failures print as they should.
 
 ## Size and speed
 Numbers have no limit but memory. To keep them from growing, the Hermite form takes in a row at a
@@ -237,9 +257,9 @@ form alternates Hermite forms, and LLL works in whole numbers (de Weger). Long n
 multiplied the schoolbook way.
 
 Matrices are stored densely, at 32 bytes or more for an entry, and a transformation is square. So
-`m` rows need memory for a few times `m * m` entries, which is gigabytes at 5,000 rows. The same goes
-for `smith_form`'s columns, `solve`'s unknowns and the differences that `keep` starts from, but not
-for `same_lattice`.
+`m` rows need memory for a few times `m * m` entries, which is gigabytes at 5,000 rows. The same
+goes for `smith_form`'s columns, `solve`'s unknowns and the differences that `keep` starts from, but
+not for `same_lattice`.
 
 These times are from test/large.stet and slow/full_size.stet, on one core. Dense entries are random,
 from -100 to 100.
@@ -271,11 +291,16 @@ and so does the grid with its rows. These kinds of input take much longer.
 - **LLL on many rows with long entries.** A Vandermonde matrix of 60 by 60, whose entries reach 105
   digits, takes 7 minutes. Reducing with a `delta` of 3/10, 1/2 and 3/4 first, each time passing on
   the basis, can be up to five times faster.
-- **LLL on thousands of rows,** even sparse ones that are already reduced. The identity of 3,000
-  rows takes 2 minutes.
+- **LLL on more than a thousand rows.** It's slow even if they're sparse and already reduced. The
+  diagonal matrix of 1 to 1,500 takes over 2 minutes, and the identity of 3,000 rows about 2.
 - **Many more rows than the rank, if each enlarges the lattice.** A Hermite form of 800 by 100, in
   eight blocks whose entries are each half the size of the last, takes 2 minutes. Put the rows with
   the smallest entries first.
 - **Keeping thousands of unknowns that are tied together.** `keep` costs a Hermite form of the kept
   columns. For 2,000 unknowns, keeping them all takes 2 s with one dense equation, and 15 s with
   ten.
+
+## Working on the package
+Run `stet prove --thorough` for the proofs, and `stet test --thorough --scripts` for the tests.
+AGENTS.md says how the code is laid out and where a test belongs, and NOTES.md has the rules that a
+change must keep.
