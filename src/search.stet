@@ -66,7 +66,6 @@ pub fn search(
   loop {
     decreases effort.remaining()
     invariant case.has_width(width) and every other in postponed { other.has_width(width) }
-    invariant argument.width == width
 
     // A smaller region may be thin in another direction, so its sweep starts again.
     if gain is some(row) and solution is some(best) {

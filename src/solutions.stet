@@ -158,6 +158,5 @@ inline fn Solutions.offset_of(self, x: [Integer]) -> List<Integer> {
 
   var offset = copy x
   add_multiple(edit offset, Integer(-1), @particular)
-  proof equal_by_entries(as_row(offset), as_row(x).minus(as_row(@particular)))
   offset
 }

@@ -108,6 +108,8 @@ pub proof fn rest_gives_obstruction(
   grid.same_terms(weights, b.transposed(), 0, 0, b, column, 0, 0, form.width)
   (right_side, met) = (weights.times(b.transposed()).at(0, 0), y.times(form).times(column).at(0, 0))
   prove right_side - met == rest.at(0, equation) * weights.at(0, equation)
+
+  // If both were multiples of the modulus, their difference would be too, but it's too small.
   prove modulus == 0 or 0 < right_side - met < modulus
   integer.multiples_combine(1, right_side, -1, met, modulus)
 }

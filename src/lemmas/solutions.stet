@@ -95,6 +95,7 @@ pub proof fn solutions_are_complete(solutions: Solutions, a: Grid, b: Grid) {
       }
     }
   } by {
+    // Coefficients leave the first coordinates zero, which is what makes x a solution.
     solutions_have_free_coordinates(solutions, a, b, x)
   }
 }
